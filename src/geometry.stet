@@ -1,0 +1,107 @@
+// Places on and around a site. Lengths are whole centimeters, so whether a wall is in the way is
+// decided exactly.
+import json { Json }
+
+// This covers the Hong Kong 1980 Grid, as well as a site's own.
+pub type Meters = Decimal(2)
+pub type Coordinate = Meters where -1_000_000 <= it <= 1_000_000
+
+// A place on the map.
+pub data Spot is Json { x: Coordinate, y: Coordinate }
+
+// A place in the air. z is its height, above any datum that the whole site uses.
+pub data Point is Json { x: Coordinate, y: Coordinate, z: Coordinate }
+
+// A straight, upright wall that reaches from the ground to the height `top`.
+pub data Wall is Json { from: Spot, to: Spot, top: Coordinate }
+  where from != to, "must have two different ends"
+
+// In meters.
+pub fn distance(a: Point, b: Point) -> F64 {
+  (dx, dy, dz) = ((b.x - a.x).units, (b.y - a.y).units, (b.z - a.z).units)
+  F64(dx * dx + dy * dy + dz * dz).sqrt() / 100.0
+}
+
+// A place that's `line / whole` of the way along a line, and `wall / whole` along a wall.
+pub spec data Meeting { line: Int, wall: Int, whole: Int }
+
+// Whether those are the same place on the map, between the ends of both, with the line below the
+// wall's top.
+pub spec fn goes_through(wall: Wall, a: Point, b: Point, at: Meeting) -> Bool {
+  0 < at.line < at.whole
+    and 0 < at.wall < at.whole
+    and between(a.x, b.x, at.line, at.whole) == between(wall.from.x, wall.to.x, at.wall, at.whole)
+    and between(a.y, b.y, at.line, at.whole) == between(wall.from.y, wall.to.y, at.wall, at.whole)
+    and between(a.z, b.z, at.line, at.whole) < wall.top.units * at.whole
+}
+
+// `whole` times the coordinate that's `part / whole` of the way from `start` to `end`.
+pub spec fn between(start: Coordinate, end: Coordinate, part: Int, whole: Int) -> Int {
+  start.units * whole + (end.units - start.units) * part
+}
+
+pub spec fn is_parallel(wall: Wall, a: Point, b: Point) -> Bool {
+  (b.x.units - a.x.units) * (wall.to.y.units - wall.from.y.units)
+    == (b.y.units - a.y.units) * (wall.to.x.units - wall.from.x.units)
+}
+
+// Whether the line from a to b goes through the wall. One that only touches its end or its top, or
+// that runs along it, doesn't.
+pub fn Wall.crosses(self, a: Point, b: Point) -> Bool {
+  claim if result {
+    any at: Meeting { goes_through(self, a, b, at) }
+  }
+
+  claim every at: Meeting {
+    if goes_through(self, a, b, at) and not is_parallel(self, a, b) { result }
+  }
+
+  (line_x, line_y) = ((b.x - a.x).units, (b.y - a.y).units)
+  (wall_x, wall_y) = ((@to.x - @from.x).units, (@to.y - @from.y).units)
+  (gap_x, gap_y) = ((@from.x - a.x).units, (@from.y - a.y).units)
+
+  // Cramer's rule finds where they meet on the map.
+  var whole = line_x * wall_y - line_y * wall_x
+  var line = gap_x * wall_y - gap_y * wall_x
+  var wall = gap_x * line_y - gap_y * line_x
+  if whole < 0 { (whole, line, wall) = (-whole, -line, -wall) }
+
+  is_through = 0 < line < whole
+    and 0 < wall < whole
+    and i128((b.z - a.z).units) * line < i128((@top - a.z).units) * whole
+  prove if is_through { goes_through(self, a, b, Meeting { line, wall, whole }) }
+  prove every at: Meeting {
+    if goes_through(self, a, b, at) and whole != 0 { is_through }
+  } by {
+    prove at.line * line_x == gap_x * at.whole + at.wall * wall_x
+    prove at.line * line_y == gap_y * at.whole + at.wall * wall_y
+    prove at.line * whole == line * at.whole and at.wall * whole == wall * at.whole
+    same_fraction(at.line, at.whole, line, whole, (b.z - a.z).units, (@top - a.z).units)
+    same_fraction(at.wall, at.whole, wall, whole, 0, 0)
+  }
+
+  is_through
+}
+
+proof fn same_fraction(a: Int, b: Int, c: Int, d: Int, rise: Int, top: Int) {
+  require 0 < a < b and d > 0 and a * d == c * b
+
+  claim 0 < c < d
+  claim if rise * a < top * b { rise * c < top * d }
+}
+
+// How many meters longer the shortest way over the top is than the straight line, for a wall that
+// crosses that line.
+pub fn Wall.detour(self, a: Point, b: Point) -> F64 {
+  ((a_along, a_away), (b_along, b_away)) = (@from_top(a), @from_top(b))
+  max((a_away + b_away).hypot(b_along - a_along) - distance(a, b), 0.0)
+}
+
+// How far a point is along the wall's top edge, and how far away from it.
+fn Wall.from_top(self, point: Point) -> (F64, F64) {
+  (wall_x, wall_y) = (F64(@to.x - @from.x), F64(@to.y - @from.y))
+  (x, y, rise) = (F64(point.x - @from.x), F64(point.y - @from.y), F64(@top - point.z))
+  length = (wall_x * wall_x + wall_y * wall_y).sqrt()
+  across = (x * wall_y - y * wall_x) / length
+  ((x * wall_x + y * wall_y) / length, (across * across + rise * rise).sqrt())
+}

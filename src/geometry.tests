@@ -1,0 +1,45 @@
+const hoarding = Wall { from: Spot { x: 10, y: -5 }, to: Spot { x: 10, y: 5 }, top: 4 }
+const machine = Point { x: 0, y: 0, z: 1 }
+
+fn is_screened(x: Coordinate, y: Coordinate, z: Coordinate) -> Bool {
+  hoarding.crosses(machine, Point { x, y, z })
+}
+
+test "a wall is only in the way of what's behind it" {
+  expect is_screened(20, 0, 1)
+  expect not is_screened(9, 0, 1)
+  expect not is_screened(-20, 0, 1)
+  expect not is_screened(20, 11, 1)
+  expect not is_screened(0, 0, 1)
+}
+
+test "an upper floor sees over a wall" {
+  expect is_screened(20, 0, 6.99)
+  expect not is_screened(20, 0, 7)
+  expect not is_screened(20, 0, 60)
+}
+
+test "touching a wall isn't crossing it" {
+  expect is_screened(20, 9.99, 1)
+  expect not is_screened(20, 10, 1)
+  expect not is_screened(10, 0, 1)
+  expect not hoarding.crosses(Point { x: 10, y: -9, z: 1 }, Point { x: 10, y: 9, z: 1 })
+}
+
+test "it doesn't matter which end is which" (wall: Wall, a: Point, b: Point) {
+  turned = Wall { from: wall.to, to: wall.from, top: wall.top }
+  expect wall.crosses(a, b) == wall.crosses(b, a)
+  expect wall.crosses(a, b) == turned.crosses(a, b)
+}
+
+expect distance(machine, Point { x: 3, y: -4, z: 13 }) == 13.0
+
+test "the way over a wall" {
+  // Two triangles with sides of 3, 4 and 5.
+  (near, far) = (Point { x: 6, y: 0, z: 1 }, Point { x: 14, y: 0, z: 1 })
+  expect (hoarding.detour(near, far) - 2.0).abs() < 1e-9
+
+  // At a slant, it's the diagonal of 10 over the top and 6 along it.
+  slanted = hoarding.detour(Point { ..near, y: -3 }, Point { ..far, y: 3 })
+  expect (slanted - (F64(136.0).sqrt() - 10.0)).abs() < 1e-9
+}
