@@ -1,0 +1,68 @@
+import ./geometry { Coordinate, Spot }
+
+const hemisphere: DistanceFormula = :logarithmic(Logarithmic { db_at_1_m: 8, db_per_tenfold: 20 })
+const simple = Formulas { distance: hemisphere, screening: :fixed, facade_db: 3 }
+
+fn at(x: Coordinate) -> Point { Point { x, y: 0, z: 1 } }
+
+fn across(x: Coordinate, loss_db: Loss) -> Barrier {
+  Barrier {
+    name: "{x}",
+    wall: Wall { from: Spot { x, y: -5 }, to: Spot { x, y: 5 }, top: 4 },
+    loss_db,
+  }
+}
+
+fn heard(formulas: Formulas, barriers: [Barrier], x: Coordinate) -> Level {
+  formulas.path(barriers, at(0), at(x)).level(110)
+}
+
+test "sound falls with the logarithm of the distance" {
+  expect heard(simple, [], 1) == 105
+  expect heard(simple, [], 10) == 85
+  expect heard(simple, [], 20) == 78.98  // 78.9794
+  expect heard(simple, [], 100) == 65
+  expect heard(simple, [], 1000) == 45
+  expect heard(simple, [], 0.5) == 111.03  // 111.0206
+}
+
+test "a machine at the window is as loud as its sound power" {
+  expect heard(simple, [], each(0, 0.01, 0.3)) == 113
+}
+
+test "a table of distances" {
+  steps = Steps { steps: [Step { from_m: 1, loss_db: 8 }, Step { from_m: 30.1, loss_db: 38 }] }
+  formulas = Formulas { ..simple, distance: :steps(steps) }
+  expect heard(formulas, [], 0.99) == 113
+  expect heard(formulas, [], 30.09) == 105
+  expect heard(formulas, [], 30.1) == 75
+  expect heard(formulas, [], 5000) == 75
+}
+
+test "only the best barrier in the way counts" {
+  barriers = [across(5, 5), across(200, 20), across(20, 10), across(30, 7), across(-5, 20)]
+  expect simple.path(barriers, at(0), at(100)) == SoundPath { gain: -55, barrier: 2 }
+  expect simple.path(barriers, at(0), at(1)) == SoundPath { gain: -5, barrier: none }
+}
+
+test "Maekawa's formula, up to the barrier's own loss" {
+  formulas = Formulas {
+    ..simple,
+    screening: :path_difference(PathDifference { frequency_hz: 343 }),
+  }
+
+  // The detour is 2 m, so the Fresnel number is 4, and 10 log10(83) is 19.1908.
+  expect heard(formulas, [], 8) - heard(formulas, [across(4, 25)], 8) == 19.19
+  expect heard(formulas, [], 8) - heard(formulas, [across(4, 15)], 8) == 15
+}
+
+test "a barrier never makes a machine louder, wherever they are" (
+  formulas: Formulas,
+  barriers: List<Barrier>,
+  machine: Point,
+  neighbor: Point,
+  power: SoundPower,
+) {
+  in_the_open = formulas.path([], machine, neighbor).level(power)
+  expect formulas.path(barriers, machine, neighbor).level(power) <= in_the_open <= power + 10
+}
