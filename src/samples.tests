@@ -1,0 +1,42 @@
+// A site for the tests, whose numbers can be worked out by hand.
+//
+// From the origin, the flats are 100 m east and the school is 1,000 m north. So a machine there is
+// heard at 45 dB below its power at the flats, and 65 dB below at the school. The hoarding takes
+// 10 dB more from the flats for a machine at x = 200.
+import json
+import ./permit { Permit }
+
+pub const permit_json: Str = """
+  \{
+    "neighbors": [
+      \{"name": "Flats", "at": \{"x": 100, "y": 0, "z": 1}, "limits": [
+        \{"from": "07:00", "limit_db": 75},
+        \{"from": "19:00", "limit_db": 65},
+        \{"from": "23:00", "limit_db": 50}
+      ]},
+      \{"name": "School", "at": \{"x": 0, "y": 1000, "z": 1}, "limits": [
+        \{"from": "08:00", "limit_db": 56},
+        \{"from": "16:00", "limit_db": 90}
+      ]}
+    ],
+    "barriers": [
+      \{"name": "Hoarding", "loss_db": 10,
+        "wall": \{"from": \{"x": 190, "y": -5}, "to": \{"x": 190, "y": 5}, "top": 4}}
+    ],
+    "machines": [
+      \{"name": "breaker", "kind": "breaker", "sound_power_db": 122},
+      \{"name": "muffled breaker", "kind": "breaker", "sound_power_db": 115},
+      \{"name": "crusher", "kind": "breaker", "sound_power_db": 105},
+      \{"name": "saw", "kind": "saw", "sound_power_db": 118},
+      \{"name": "generator", "kind": "generator", "sound_power_db": 110},
+      \{"name": "quiet generator", "kind": "generator", "sound_power_db": 95}
+    ],
+    "formulas": \{
+      "distance": \{"type": "logarithmic", "db_at_1_m": 8, "db_per_tenfold": 20},
+      "screening": \{"type": "fixed"},
+      "facade_db": 3
+    }
+  }
+  """
+
+pub fn sample_permit() -> Permit { json.decode<Permit>(permit_json) }
