@@ -10,12 +10,14 @@ import server/http
 import server/members
 import server/private_rows
 import server/saved_state
+import ./access
 import ./accounts
 import ./sites
 import ./state { database }
 
-// Nothing reads a stored site yet.
-claim never uses private_rows.read_as
+// A site's rows can only be read for its own people. That takes this claim, and those on the two
+// functions that it names.
+claim never uses private_rows.read_as except [access.viewer_for, access.writer_for]
 
 fn add_routes(edit router: http.Router<Text>) {
   accounts.add_routes(edit router)

@@ -2,12 +2,11 @@
 import server/access_test { Customer }
 import server/request_search
 import server/scenarios { TestClient, anonymous, as_user, day, kill, start, wait }
+import server/two_worlds
+import ./samples { permit_json }
+import ./scenes { add_site, sign_up, site_json }
 
 fn with_server(scenario: fn()) { scenarios.run(main, scenario) }
-
-fn sign_up(name: Str) -> TestClient {
-  as_user(name).with_login(anonymous().post("/join", "name={name}&password={name}+password", :form))
-}
 
 fn log_in(name: Str) -> TestClient {
   as_user(name)
@@ -17,10 +16,28 @@ fn log_in(name: Str) -> TestClient {
 test "a site is made once for each idempotency key, even across a crash" with scenarios {
   with_server(() => {
     ann = sign_up("ann").with_header("idempotency-key", "k")
-    id = ann.post("/sites", `{"name":"Pier"}`).text_at("id")
+    site = add_site(ann)
     kill()
     start([])
-    expect ann.post("/sites", `{"name":"Pier"}`).text_at("id") == id
+    expect add_site(ann) == site
+    expect ann.get("/sites").int_at("sites.size") == 1
+  })
+}
+
+test "an officer stores, changes and deletes a permit" with scenarios {
+  with_server(() => {
+    ann = sign_up("ann")
+    site = add_site(ann)
+    expect ann.get(site).text_at("permit.neighbors.0.limits.1.from") == "19:00"
+
+    expect ann.put(site, site_json("Pier", permit_json.replace("19:00", "18:30"))).status() == 200
+    refused = ann.put(site, site_json("Pier", permit_json.replace("19:00", "25:00")))
+    expect refused.status() == 400
+    expect refused.text_at("field") == "permit.neighbors[0].limits[1].from"
+    expect ann.get(site).text_at("permit.neighbors.0.limits.1.from") == "18:30"
+
+    expect ann.delete(site).status() == 204
+    expect ann.get(site).status() == 404
   })
 }
 
@@ -36,6 +53,8 @@ test "an old session needs the password to delete the account" with scenarios {
 // The tests below find each route by themselves, and copy the requests that this sends.
 fn set_up_customer(name: Str) -> Customer {
   (officer, spare) = (sign_up(name), log_in(name))
+  site = add_site(officer, "{name}'s pier")
+  _ = officer.put(site, site_json("{name}'s tower"))
   Customer { people: [officer], leavers: [(spare, spare.new_request("POST", "/logout", ""))] }
 }
 
@@ -46,4 +65,15 @@ test "each route keeps sites apart" with scenarios {
 
 test "no sequence of requests breaks a rule" (seed: request_search.Seed) with scenarios {
   request_search.run(with_server, seed, set_up_customer)
+}
+
+test "nobody else can tell that Ann has a site" with scenarios {
+  two_worlds.run(with_server, worlds => {
+    (ann, bo) = (sign_up("ann"), set_up_customer("bo").people[0])
+    _ = worlds.secretly(
+      owner: ann,
+      outsiders: [bo, anonymous()],
+      () => ann.post("/sites", site_json("Pier")),
+    )
+  })
 }

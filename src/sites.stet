@@ -1,23 +1,73 @@
-// The routes for sites.
+// The routes for sites and their permits.
 import json { Json }
 import server/http { Created, Reply, Request, Response, SignedIn }
 import server/private_rows { Private }
 import server/verbs { Verbs }
+import ./access
+import ./names { Name }
+import ./permit { Permit }
 import ./state { database, Site, SiteRow }
 
-pub fn add_routes(edit router: http.Router<Text>) { router.write("POST /sites", create) }
+pub fn add_routes(edit router: http.Router<Text>) {
+  router.read("GET /sites", list)
+  router.read("GET /sites/:site", show)
+  router.write("DELETE /sites/:site", delete)
 
-type Name = Text where 1 <= it.char_count() <= 80
+  router.with(http.Options { max_body: 2_000_000 }, group => {
+    group.write("POST /sites", create)
+    group.write("PUT /sites/:site", update)
+  })
+}
 
-data SiteBody is Json { name: Name }
-data SiteReply is Json { id: Text, name: Text }
+data SiteBody is Json { name: Name, permit: Permit }
+data SiteReply is Json { id: Text, name: Text, permit: Permit }
+data SiteSummary is Json { id: Text, name: Text }
+data SiteList is Json { sites: List<SiteSummary> }
+
+fn reply_for(id: Str, site: Site) -> SiteReply {
+  SiteReply { id, name: site.name, permit: site.permit }
+}
+
+fn list(caller: SignedIn<Text>, request: Request) -> SiteList {
+  database.read(request, state => {
+    sites = state.sites.all_with_key(it => it.officer, caller.id).keys().map(id => {
+      SiteSummary { id, name: access.viewer_for(state, caller, id).site(state).name }
+    })
+
+    SiteList { sites }
+  })
+}
+
+fn show(caller: SignedIn<Text>, request: Request, site: Str) -> SiteReply {
+  database.read(
+    request,
+    state => reply_for(site, access.viewer_for(state, caller, site).site(state)),
+  )
+}
 
 // Whoever creates a site is its compliance officer.
 fn create(caller: SignedIn<Text>, request: Request, body: SiteBody) -> Response {
   database.write(request, caller, (state, tx) => {
     id = tx.new_id()
-    site = Site { name: body.name }
-    state.sites.insert(id, SiteRow { officer: tx.user_id, details: Private(id, site) })
-    Created(SiteReply { id, name: site.name }).respond()
+    details = Site { name: body.name, permit: body.permit }
+    state.sites.insert(id, SiteRow { officer: tx.user_id, details: Private(id, details) })
+    Created(reply_for(id, details)).respond()
+  })
+}
+
+fn update(caller: SignedIn<Text>, request: Request, site: Str, body: SiteBody) -> Response {
+  database.write(request, caller, (state, tx) => {
+    _ = access.writer_for(state, tx, site)
+    details = Site { name: body.name, permit: body.permit }
+    _ = state.sites.update(site, row => { row.details = Private(site, details) })
+    http.json_of(200, reply_for(site, details))
+  })
+}
+
+fn delete(caller: SignedIn<Text>, request: Request, site: Str) -> Response {
+  database.write(request, caller, (state, tx) => {
+    _ = access.writer_for(state, tx, site)
+    state.sites.remove(site)
+    http.empty(204)
   })
 }

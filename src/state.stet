@@ -2,10 +2,11 @@
 import server/private_rows { Private }
 import server/saved_state { Tx }
 import server/store
+import ./permit { Permit }
 
 pub const max_sites = 20  // for each officer
 
-pub data Site { name: Text }
+pub data Site { name: Text, permit: Permit }
 
 // The site's id owns `details`, so they can only be read through access.stet.
 pub data SiteRow { officer: Text, details: Private<Site> }
@@ -23,6 +24,10 @@ pub type State {
 pub State is store.Tables
 
 pub const database = saved_state.Database<State>.new()
+
+pub fn State.works_at(self, member_id: Str, site_id: Str) -> Bool {
+  @sites.get(site_id) is some(site) and site.officer == member_id
+}
 
 // An officer's sites go with their account. The library calls this as that member.
 pub fn State.remove_member(edit self, edit tx: Tx, _member_id: Str) {

@@ -1,4 +1,5 @@
 // These tests break each rule in `State.rules` on purpose, since the routes never do.
+import ./samples { sample_permit }
 
 // Whether the rules let `user_id` make this edit, when Ann is the officer of the site "pier".
 fn is_allowed(user_id: Str, make_edit: fn(edit State)) -> Bool {
@@ -11,7 +12,8 @@ fn is_allowed(user_id: Str, make_edit: fn(edit State)) -> Bool {
 }
 
 fn put_site(edit state: State, id: Str, officer: Str) {
-  state.sites.put(id, SiteRow { officer, details: Private(id, Site { name: "Pier" }) })
+  details = Site { name: "Pier", permit: sample_permit() }
+  state.sites.put(id, SiteRow { officer, details: Private(id, details) })
 }
 
 test "only its officer changes a site" {

@@ -1,0 +1,40 @@
+// Who may do what. Handlers look inside stored rows only through these functions, and don't test
+// the caller themselves.
+import error
+import server/http
+import server/private_rows { Reader }
+import server/saved_state { Tx }
+import ./state { Site, State }
+
+// One of a site's people. The fields are private, so a handler can't make one up.
+pub check Viewer { reader: Reader }
+
+pub fn viewer_for(state: State, caller: http.SignedIn<Text>, site_id: Str) -> Viewer {
+  claim if succeeds {
+    result.site_id() == site_id and state.works_at(caller.id, site_id)
+  }
+
+  admit(state, caller.id, site_id)
+}
+
+// The same, for whoever a change is made for.
+pub fn writer_for(state: State, tx: Tx, site_id: Str) -> Viewer {
+  claim if succeeds {
+    result.site_id() == site_id and state.works_at(tx.user_id, site_id)
+  }
+
+  admit(state, tx.user_id, site_id)
+}
+
+// Someone else's site gets 404, as if it didn't exist.
+fn admit(state: State, member_id: Str, site_id: Str) -> Viewer {
+  if not state.works_at(member_id, site_id) { fail error.not_found() }
+  Viewer { reader: private_rows.read_as(site_id) }
+}
+
+pub fn Viewer.site_id(self) -> Str { @reader.owner }
+
+pub fn Viewer.site(self, state: State) -> Site {
+  row = error.found(state.sites.get(@site_id()))
+  row.details.read(@reader) else panic("a site owns its details")
+}

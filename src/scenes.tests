@@ -1,0 +1,17 @@
+// Steps that the server's tests share.
+import json
+import server/scenarios { TestClient, anonymous, as_user }
+import ./samples { permit_json }
+
+pub fn sign_up(name: Str) -> TestClient {
+  as_user(name).with_login(anonymous().post("/join", "name={name}&password={name}+password", :form))
+}
+
+pub fn site_json(name: Str, permit: Str = permit_json) -> Text {
+  "\{\"name\": {json.quote(name)}, \"permit\": {permit}}"
+}
+
+// Returns the new site's path.
+pub fn add_site(officer: TestClient, name: Str = "Pier") -> Text {
+  "/sites/{officer.post("/sites", site_json(name)).text_at("id")}"
+}
