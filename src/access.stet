@@ -4,14 +4,14 @@ import error
 import server/http
 import server/private_rows { Reader }
 import server/saved_state { Tx }
-import ./state { Site, State }
+import ./state { Role, Site, State }
 
 // One of a site's people. The fields are private, so a handler can't make one up.
-pub check Viewer { reader: Reader }
+pub check Viewer { reader: Reader, member_id: Text, role: Role }
 
 pub fn viewer_for(state: State, caller: http.SignedIn<Text>, site_id: Str) -> Viewer {
   claim if succeeds {
-    result.site_id() == site_id and state.works_at(caller.id, site_id)
+    result.site_id() == site_id and state.role(caller.id, site_id) == result.role()
   }
 
   admit(state, caller.id, site_id)
@@ -20,7 +20,7 @@ pub fn viewer_for(state: State, caller: http.SignedIn<Text>, site_id: Str) -> Vi
 // The same, for whoever a change is made for.
 pub fn writer_for(state: State, tx: Tx, site_id: Str) -> Viewer {
   claim if succeeds {
-    result.site_id() == site_id and state.works_at(tx.user_id, site_id)
+    result.site_id() == site_id and state.role(tx.user_id, site_id) == result.role()
   }
 
   admit(state, tx.user_id, site_id)
@@ -28,11 +28,24 @@ pub fn writer_for(state: State, tx: Tx, site_id: Str) -> Viewer {
 
 // Someone else's site gets 404, as if it didn't exist.
 fn admit(state: State, member_id: Str, site_id: Str) -> Viewer {
-  if not state.works_at(member_id, site_id) { fail error.not_found() }
-  Viewer { reader: private_rows.read_as(site_id) }
+  role = error.found(state.role(member_id, site_id))
+  Viewer { reader: private_rows.read_as(site_id), member_id, role }
 }
 
 pub fn Viewer.site_id(self) -> Str { @reader.owner }
+
+pub fn Viewer.role(self) -> Role { @role }
+
+pub fn Viewer.must_be_officer(self) {
+  if @role is not :officer {
+    fail error.forbidden("Only the officer may do that.", code: "not_allowed")
+  }
+}
+
+// For what a foreman may do only to themselves, or to what's theirs.
+pub fn Viewer.must_be_officer_or(self, member_id: Str) {
+  if @member_id != member_id { @must_be_officer() }
+}
 
 pub fn Viewer.site(self, state: State) -> Site {
   row = error.found(state.sites.get(@site_id()))

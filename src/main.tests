@@ -4,7 +4,7 @@ import server/request_search
 import server/scenarios { TestClient, anonymous, as_user, day, kill, start, wait }
 import server/two_worlds
 import ./samples { permit_json }
-import ./scenes { add_site, sign_up, site_json }
+import ./scenes { add_site, hire, sign_up, site_json }
 
 fn with_server(scenario: fn()) { scenarios.run(main, scenario) }
 
@@ -41,6 +41,25 @@ test "an officer stores, changes and deletes a permit" with scenarios {
   })
 }
 
+test "a foreman reads the permit until dismissed, and can't change it" with scenarios {
+  with_server(() => {
+    ann = sign_up("ann")
+    site = add_site(ann)
+    (fai, gus) = (hire(ann, site, "fai"), hire(ann, site, "gus"))
+    expect fai.get("/sites").text_at("sites.0.role") == "foreman"
+    expect fai.get(site).status() == 200
+    expect fai.put(site, site_json("Mine")).status() == 403
+    expect fai.delete(site).status() == 403
+    expect fai.delete("{site}/foremen/gus").status() == 403
+
+    expect ann.delete("{site}/foremen/fai").status() == 204
+    expect fai.get(site).status() == 404
+    expect ann.get("{site}/foremen").text_at("foremen.0") == "gus"
+    expect gus.delete("{site}/foremen/gus").status() == 204
+    expect ann.get("{site}/foremen").int_at("foremen.size") == 0
+  })
+}
+
 test "an old session needs the password to delete the account" with scenarios {
   with_server(() => {
     ann = sign_up("ann")
@@ -54,13 +73,29 @@ test "an old session needs the password to delete the account" with scenarios {
 fn set_up_customer(name: Str) -> Customer {
   (officer, spare) = (sign_up(name), log_in(name))
   site = add_site(officer, "{name}'s pier")
-  _ = officer.put(site, site_json("{name}'s tower"))
-  Customer { people: [officer], leavers: [(spare, spare.new_request("POST", "/logout", ""))] }
+  steps = `"steps", "steps": [{"from_m": 1, "loss_db": 8}, {"from_m": 100, "loss_db": 48}]`
+  by_steps = permit_json.replace(`"logarithmic", "db_at_1_m": 8, "db_per_tenfold": 20`, steps)
+  expect officer.post("/sites", site_json("{name}'s tower", by_steps)).status() == 201
+  expect officer.put(site, site_json("{name}'s pier", by_steps)).status() == 200
+
+  (foreman, dismissed) = (hire(officer, site, "{name}fai"), hire(officer, site, "{name}gus"))
+  Customer {
+    people: [officer, foreman],
+    refused: [(foreman, "PUT DELETE /sites/:site"), (foreman, "PUT /sites/:site/foremen/:name")],
+    leavers: [
+      (spare, spare.new_request("POST", "/logout", "")),
+      (dismissed, officer.new_request("DELETE", "{site}/foremen/{name}gus", "")),
+    ],
+  }
 }
 
 test "each route keeps sites apart" with scenarios {
   set_time_limit(5m)
-  access_test.run(with_server, set_up_customer)
+
+  // A foreman may work at several sites, so any officer can take on any account.
+  access_test.run(with_server, set_up_customer, [
+    :shared_input("PUT /sites/:site/foremen/:name", "name"),
+  ])
 }
 
 test "no sequence of requests breaks a rule" (seed: request_search.Seed) with scenarios {

@@ -15,3 +15,9 @@ pub fn site_json(name: Str, permit: Str = permit_json) -> Text {
 pub fn add_site(officer: TestClient, name: Str = "Pier") -> Text {
   "/sites/{officer.post("/sites", site_json(name)).text_at("id")}"
 }
+
+pub fn hire(officer: TestClient, site: Str, name: Str) -> TestClient {
+  foreman = sign_up(name)
+  expect officer.put("{site}/foremen/{name}", "").status() == 204
+  foreman
+}

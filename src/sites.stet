@@ -6,7 +6,7 @@ import server/verbs { Verbs }
 import ./access
 import ./names { Name }
 import ./permit { Permit }
-import ./state { database, Site, SiteRow }
+import ./state { database, Role, Site, SiteRow }
 
 pub fn add_routes(edit router: http.Router<Text>) {
   router.read("GET /sites", list)
@@ -21,7 +21,7 @@ pub fn add_routes(edit router: http.Router<Text>) {
 
 data SiteBody is Json { name: Name, permit: Permit }
 data SiteReply is Json { id: Text, name: Text, permit: Permit }
-data SiteSummary is Json { id: Text, name: Text }
+data SiteSummary is Json { id: Text, name: Text, role: Role }
 data SiteList is Json { sites: List<SiteSummary> }
 
 fn reply_for(id: Str, site: Site) -> SiteReply {
@@ -30,8 +30,9 @@ fn reply_for(id: Str, site: Site) -> SiteReply {
 
 fn list(caller: SignedIn<Text>, request: Request) -> SiteList {
   database.read(request, state => {
-    sites = state.sites.all_with_key(it => it.officer, caller.id).keys().map(id => {
-      SiteSummary { id, name: access.viewer_for(state, caller, id).site(state).name }
+    sites = state.sites_of(caller.id).map(id => {
+      viewer = access.viewer_for(state, caller, id)
+      SiteSummary { id, name: viewer.site(state).name, role: viewer.role() }
     })
 
     SiteList { sites }
@@ -57,7 +58,7 @@ fn create(caller: SignedIn<Text>, request: Request, body: SiteBody) -> Response 
 
 fn update(caller: SignedIn<Text>, request: Request, site: Str, body: SiteBody) -> Response {
   database.write(request, caller, (state, tx) => {
-    _ = access.writer_for(state, tx, site)
+    access.writer_for(state, tx, site).must_be_officer()
     details = Site { name: body.name, permit: body.permit }
     _ = state.sites.update(site, row => { row.details = Private(site, details) })
     http.json_of(200, reply_for(site, details))
@@ -66,8 +67,8 @@ fn update(caller: SignedIn<Text>, request: Request, site: Str, body: SiteBody) -
 
 fn delete(caller: SignedIn<Text>, request: Request, site: Str) -> Response {
   database.write(request, caller, (state, tx) => {
-    _ = access.writer_for(state, tx, site)
-    state.sites.remove(site)
+    access.writer_for(state, tx, site).must_be_officer()
+    state.remove_site(site)
     http.empty(204)
   })
 }

@@ -4,7 +4,8 @@ import server/saved_state { Tx }
 import server/store
 import ./permit { Permit }
 
-pub const max_sites = 20  // for each officer
+pub const max_sites = 20     // for each officer
+pub const max_foremen = 100  // for each site
 
 pub data Site { name: Text, permit: Permit }
 
@@ -17,33 +18,74 @@ pub SiteIndexes is store.Indexes<Text, SiteRow> {
   fn add_keys(edit self, _id: Text, site: SiteRow) { @officer.add(site.officer) }
 }
 
+pub type Role = officer | foreman
+
+// Its key says it all: the site, and the member.
+pub data Foreman {}
+
+pub data ForemanIndexes { member: store.Index<Text> }
+
+pub ForemanIndexes is store.Indexes<(Text, Text), Foreman> {
+  fn add_keys(edit self, key: (Text, Text), _foreman: Foreman) { @member.add(key.1) }
+}
+
 pub type State {
   pub sites: store.Table<Text, SiteRow, store.InMemory, SiteIndexes> = store.Table(),
+  pub foremen: store.Table<(Text, Text), Foreman, store.InMemory, ForemanIndexes> = store.Table(),
 }
 
 pub State is store.Tables
 
 pub const database = saved_state.Database<State>.new()
 
-pub fn State.works_at(self, member_id: Str, site_id: Str) -> Bool {
-  @sites.get(site_id) is some(site) and site.officer == member_id
+pub fn State.role(self, member_id: Str, site_id: Str) -> Role? {
+  officer = try @sites.read(site_id, site => site.officer)
+  if officer == member_id { return :officer }
+  if @foremen.has((site_id, member_id)) { :foreman } else { none }
+}
+
+pub fn State.sites_of(self, member_id: Str) -> List<Text> {
+  as_foreman = @foremen.all_with_key(it => it.member, member_id).keys().map(key => key.0)
+  @sites.all_with_key(it => it.officer, member_id).keys() + as_foreman
+}
+
+pub fn State.remove_site(edit self, site_id: Str) {
+  State { sites: _, foremen: _ } = self  // A new table won't compile until it's listed here.
+  @sites.remove(site_id)
+  _ = @foremen.remove_range(:under(site_id))
 }
 
 // An officer's sites go with their account. The library calls this as that member.
 pub fn State.remove_member(edit self, edit tx: Tx, _member_id: Str) {
-  State { sites: _ } = self  // A new table won't compile until it's listed here.
-  for site_id in @sites.all_with_key(it => it.officer, tx.user_id).keys() { @sites.remove(site_id) }
+  for site_id in @sites.all_with_key(it => it.officer, tx.user_id).keys() { @remove_site(site_id) }
+  for key in @foremen.all_with_key(it => it.member, tx.user_id).keys() { @foremen.remove(key) }
 }
 
 pub State is saved_state.Stored {
   keeps_members = true
 
   fn rules(before: State, after: State, edit tx: Tx) {
-    State { sites } = after  // A new table won't compile until it's listed here.
+    State { sites, foremen } = after  // A new table won't compile until it's listed here.
 
     by_officer = sites.all_old_rows(before.sites, site => site.officer == tx.user_id)
       and sites.all_new_values(before.sites, site => site.officer, id => id == tx.user_id)
     tx.guard_rule("only its officer changes a site", by_officer)
+
+    hired_by_officer = foremen.all_changes(before.foremen, ((site_id, member_id), _, now) => {
+      before.role(tx.user_id, site_id) == :officer or (now is none and member_id == tx.user_id)
+    })
+
+    tx.guard_rule("only the officer changes who's a foreman, unless one leaves", hired_by_officer)
+
+    few_foremen = foremen.all_changes(
+      before.foremen,
+      ((site_id, _), _, _) => foremen.count_under(site_id) <= max_foremen,
+    )
+    tx.guard_rule(
+      "a site's foremen are limited",
+      few_foremen,
+      message: "The site has too many foremen.",
+    )
 
     few_sites = sites.count_by(it => it.officer, tx.user_id) <= max_sites
     tx.guard_rule("an officer's sites are limited", few_sites, message: "You have too many sites.")

@@ -1,10 +1,12 @@
 // These tests break each rule in `State.rules` on purpose, since the routes never do.
 import ./samples { sample_permit }
 
-// Whether the rules let `user_id` make this edit, when Ann is the officer of the site "pier".
+// Whether the rules let `user_id` make this edit, when Ann is the officer of the site "pier", and
+// Fai is its foreman.
 fn is_allowed(user_id: Str, make_edit: fn(edit State)) -> Bool {
   var before = State {}
   put_site(edit before, "pier", "ann")
+  before.foremen.put(("pier", "fai"), Foreman {})
   var after = copy before, tx = saved_state.fake_tx(user_id, Moment.epoch())
   make_edit(edit after)
   saved_state.run_rules(before, after, edit tx)
@@ -23,6 +25,20 @@ test "only its officer changes a site" {
   expect not is_allowed("bo", state => put_site(edit state, "tower", "ann"))
 }
 
+test "only the officer changes who's a foreman, unless one leaves" {
+  expect is_allowed("ann", state => state.foremen.put(("pier", "bo"), Foreman {}))
+  expect not is_allowed(each("bo", "fai"), state => state.foremen.put(("pier", "bo"), Foreman {}))
+  expect is_allowed(each("ann", "fai"), state => state.foremen.remove(("pier", "fai")))
+  expect not is_allowed("bo", state => state.foremen.remove(("pier", "fai")))
+}
+
+test "a site has at most 100 foremen" {
+  more = each(99, 100)
+  allowed =
+    is_allowed("ann", state => for i in 0..more { state.foremen.put(("pier", "{i}"), Foreman {}) })
+  expect allowed == (more == 99)
+}
+
 test "an officer has at most 20 sites" {
   expect is_allowed("ann", state => for i in 1..20 { put_site(edit state, "{i}", "ann") })
   expect not is_allowed("ann", state => for i in 1..21 { put_site(edit state, "{i}", "ann") })
@@ -32,6 +48,11 @@ test "an officer's sites go with their account, and nobody else's do" {
   var state = State {}, tx = saved_state.fake_tx("ann", Moment.epoch())
   put_site(edit state, "pier", "ann")
   put_site(edit state, "tower", "bo")
+  for key in [("pier", "fai"), ("tower", "fai"), ("tower", "ann")] {
+    state.foremen.put(key, Foreman {})
+  }
+
   state.remove_member(edit tx, "ann")
+  expect state.foremen.all().keys() == [("tower", "fai")]
   expect state.sites.all().keys() == ["tower"]
 }
