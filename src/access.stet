@@ -4,7 +4,8 @@ import error
 import server/http
 import server/private_rows { Reader }
 import server/saved_state { Tx }
-import ./state { Role, Site, State }
+import ./plan { Plan }
+import ./state { PlanRow, Role, Site, State }
 
 // One of a site's people. The fields are private, so a handler can't make one up.
 pub check Viewer { reader: Reader, member_id: Text, role: Role }
@@ -50,4 +51,21 @@ pub fn Viewer.must_be_officer_or(self, member_id: Str) {
 pub fn Viewer.site(self, state: State) -> Site {
   row = error.found(state.sites.get(@site_id()))
   row.details.read(@reader) else panic("a site owns its details")
+}
+
+pub fn Viewer.key(self, plan_id: Str) -> (Text, Text) { (@site_id(), plan_id) }
+
+// All of a site's people may see all of its plans, since they share one budget.
+pub fn Viewer.plan_row(self, state: State, id: Str) -> PlanRow {
+  error.found(state.plans.get(@key(id)))
+}
+
+pub fn Viewer.plan_row_to_change(self, state: State, id: Str) -> PlanRow {
+  row = @plan_row(state, id)
+  @must_be_officer_or(row.author)
+  row
+}
+
+pub fn Viewer.plan(self, row: PlanRow) -> Frozen<Plan> {
+  row.plan.read(@reader) else panic("a site owns its plans")
 }

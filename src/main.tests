@@ -3,8 +3,8 @@ import server/access_test { Customer }
 import server/request_search
 import server/scenarios { TestClient, anonymous, as_user, day, kill, start, wait }
 import server/two_worlds
-import ./samples { permit_json }
-import ./scenes { add_site, hire, sign_up, site_json }
+import ./samples { permit_json, running }
+import ./scenes { add_site, hire, plan_json, sign_up, site_json, submit }
 
 fn with_server(scenario: fn()) { scenarios.run(main, scenario) }
 
@@ -60,6 +60,44 @@ test "a foreman reads the permit until dismissed, and can't change it" with scen
   })
 }
 
+test "a foreman stores plans, and can change only their own" with scenarios {
+  with_server(() => {
+    ann = sign_up("ann")
+    site = add_site(ann)
+    (fai, gus) = (hire(ann, site, "fai"), hire(ann, site, "gus"))
+    plan = submit(fai, site, [running("saw", "09:00", "12:00")])
+    longer = plan_json([running("saw", "09:00", "02T12:00")])
+    expect gus.put(plan, longer).status() == 403 and gus.delete(plan).status() == 403
+    expect ann.put(plan, longer).text_at("author") == "fai"
+    expect gus.get("{site}/plans").text_at("plans.0.end") == "2027-03-02T12:00"
+    expect gus.get(plan).text_at("activities.0.machine") == "saw"
+
+    without_saw = site_json("Pier", permit_json.replace("saw", "drill"))
+    expect ann.put(site, without_saw).text_at("error") == "machine_in_use"
+    expect fai.delete(plan).status() == 204
+    expect ann.put(site, without_saw).status() == 200
+  })
+}
+
+test "a plan that can't be assessed is refused" with scenarios {
+  with_server(() => {
+    ann = sign_up("ann")
+    site = add_site(ann)
+    good = plan_json([running("saw", "09:00", "12:00"), running("crusher", "13:00", "14:00")])
+    for (from, to, field) in [
+      ("saw", "drill", "activities[0].machine"),
+      ("T12:00", "T09:00", "activities[0]"),
+      ("crusher", "saw", "activities"),
+      ("03-01T14:00", "04-01T09:01", "activities"),
+    ] {
+      reply = ann.post("{site}/plans", good.replace(from, to))
+      expect reply.status() == 400 and reply.text_at("field") == field
+    }
+
+    expect ann.post("{site}/plans", good.replace("03-01T14:00", "04-01T09:00")).status() == 201
+  })
+}
+
 test "an old session needs the password to delete the account" with scenarios {
   with_server(() => {
     ann = sign_up("ann")
@@ -75,10 +113,17 @@ fn set_up_customer(name: Str) -> Customer {
   site = add_site(officer, "{name}'s pier")
   steps = `"steps", "steps": [{"from_m": 1, "loss_db": 8}, {"from_m": 100, "loss_db": 48}]`
   by_steps = permit_json.replace(`"logarithmic", "db_at_1_m": 8, "db_per_tenfold": 20`, steps)
+  by_detour = permit_json.replace(`"fixed"`, `"path_difference", "frequency_hz": 500`)
   expect officer.post("/sites", site_json("{name}'s tower", by_steps)).status() == 201
-  expect officer.put(site, site_json("{name}'s pier", by_steps)).status() == 200
+  for permit in [by_steps[..], by_detour[..], permit_json] {
+    expect officer.put(site, site_json("{name}'s pier", permit)).status() == 200
+  }
 
   (foreman, dismissed) = (hire(officer, site, "{name}fai"), hire(officer, site, "{name}gus"))
+  work = [running("breaker", "09:00", "10:00"), running("generator", "09:00", "12:00")]
+  plan = submit(foreman, site, work, "{name}'s works")
+  expect foreman.put(plan, plan_json(work, "{name}'s digging")).status() == 200
+
   Customer {
     people: [officer, foreman],
     refused: [(foreman, "PUT DELETE /sites/:site"), (foreman, "PUT /sites/:site/foremen/:name")],

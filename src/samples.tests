@@ -4,7 +4,10 @@
 // heard at 45 dB below its power at the flats, and 65 dB below at the school. The hoarding takes
 // 10 dB more from the flats for a machine at x = 200.
 import json
+import ./clock { SiteTime }
+import ./geometry { Point }
 import ./permit { Permit }
+import ./plan { Activity }
 
 pub const permit_json: Str = """
   \{
@@ -40,3 +43,20 @@ pub const permit_json: Str = """
   """
 
 pub fn sample_permit() -> Permit { json.decode<Permit>(permit_json) }
+
+// A time such as "09:00" on 1 March 2027, or such as "02T09:00" on another day of that month.
+pub fn march(time: Str) -> SiteTime {
+  day = if time.contains("T") { "" } else { "01T" }
+  SiteTime.read("2027-03-{day}{time}") else panic("it isn't a time")
+}
+
+// One machine at the origin, in an activity that's named after it.
+pub fn running(machine: Str, start: Str, end: Str) -> Activity {
+  Activity {
+    name: machine,
+    machine,
+    at: Point { x: 0, y: 0, z: 1 },
+    start: march(start),
+    end: march(end),
+  }
+}

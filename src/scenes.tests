@@ -1,6 +1,7 @@
 // Steps that the server's tests share.
 import json
 import server/scenarios { TestClient, anonymous, as_user }
+import ./plan { Activity, Plan }
 import ./samples { permit_json }
 
 pub fn sign_up(name: Str) -> TestClient {
@@ -20,4 +21,13 @@ pub fn hire(officer: TestClient, site: Str, name: Str) -> TestClient {
   foreman = sign_up(name)
   expect officer.put("{site}/foremen/{name}", "").status() == 204
   foreman
+}
+
+pub fn plan_json(activities: [Activity], name: Str = "Works") -> Text {
+  json.encode(Plan { name, activities })
+}
+
+// Returns the new plan's path.
+pub fn submit(foreman: TestClient, site: Str, activities: [Activity], name: Str = "Works") -> Text {
+  "{site}/plans/{foreman.post("{site}/plans", plan_json(activities, name)).text_at("id")}"
 }

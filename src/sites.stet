@@ -1,12 +1,13 @@
 // The routes for sites and their permits.
+import error
 import json { Json }
 import server/http { Created, Reply, Request, Response, SignedIn }
 import server/private_rows { Private }
 import server/verbs { Verbs }
-import ./access
+import ./access { Viewer }
 import ./names { Name }
 import ./permit { Permit }
-import ./state { database, Role, Site, SiteRow }
+import ./state { database, Role, Site, SiteRow, State }
 
 pub fn add_routes(edit router: http.Router<Text>) {
   router.read("GET /sites", list)
@@ -58,11 +59,26 @@ fn create(caller: SignedIn<Text>, request: Request, body: SiteBody) -> Response 
 
 fn update(caller: SignedIn<Text>, request: Request, site: Str, body: SiteBody) -> Response {
   database.write(request, caller, (state, tx) => {
-    access.writer_for(state, tx, site).must_be_officer()
+    viewer = access.writer_for(state, tx, site)
+    viewer.must_be_officer()
+    check_planned_machines(state, viewer, body.permit)
     details = Site { name: body.name, permit: body.permit }
     _ = state.sites.update(site, row => { row.details = Private(site, details) })
     http.json_of(200, reply_for(site, details))
   })
+}
+
+// A plan can't be assessed without the loudness of each of its machines.
+fn check_planned_machines(state: State, viewer: Viewer, permit: Permit) {
+  listed = Set.of(permit.machines.map(machine => machine.name))
+  for row in state.plans.all().under(viewer.site_id()).values() {
+    if viewer.plan(row).activities.any(activity => not listed.has(activity.machine)) {
+      fail error.conflict(
+        "A plan uses a machine that this permit leaves out.",
+        code: "machine_in_use",
+      )
+    }
+  }
 }
 
 fn delete(caller: SignedIn<Text>, request: Request, site: Str) -> Response {

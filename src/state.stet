@@ -2,10 +2,14 @@
 import server/private_rows { Private }
 import server/saved_state { Tx }
 import server/store
+import ./clock { Span }
 import ./permit { Permit }
+import ./plan { Plan }
 
-pub const max_sites = 20     // for each officer
-pub const max_foremen = 100  // for each site
+pub const max_sites = 20           // for each officer
+pub const max_foremen = 100        // for each site
+pub const max_plans = 2_000        // for each site
+pub const max_activities = 20_000  // in all of a site's plans
 
 pub data Site { name: Text, permit: Permit }
 
@@ -29,9 +33,13 @@ pub ForemanIndexes is store.Indexes<(Text, Text), Foreman> {
   fn add_keys(edit self, key: (Text, Text), _foreman: Foreman) { @member.add(key.1) }
 }
 
+// Its key is the site and the plan's id. `size` is the number of activities.
+pub data PlanRow { author: Text, span: Span, size: Size, plan: Private<Frozen<Plan>> }
+
 pub type State {
   pub sites: store.Table<Text, SiteRow, store.InMemory, SiteIndexes> = store.Table(),
   pub foremen: store.Table<(Text, Text), Foreman, store.InMemory, ForemanIndexes> = store.Table(),
+  pub plans: store.Table<(Text, Text), PlanRow> = store.Table(),
 }
 
 pub State is store.Tables
@@ -50,12 +58,15 @@ pub fn State.sites_of(self, member_id: Str) -> List<Text> {
 }
 
 pub fn State.remove_site(edit self, site_id: Str) {
-  State { sites: _, foremen: _ } = self  // A new table won't compile until it's listed here.
+  // A new table won't compile until it's listed here.
+  State { sites: _, foremen: _, plans: _ } = self
   @sites.remove(site_id)
   _ = @foremen.remove_range(:under(site_id))
+  _ = @plans.remove_range(:under(site_id))
 }
 
-// An officer's sites go with their account. The library calls this as that member.
+// An officer's sites go with their account. A foreman's plans stay with the site. The library calls
+// this as that member.
 pub fn State.remove_member(edit self, edit tx: Tx, _member_id: Str) {
   for site_id in @sites.all_with_key(it => it.officer, tx.user_id).keys() { @remove_site(site_id) }
   for key in @foremen.all_with_key(it => it.member, tx.user_id).keys() { @foremen.remove(key) }
@@ -65,7 +76,7 @@ pub State is saved_state.Stored {
   keeps_members = true
 
   fn rules(before: State, after: State, edit tx: Tx) {
-    State { sites, foremen } = after  // A new table won't compile until it's listed here.
+    State { sites, foremen, plans } = after  // A new table won't compile until it's listed here.
 
     by_officer = sites.all_old_rows(before.sites, site => site.officer == tx.user_id)
       and sites.all_new_values(before.sites, site => site.officer, id => id == tx.user_id)
@@ -76,6 +87,17 @@ pub State is saved_state.Stored {
     })
 
     tx.guard_rule("only the officer changes who's a foreman, unless one leaves", hired_by_officer)
+
+    by_author = plans.all_changes(before.plans, ((site_id, _), was, now) => {
+      match before.role(tx.user_id, site_id) {
+        some(:officer) => true
+        some(:foreman) => (was?.author else tx.user_id) == tx.user_id
+          and (now?.author else tx.user_id) == tx.user_id
+        none => false
+      }
+    })
+
+    tx.guard_rule("only its author or the officer changes a plan", by_author)
 
     few_foremen = foremen.all_changes(
       before.foremen,

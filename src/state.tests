@@ -1,12 +1,13 @@
 // These tests break each rule in `State.rules` on purpose, since the routes never do.
-import ./samples { sample_permit }
+import ./samples { running, sample_permit }
 
 // Whether the rules let `user_id` make this edit, when Ann is the officer of the site "pier", and
-// Fai is its foreman.
+// Fai is its foreman. Each of them has a plan, whose id is their name.
 fn is_allowed(user_id: Str, make_edit: fn(edit State)) -> Bool {
   var before = State {}
   put_site(edit before, "pier", "ann")
   before.foremen.put(("pier", "fai"), Foreman {})
+  for author in ["ann", "fai"] { put_plan(edit before, author, author) }
   var after = copy before, tx = saved_state.fake_tx(user_id, Moment.epoch())
   make_edit(edit after)
   saved_state.run_rules(before, after, edit tx)
@@ -16,6 +17,20 @@ fn is_allowed(user_id: Str, make_edit: fn(edit State)) -> Bool {
 fn put_site(edit state: State, id: Str, officer: Str) {
   details = Site { name: "Pier", permit: sample_permit() }
   state.sites.put(id, SiteRow { officer, details: Private(id, details) })
+}
+
+fn put_plan(edit state: State, id: Str, author: Str) {
+  activity = running("saw", "09:00", "10:00")
+  plan = Private("pier", Frozen.of(Plan { name: "Works", activities: [activity] }))
+  state.plans.put(("pier", id), PlanRow { author, span: activity.span(), size: 1, plan })
+}
+
+test "only its author or the officer changes a plan" {
+  expect is_allowed(each("ann", "fai"), state => state.plans.remove(("pier", "fai")))
+  expect not is_allowed(each("bo", "fai"), state => state.plans.remove(("pier", "ann")))
+  expect is_allowed("fai", state => put_plan(edit state, "new", "fai"))
+  expect not is_allowed("fai", state => put_plan(edit state, "new", "ann"))
+  expect not is_allowed("bo", state => put_plan(edit state, "new", "bo"))
 }
 
 test "only its officer changes a site" {
@@ -52,7 +67,9 @@ test "an officer's sites go with their account, and nobody else's do" {
     state.foremen.put(key, Foreman {})
   }
 
+  put_plan(edit state, "first", "fai")
   state.remove_member(edit tx, "ann")
+  expect state.plans.size() == 0
   expect state.foremen.all().keys() == [("tower", "fai")]
   expect state.sites.all().keys() == ["tower"]
 }

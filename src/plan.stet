@@ -1,0 +1,48 @@
+// What a foreman submits: which machines will run where and when.
+import json { Json }
+import ./clock { SiteTime, Span }
+import ./geometry { Point }
+import ./names { Name, are_distinct }
+
+pub const max_minutes = 31 * clock.minutes_per_day
+
+pub type Count = Int where 1 <= it <= 100
+
+// `count` machines of one model, running in one place from `start` until just before `end`.
+pub data Activity is Json {
+  name: Name,
+  machine: Name,
+  count: Count = 1,
+  at: Point,
+  start: SiteTime,
+  end: SiteTime,
+} where start.minute < end.minute, "must end after it starts"
+
+pub fn Activity.span(self) -> Span { Span { start: @start.minute, end: @end.minute } }
+
+pub type Activities = List<Activity>
+  where 1 <= it.size <= 500
+      and are_distinct(it.map(activity => activity.name))
+      and span_of(it).minutes() <= max_minutes,
+    "must have 1 to 500 activities, with different names, within 31 days"
+
+pub data Plan is Json { name: Name, activities: Activities }
+
+// From the first start to the last end.
+pub fn span_of(activities: [Activity]) -> Span {
+  require not activities.is_empty()
+
+  claim every activity in activities {
+    result.start <= activity.start.minute and activity.end.minute <= result.end
+  }
+
+  var span = activities[0].span()
+  for activity in activities {
+    span = Span {
+      start: min(span.start, activity.start.minute),
+      end: max(span.end, activity.end.minute),
+    }
+  }
+
+  span
+}

@@ -1,0 +1,124 @@
+// The routes that store a site's plans.
+import error
+import json { Json }
+import server/http { Created, Reply, Request, Response, SignedIn }
+import server/members { Members }
+import server/private_rows { Private }
+import server/verbs { Verbs }
+import ./access { Viewer }
+import ./clock { SiteTime }
+import ./permit { Permit }
+import ./plan { Activity, Plan }
+import ./state { database, PlanRow, State, max_activities, max_plans }
+
+pub fn add_routes(edit router: http.Router<Text>) {
+  router.read("GET /sites/:site/plans", list)
+  router.read("GET /sites/:site/plans/:id", show)
+  router.write("DELETE /sites/:site/plans/:id", delete)
+
+  router.with(http.Options { max_body: 2_000_000 }, group => {
+    group.write("POST /sites/:site/plans", create)
+    group.write("PUT /sites/:site/plans/:id", update)
+  })
+}
+
+// A list leaves out `activities`, and `author` is left out once that account has been deleted.
+data PlanReply is Json {
+  id: Text,
+  name: Text,
+  author: Text?,
+  start: SiteTime,
+  end: SiteTime,
+  activities: List<Activity>? = none,
+}
+
+fn summary(viewer: Viewer, people: Members, id: Str, row: PlanRow) -> PlanReply {
+  PlanReply {
+    id,
+    name: viewer.plan(row).name,
+    author: people.get(row.author)?.name,
+    start: SiteTime { minute: row.span.start },
+    end: SiteTime { minute: row.span.end },
+  }
+}
+
+fn in_full(viewer: Viewer, people: Members, id: Str, row: PlanRow) -> PlanReply {
+  PlanReply { ..summary(viewer, people, id, row), activities: viewer.plan(row).activities }
+}
+
+type PageSize = Int where 1 <= it <= 200
+data Wanted is http.Query { from: Text = "", limit: PageSize = 50 }
+data PlanList is Json { plans: List<PlanReply>, next: Text? }
+
+// Newest first.
+fn list(caller: SignedIn<Text>, request: Request, site: Str, wanted: Wanted) -> PlanList {
+  people = database.members()
+  database.read(request, state => {
+    viewer = access.viewer_for(state, caller, site)
+    rows = state.plans.all().under(viewer.site_id()).reversed()
+    page = rows.page(wanted.from, wanted.limit, ((_, id), row) => summary(viewer, people, id, row))
+    PlanList { plans: page.items, next: page.next }
+  })
+}
+
+fn show(caller: SignedIn<Text>, request: Request, site: Str, id: Str) -> PlanReply {
+  people = database.members()
+  database.read(request, state => {
+    viewer = access.viewer_for(state, caller, site)
+    in_full(viewer, people, id, viewer.plan_row(state, id))
+  })
+}
+
+fn create(caller: SignedIn<Text>, request: Request, site: Str, body: Plan) -> Response {
+  database.write(request, caller, (state, tx) => {
+    viewer = access.writer_for(state, tx, site)
+    id = tx.new_id()
+    row = save(edit state, viewer, id, tx.user_id, body)
+    Created(in_full(viewer, tx.members, id, row)).respond()
+  })
+}
+
+fn update(caller: SignedIn<Text>, request: Request, site: Str, id: Str, body: Plan) -> Response {
+  database.write(request, caller, (state, tx) => {
+    viewer = access.writer_for(state, tx, site)
+    author = viewer.plan_row_to_change(state, id).author
+    row = save(edit state, viewer, id, author, body)
+    http.json_of(200, in_full(viewer, tx.members, id, row))
+  })
+}
+
+fn delete(caller: SignedIn<Text>, request: Request, site: Str, id: Str) -> Response {
+  database.write(request, caller, (state, tx) => {
+    viewer = access.writer_for(state, tx, site)
+    _ = viewer.plan_row_to_change(state, id)
+    state.plans.remove(viewer.key(id))
+    http.empty(204)
+  })
+}
+
+fn save(edit state: State, viewer: Viewer, id: Str, author: Str, body: Plan) -> PlanRow {
+  permit = viewer.site(state).permit
+  for index, activity in body.activities {
+    check_machine(permit, activity.machine, "activities[{index}].machine")
+  }
+
+  row = PlanRow {
+    author,
+    span: plan.span_of(body.activities),
+    size: body.activities.size,
+    plan: Private(viewer.site_id(), Frozen.of(body)),
+  }
+
+  state.plans.put(viewer.key(id), row)
+  sizes = state.plans.all().under(viewer.site_id()).values().map(stored => stored.size)
+  if sizes.size > max_plans or sizes.sum() > max_activities {
+    fail error.conflict("The site has too many plans. Delete some old ones.", code: "site_full")
+  }
+
+  row
+}
+
+// Fails with 400, which blames `field`, unless the permit has this machine.
+pub fn check_machine(permit: Permit, machine: Str, field: Str) {
+  _ = error.check_field(field, permit.machine(machine), "isn't one of the permit's machines")
+}
