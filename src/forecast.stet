@@ -1,0 +1,131 @@
+// Predicts the noise of some work at a permit's neighbors.
+import ./clock { Span, minutes_per_day }
+import ./formulas { SoundPath, SoundPower }
+import ./geometry { Point }
+import ./permit { Neighbor, Permit }
+import ./plan { Activity, Count }
+import ./sound { Energy }
+import ./timeline { Period, Source, any_is_on, energy_at }
+
+// An activity, with its machine's loudness. `plan` is the id of the plan that it's from.
+pub data Run { plan: Text, activity: Activity, power: SoundPower }
+
+// The caller has made sure that the permit has each of these machines.
+pub fn runs_of(permit: Permit, plan: Str, activities: [Activity]) -> List<Run> {
+  activities.map(activity => {
+    machine = permit.machine(activity.machine) else panic("the permit has every planned machine")
+    Run { plan, activity, power: machine.sound_power_db }
+  })
+}
+
+pub fn path_to(permit: Permit, neighbor: Neighbor, from: Point) -> SoundPath {
+  permit.formulas.path(permit.barriers, from, neighbor.at)
+}
+
+pub fn energy_heard(path: SoundPath, power: SoundPower, count: Count) -> Energy {
+  claim result > 0
+
+  sound.energy_of(path.level(power)) * count
+}
+
+// How each of these runs is heard at a neighbor.
+pub fn sources(permit: Permit, neighbor: Neighbor, runs: [Run]) -> List<Source> {
+  claim result.size == runs.size
+  claim every at in 0..runs.size {
+    activity = runs[at].activity
+    result[at].span.start == activity.start.minute
+      and result[at].span.end == activity.end.minute
+      and result[at].energy
+        == energy_heard(path_to(permit, neighbor, activity.at), runs[at].power, activity.count)
+  }
+
+  runs.map(run => Source {
+    span: run.activity.span(),
+    energy: energy_heard(path_to(permit, neighbor, run.activity.at), run.power, run.activity.count),
+  })
+}
+
+// `more` is `runs` with another put in anywhere. With `sound.more_energy_is_never_quieter`, this
+// says that adding a machine never lowers a predicted level.
+pub proof fn adding_a_machine_adds_energy(
+  permit: Permit,
+  neighbor: Neighbor,
+  runs: [Run],
+  more: [Run],
+  added: Size,
+  minute: Int,
+) {
+  require added < more.size and runs == more.without(added)
+
+  claim if sources(permit, neighbor, runs) returns before {
+    if sources(permit, neighbor, more) returns after {
+      energy_at(before, minute) <= energy_at(after, minute)
+    }
+  } by {
+    one_more_source(sources(permit, neighbor, runs), sources(permit, neighbor, more), added, minute)
+  }
+}
+
+proof fn one_more_source(before: [Source], after: [Source], added: Size, minute: Int) {
+  claim if added < after.size and before == after.without(added) {
+    energy_at(before, minute) <= energy_at(after, minute)
+  }
+}
+
+// The work to be judged, which is `own`, and the work that's already booked around it.
+pub data Job { permit: Permit, own: List<Run>, booked: List<Run> }
+
+// From the first start of the job's own work to its last end, or none if it has none.
+pub fn Job.span(self) -> Span? {
+  claim every run in @own {
+    result is some(span)
+      and span.start <= run.activity.start.minute
+      and run.activity.end.minute <= span.end
+  }
+
+  if @own.is_empty() { return none }
+  plan.span_of(@own.map(run => run.activity))
+}
+
+// What it means to pass, for one neighbor: whenever any of the job's own work is running, the
+// energy of all that's running is no more than that of the limit in force.
+pub spec fn is_within_limits(neighbor: Neighbor, own: [Source], booked: [Source]) -> Bool {
+  every minute: clock.Minute {
+    if any_is_on(own, minute) {
+      energy_at(own, minute) + energy_at(booked, minute)
+        <= sound.energy_of(neighbor.limit_at(minute % minutes_per_day))
+    }
+  }
+}
+
+// What one neighbor hears. `own` and `booked` are in the order of the job's runs.
+pub data Forecast { own: List<Source>, booked: List<Source>, periods: List<Period>, passes: Bool }
+
+pub fn Job.forecast(self, neighbor: Neighbor) -> Forecast {
+  claim result.passes == is_within_limits(
+    neighbor,
+    sources(@permit, neighbor, @own),
+    sources(@permit, neighbor, @booked),
+  )
+
+  (own, booked) = (sources(@permit, neighbor, @own), sources(@permit, neighbor, @booked))
+  periods = match @span() {
+    some(span) => timeline.periods(neighbor, own, booked, span)
+    none => List<Period>()
+  }
+
+  passes = periods.all(period => period.is_within_limit())
+  Forecast { own, booked, periods, passes }
+}
+
+pub fn Job.passes(self) -> Bool {
+  claim result == every neighbor in @permit.neighbors {
+    is_within_limits(
+      neighbor,
+      sources(@permit, neighbor, @own),
+      sources(@permit, neighbor, @booked),
+    )
+  }
+
+  @permit.neighbors.all(neighbor => @forecast(neighbor).passes)
+}
