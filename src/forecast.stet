@@ -75,6 +75,11 @@ proof fn one_more_source(before: [Source], after: [Source], added: Size, minute:
 // The work to be judged, which is `own`, and the work that's already booked around it.
 pub data Job { permit: Permit, own: List<Run>, booked: List<Run> }
 
+// The job's own runs are counted first, and then the booked ones.
+pub fn Job.run(self, at: Size) -> read Run {
+  if at < @own.size { @own[at] } else { @booked[at - @own.size] }
+}
+
 // From the first start of the job's own work to its last end, or none if it has none.
 pub fn Job.span(self) -> Span? {
   claim every run in @own {
@@ -100,6 +105,11 @@ pub spec fn is_within_limits(neighbor: Neighbor, own: [Source], booked: [Source]
 
 // What one neighbor hears. `own` and `booked` are in the order of the job's runs.
 pub data Forecast { own: List<Source>, booked: List<Source>, periods: List<Period>, passes: Bool }
+
+// The source for `Job.run(at)`.
+pub fn Forecast.source(self, at: Size) -> Source {
+  if at < @own.size { @own[at] } else { @booked[at - @own.size] }
+}
 
 pub fn Job.forecast(self, neighbor: Neighbor) -> Forecast {
   claim result.passes == is_within_limits(

@@ -1,13 +1,6 @@
-import ./samples { running, sample_permit }
+import ./samples { running, sample_job }
 
-fn passes(own: [Activity], booked: [Activity] = []) -> Bool {
-  permit = sample_permit()
-  Job {
-    own: runs_of(permit, "own", own),
-    booked: runs_of(permit, "other", booked),
-    permit,
-  }.passes()
-}
+fn passes(own: [Activity], booked: [Activity] = []) -> Bool { sample_job(own, booked).passes() }
 
 test "a level that equals the limit passes, and one minute over it fails" {
   expect passes([running("generator", "07:00", "23:00")])  // 65 dB, as in the evening's limit

@@ -14,6 +14,7 @@ import ./access
 import ./accounts
 import ./foremen
 import ./plans
+import ./predictions
 import ./sites
 import ./state { database }
 
@@ -26,6 +27,7 @@ fn add_routes(edit router: http.Router<Text>) {
   sites.add_routes(edit router)
   foremen.add_routes(edit router)
   plans.add_routes(edit router)
+  predictions.add_routes(edit router)
   router.health("/healthz", () => true)
 }
 

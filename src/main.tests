@@ -3,6 +3,7 @@ import server/access_test { Customer }
 import server/request_search
 import server/scenarios { TestClient, anonymous, as_user, day, kill, start, wait }
 import server/two_worlds
+import ./plan { Activity }
 import ./samples { permit_json, running }
 import ./scenes { add_site, hire, plan_json, sign_up, site_json, submit }
 
@@ -98,6 +99,23 @@ test "a plan that can't be assessed is refused" with scenarios {
   })
 }
 
+test "a plan is assessed by the permit as it is now" with scenarios {
+  with_server(() => {
+    ann = sign_up("ann")
+    site = add_site(ann)
+    plan = submit(ann, site, [running("saw", "18:00", "20:00")])
+    report = ann.get("{plan}/assessment")
+    expect report.json_at("passes") == "false"
+    expect report.text_at("neighbors.0.failures.0.start") == "2027-03-01T19:00"
+    expect report.json_at("neighbors.0.failures.0.margin_db") == "-8.00"
+    expect ann.get("{plan}/timeline?neighbor=Flats").int_at("periods.size") == 2
+    expect ann.get("{plan}/timeline?neighbor=Zoo").status() == 400
+
+    expect ann.put(site, site_json("Pier", permit_json.replace("19:00", "20:00"))).status() == 200
+    expect ann.get("{plan}/assessment").json_at("passes") == "true"
+  })
+}
+
 test "an old session needs the password to delete the account" with scenarios {
   with_server(() => {
     ann = sign_up("ann")
@@ -115,14 +133,17 @@ fn set_up_customer(name: Str) -> Customer {
   by_steps = permit_json.replace(`"logarithmic", "db_at_1_m": 8, "db_per_tenfold": 20`, steps)
   by_detour = permit_json.replace(`"fixed"`, `"path_difference", "frequency_hz": 500`)
   expect officer.post("/sites", site_json("{name}'s tower", by_steps)).status() == 201
-  for permit in [by_steps[..], by_detour[..], permit_json] {
+  by_both = by_steps.replace(`"fixed"`, `"path_difference", "frequency_hz": 500`)
+  for permit in [by_both[..], by_steps[..], by_detour[..], permit_json] {
     expect officer.put(site, site_json("{name}'s pier", permit)).status() == 200
   }
 
   (foreman, dismissed) = (hire(officer, site, "{name}fai"), hire(officer, site, "{name}gus"))
-  work = [running("breaker", "09:00", "10:00"), running("generator", "09:00", "12:00")]
+  digging = Activity { ..running("breaker", "09:00", "10:00"), name: "{name}'s trench" }
+  work = [digging, running("generator", "09:00", "12:00")]
   plan = submit(foreman, site, work, "{name}'s works")
   expect foreman.put(plan, plan_json(work, "{name}'s digging")).status() == 200
+  expect foreman.get("{plan}/timeline?neighbor=Flats").status() == 200
 
   Customer {
     people: [officer, foreman],
@@ -147,13 +168,25 @@ test "no sequence of requests breaks a rule" (seed: request_search.Seed) with sc
   request_search.run(with_server, seed, set_up_customer)
 }
 
+// The next test tries every word and number of its scene in every input, so this has few of them.
+const small_permit: Str = `{"neighbors": [{"name": "saw", "at": {"x": 0, "y": 0, "z": 0},`
+  + `"limits": [{"from": "07:00", "limit_db": 1}]}],`
+  + `"machines": [{"name": "saw", "kind": "saw", "sound_power_db": 1}],`
+  + `"formulas": {"distance": {"type": "steps", "steps": []}, "screening": {"type": "fixed"},`
+  + `"facade_db": 0}}`
+
 test "nobody else can tell that Ann has a site" with scenarios {
+  set_time_limit(5m)
   two_worlds.run(with_server, worlds => {
-    (ann, bo) = (sign_up("ann"), set_up_customer("bo").people[0])
+    (ann, bo) = (sign_up("ann"), sign_up("bo"))
+    site = bo.post("/sites", site_json("Tower", small_permit)).text_at("id")
+    work = [running("saw", "09:00", "10:00")]
+    expect bo.put(submit(bo, "/sites/{site}", work), plan_json(work)).status() == 200
+    expect bo.put("/sites/{site}", site_json("Tower", small_permit)).status() == 200
     _ = worlds.secretly(
       owner: ann,
       outsiders: [bo, anonymous()],
-      () => ann.post("/sites", site_json("Pier")),
+      () => ann.post("/sites", site_json("Pier", small_permit)),
     )
   })
 }

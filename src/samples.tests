@@ -5,6 +5,7 @@
 // 10 dB more from the flats for a machine at x = 200.
 import json
 import ./clock { SiteTime }
+import ./forecast { Job, runs_of }
 import ./geometry { Point }
 import ./permit { Permit }
 import ./plan { Activity }
@@ -59,4 +60,9 @@ pub fn running(machine: Str, start: Str, end: Str) -> Activity {
     start: march(start),
     end: march(end),
   }
+}
+
+pub fn sample_job(own: [Activity], booked: [Activity] = []) -> Job {
+  permit = sample_permit()
+  Job { own: runs_of(permit, "own", own), booked: runs_of(permit, "other", booked), permit }
 }

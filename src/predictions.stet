@@ -1,0 +1,38 @@
+// The routes that predict noise, and save nothing.
+import error
+import json { Json }
+import server/http { Request, SignedIn }
+import server/verbs { Verbs }
+import ./access
+import ./assessment { Assessment, PeriodReport }
+import ./jobs
+import ./state { database }
+
+pub fn add_routes(edit router: http.Router<Text>) {
+  router.read("GET /sites/:site/plans/:id/assessment", assess)
+  router.read("GET /sites/:site/plans/:id/timeline", show_timeline)
+}
+
+fn assess(caller: SignedIn<Text>, request: Request, site: Str, id: Str) -> Assessment {
+  database.read(request, state => {
+    assessment.assess(jobs.for_plan(state, access.viewer_for(state, caller, site), id))
+  })
+}
+
+data WhichNeighbor is http.Query { neighbor: Text }
+data Timeline is Json { periods: List<PeriodReport> }
+
+fn show_timeline(
+  caller: SignedIn<Text>,
+  request: Request,
+  site: Str,
+  id: Str,
+  which: WhichNeighbor,
+) -> Timeline {
+  database.read(request, state => {
+    job = jobs.for_plan(state, access.viewer_for(state, caller, site), id)
+    named = job.permit.neighbors.find_where(neighbor => neighbor.name == which.neighbor)
+    at = error.check_field("neighbor", named, "isn't one of the permit's neighbors")
+    Timeline { periods: assessment.timeline_at(job, job.permit.neighbors[at]) }
+  })
+}
