@@ -12,6 +12,7 @@ import server/private_rows
 import server/saved_state
 import ./access
 import ./accounts
+import ./bookings
 import ./foremen
 import ./plans
 import ./predictions
@@ -28,6 +29,7 @@ fn add_routes(edit router: http.Router<Text>) {
   foremen.add_routes(edit router)
   plans.add_routes(edit router)
   predictions.add_routes(edit router)
+  bookings.add_routes(edit router)
   router.health("/healthz", () => true)
 }
 

@@ -145,6 +145,9 @@ fn set_up_customer(name: Str) -> Customer {
   expect foreman.put(plan, plan_json(work, "{name}'s digging")).status() == 200
   expect foreman.get("{plan}/timeline?neighbor=Flats").status() == 200
 
+  quiet = submit(foreman, site, [running("generator", "09:00", "12:00")], "{name}'s power")
+  expect foreman.post("{quiet}/booking", "").status() == 200
+
   Customer {
     people: [officer, foreman],
     refused: [(foreman, "PUT DELETE /sites/:site"), (foreman, "PUT /sites/:site/foremen/:name")],

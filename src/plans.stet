@@ -9,7 +9,7 @@ import ./access { Viewer }
 import ./clock { SiteTime }
 import ./permit { Permit }
 import ./plan { Activity, Plan }
-import ./state { database, PlanRow, State, max_activities, max_plans }
+import ./state { database, PlanRow, Site, State, Status, max_activities, max_plans }
 
 pub fn add_routes(edit router: http.Router<Text>) {
   router.read("GET /sites/:site/plans", list)
@@ -23,27 +23,33 @@ pub fn add_routes(edit router: http.Router<Text>) {
 }
 
 // A list leaves out `activities`, and `author` is left out once that account has been deleted.
-data PlanReply is Json {
+pub data PlanReply is Json {
   id: Text,
   name: Text,
+  status: Status,
   author: Text?,
   start: SiteTime,
   end: SiteTime,
   activities: List<Activity>? = none,
 }
 
-fn summary(viewer: Viewer, people: Members, id: Str, row: PlanRow) -> PlanReply {
+fn summary(viewer: Viewer, site: Site, people: Members, id: Str, row: PlanRow) -> PlanReply {
   PlanReply {
     id,
     name: viewer.plan(row).name,
+    status: row.status(site),
     author: people.get(row.author)?.name,
     start: SiteTime { minute: row.span.start },
     end: SiteTime { minute: row.span.end },
   }
 }
 
-fn in_full(viewer: Viewer, people: Members, id: Str, row: PlanRow) -> PlanReply {
-  PlanReply { ..summary(viewer, people, id, row), activities: viewer.plan(row).activities }
+pub fn in_full(state: State, viewer: Viewer, people: Members, id: Str) -> PlanReply {
+  row = viewer.plan_row(state, id)
+  PlanReply {
+    ..summary(viewer, viewer.site(state), people, id, row),
+    activities: viewer.plan(row).activities,
+  }
 }
 
 type PageSize = Int where 1 <= it <= 200
@@ -55,8 +61,13 @@ fn list(caller: SignedIn<Text>, request: Request, site: Str, wanted: Wanted) -> 
   people = database.members()
   database.read(request, state => {
     viewer = access.viewer_for(state, caller, site)
+    details = viewer.site(state)
     rows = state.plans.all().under(viewer.site_id()).reversed()
-    page = rows.page(wanted.from, wanted.limit, ((_, id), row) => summary(viewer, people, id, row))
+    page = rows.page(
+      wanted.from,
+      wanted.limit,
+      ((_, id), row) => summary(viewer, details, people, id, row),
+    )
     PlanList { plans: page.items, next: page.next }
   })
 }
@@ -64,8 +75,7 @@ fn list(caller: SignedIn<Text>, request: Request, site: Str, wanted: Wanted) -> 
 fn show(caller: SignedIn<Text>, request: Request, site: Str, id: Str) -> PlanReply {
   people = database.members()
   database.read(request, state => {
-    viewer = access.viewer_for(state, caller, site)
-    in_full(viewer, people, id, viewer.plan_row(state, id))
+    in_full(state, access.viewer_for(state, caller, site), people, id)
   })
 }
 
@@ -73,17 +83,21 @@ fn create(caller: SignedIn<Text>, request: Request, site: Str, body: Plan) -> Re
   database.write(request, caller, (state, tx) => {
     viewer = access.writer_for(state, tx, site)
     id = tx.new_id()
-    row = save(edit state, viewer, id, tx.user_id, body)
-    Created(in_full(viewer, tx.members, id, row)).respond()
+    save(edit state, viewer, id, tx.user_id, body)
+    Created(in_full(state, viewer, tx.members, id)).respond()
   })
 }
 
 fn update(caller: SignedIn<Text>, request: Request, site: Str, id: Str, body: Plan) -> Response {
   database.write(request, caller, (state, tx) => {
     viewer = access.writer_for(state, tx, site)
-    author = viewer.plan_row_to_change(state, id).author
-    row = save(edit state, viewer, id, author, body)
-    http.json_of(200, in_full(viewer, tx.members, id, row))
+    row = viewer.plan_row_to_change(state, id)
+    if row.booked_under is not none {
+      fail error.conflict("Cancel its booking first.", code: "plan_booked")
+    }
+
+    save(edit state, viewer, id, row.author, body)
+    http.json_of(200, in_full(state, viewer, tx.members, id))
   })
 }
 
@@ -96,7 +110,7 @@ fn delete(caller: SignedIn<Text>, request: Request, site: Str, id: Str) -> Respo
   })
 }
 
-fn save(edit state: State, viewer: Viewer, id: Str, author: Str, body: Plan) -> PlanRow {
+fn save(edit state: State, viewer: Viewer, id: Str, author: Str, body: Plan) {
   permit = viewer.site(state).permit
   for index, activity in body.activities {
     check_machine(permit, activity.machine, "activities[{index}].machine")
@@ -114,8 +128,6 @@ fn save(edit state: State, viewer: Viewer, id: Str, author: Str, body: Plan) -> 
   if sizes.size > max_plans or sizes.sum() > max_activities {
     fail error.conflict("The site has too many plans. Delete some old ones.", code: "site_full")
   }
-
-  row
 }
 
 // Fails with 400, which blames `field`, unless the permit has this machine.

@@ -62,7 +62,9 @@ fn update(caller: SignedIn<Text>, request: Request, site: Str, body: SiteBody) -
     viewer = access.writer_for(state, tx, site)
     viewer.must_be_officer()
     check_planned_machines(state, viewer, body.permit)
-    details = Site { name: body.name, permit: body.permit }
+    current = viewer.site(state)
+    revision = if body.permit == current.permit { current.revision } else { current.revision + 1 }
+    details = Site { name: body.name, permit: body.permit, revision }
     _ = state.sites.update(site, row => { row.details = Private(site, details) })
     http.json_of(200, reply_for(site, details))
   })

@@ -11,7 +11,8 @@ pub const max_foremen = 100        // for each site
 pub const max_plans = 2_000        // for each site
 pub const max_activities = 20_000  // in all of a site's plans
 
-pub data Site { name: Text, permit: Permit }
+// `revision` goes up whenever the permit changes.
+pub data Site { name: Text, permit: Permit, revision: Int = 1 }
 
 // The site's id owns `details`, so they can only be read through access.stet.
 pub data SiteRow { officer: Text, details: Private<Site> }
@@ -33,8 +34,22 @@ pub ForemanIndexes is store.Indexes<(Text, Text), Foreman> {
   fn add_keys(edit self, key: (Text, Text), _foreman: Foreman) { @member.add(key.1) }
 }
 
-// Its key is the site and the plan's id. `size` is the number of activities.
-pub data PlanRow { author: Text, span: Span, size: Size, plan: Private<Frozen<Plan>> }
+// Its key is the site and the plan's id. `size` is the number of activities. `booked_under` is the
+// revision of the permit that it passed when it was booked, or none for a draft.
+pub data PlanRow {
+  author: Text,
+  span: Span,
+  size: Size,
+  plan: Private<Frozen<Plan>>,
+  booked_under: Int? = none,
+}
+
+pub type Status = draft | booked | needs_recheck
+
+pub fn PlanRow.status(self, site: Site) -> Status {
+  revision = @booked_under else return :draft
+  if revision == site.revision { :booked } else { :needs_recheck }
+}
 
 pub type State {
   pub sites: store.Table<Text, SiteRow, store.InMemory, SiteIndexes> = store.Table(),
@@ -98,6 +113,12 @@ pub State is saved_state.Stored {
     })
 
     tx.guard_rule("only its author or the officer changes a plan", by_author)
+
+    booked_as_stored = plans.all_changes(before.plans, (_, was, now) => {
+      now?.booked_under is none or now?.plan == was?.plan
+    })
+
+    tx.guard_rule("a booked plan is the one that was checked", booked_as_stored)
 
     few_foremen = foremen.all_changes(
       before.foremen,

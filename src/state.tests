@@ -33,6 +33,16 @@ test "only its author or the officer changes a plan" {
   expect not is_allowed("bo", state => put_plan(edit state, "new", "bo"))
 }
 
+test "a booked plan is the one that was checked" {
+  expect is_allowed("fai", state => _ =
+    state.plans.update(("pier", "fai"), row => { row.booked_under = 1 }))
+  louder = Frozen.of(Plan { name: "Works", activities: [running("breaker", "09:00", "10:00")] })
+  expect not is_allowed("fai", state => _ = state.plans.update(("pier", "fai"), row => {
+    row.booked_under = 1
+    row.plan = Private("pier", louder)
+  }))
+}
+
 test "only its officer changes a site" {
   expect is_allowed("ann", state => state.sites.remove("pier"))
   expect not is_allowed("bo", state => state.sites.remove("pier"))

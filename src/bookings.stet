@@ -1,0 +1,63 @@
+// Booking a plan, which gives it a share of the site's noise budget.
+import error
+import server/http { Request, Response, SignedIn }
+import server/verbs { Verbs }
+import ./access { Viewer }
+import ./forecast { Job }
+import ./jobs
+import ./plans
+import ./state { database, State }
+
+pub fn add_routes(edit router: http.Router<Text>) {
+  router.write("POST /sites/:site/plans/:id/booking", book)
+  router.write("DELETE /sites/:site/plans/:id/booking", cancel)
+}
+
+// A verdict that was worked out ahead of a change, so that other writers needn't wait for it.
+type Verdict { job: Job, passes: Bool }
+  claim @passes == @job.passes()
+
+fn Verdict.new(take job: Job) -> Verdict { Verdict { passes: job.passes(), job } }
+
+// The site may have changed since, and then the job is judged again.
+fn Verdict.on(self, job: Job) -> Bool {
+  claim result == job.passes()
+
+  if job == @job { @passes } else { job.passes() }
+}
+
+fn book(caller: SignedIn<Text>, request: Request, site: Str, id: Str) -> Response {
+  earlier = database.read(request, state => {
+    viewer = access.viewer_for(state, caller, site)
+    _ = viewer.plan_row_to_change(state, id)
+    Frozen.of(Verdict(jobs.for_plan(state, viewer, id)))
+  })
+
+  database.write(request, caller, (state, tx) => {
+    viewer = access.writer_for(state, tx, site)
+    book_if_it_passes(edit state, viewer, id, earlier)
+    http.json_of(200, plans.in_full(state, viewer, tx.members, id))
+  })
+}
+
+fn book_if_it_passes(edit state: State, viewer: Viewer, id: Str, earlier: Verdict) {
+  claim if succeeds { jobs.for_plan(old state, viewer, id).passes() }
+
+  var row = viewer.plan_row_to_change(state, id)
+  if not earlier.on(jobs.for_plan(state, viewer, id)) {
+    fail error.conflict("The plan is over a limit. See its assessment.", code: "over_limit")
+  }
+
+  row.booked_under = viewer.site(state).revision
+  state.plans.put(viewer.key(id), row)
+}
+
+fn cancel(caller: SignedIn<Text>, request: Request, site: Str, id: Str) -> Response {
+  database.write(request, caller, (state, tx) => {
+    viewer = access.writer_for(state, tx, site)
+    var row = viewer.plan_row_to_change(state, id)
+    row.booked_under = none
+    state.plans.put(viewer.key(id), row)
+    http.empty(204)
+  })
+}
