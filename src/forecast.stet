@@ -10,12 +10,14 @@ import ./timeline { Period, Source, any_is_on, energy_at }
 // An activity, with its machine's loudness. `plan` is the id of the plan that it's from.
 pub data Run { plan: Text, activity: Activity, power: SoundPower }
 
-// The caller has made sure that the permit has each of these machines.
+// The caller has made sure that the permit has this machine.
+pub fn run_of(permit: Permit, plan: Str, activity: Activity) -> Run {
+  machine = permit.machine(activity.machine) else panic("the permit has every planned machine")
+  Run { plan, activity, power: machine.sound_power_db }
+}
+
 pub fn runs_of(permit: Permit, plan: Str, activities: [Activity]) -> List<Run> {
-  activities.map(activity => {
-    machine = permit.machine(activity.machine) else panic("the permit has every planned machine")
-    Run { plan, activity, power: machine.sound_power_db }
-  })
+  activities.map(activity => run_of(permit, plan, activity))
 }
 
 pub fn path_to(permit: Permit, neighbor: Neighbor, from: Point) -> SoundPath {

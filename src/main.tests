@@ -116,6 +116,23 @@ test "a plan is assessed by the permit as it is now" with scenarios {
   })
 }
 
+test "a trial tests changes without saving them" with scenarios {
+  with_server(() => {
+    ann = sign_up("ann")
+    plan = submit(ann, add_site(ann), [running("breaker", "09:00", "10:00")])
+    quieter = `{"changes": [{"activity": "breaker", "machine": "crusher"}]}`
+    expect ann.post("{plan}/trial", quieter).json_at("neighbors.0.loudest_db") == "60.00"
+    off = `{"changes": [{"activity": "breaker", "count": 0}]}`
+    expect ann.post("{plan}/trial", off).json_at("passes") == "true"
+    expect ann.get("{plan}/assessment").json_at("passes") == "false"
+
+    expect ann.post("{plan}/trial", quieter.replace("crusher", "x")).text_at("field")
+      == "changes[0].machine"
+    expect ann.post("{plan}/trial", off.replace("breaker", "x")).text_at("field")
+      == "changes[0].activity"
+  })
+}
+
 test "an old session needs the password to delete the account" with scenarios {
   with_server(() => {
     ann = sign_up("ann")
@@ -145,6 +162,8 @@ fn set_up_customer(name: Str) -> Customer {
   expect foreman.put(plan, plan_json(work, "{name}'s digging")).status() == 200
   expect foreman.get("{plan}/timeline?neighbor=Flats").status() == 200
 
+  trial = `{"changes": [{"activity": "generator", "machine": "quiet generator", "count": 2}]}`
+  expect foreman.post("{plan}/trial", trial).status() == 200
   quiet = submit(foreman, site, [running("generator", "09:00", "12:00")], "{name}'s power")
   expect foreman.post("{quiet}/booking", "").status() == 200
 

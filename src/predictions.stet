@@ -5,12 +5,18 @@ import server/http { Request, SignedIn }
 import server/verbs { Verbs }
 import ./access
 import ./assessment { Assessment, PeriodReport }
+import ./changes { Changes }
 import ./jobs
+import ./plans
 import ./state { database }
 
 pub fn add_routes(edit router: http.Router<Text>) {
   router.read("GET /sites/:site/plans/:id/assessment", assess)
   router.read("GET /sites/:site/plans/:id/timeline", show_timeline)
+
+  router.with(http.Options { max_body: 2_000_000 }, group => {
+    group.read("POST /sites/:site/plans/:id/trial", try_changes)
+  })
 }
 
 fn assess(caller: SignedIn<Text>, request: Request, site: Str, id: Str) -> Assessment {
@@ -34,5 +40,28 @@ fn show_timeline(
     named = job.permit.neighbors.find_where(neighbor => neighbor.name == which.neighbor)
     at = error.check_field("neighbor", named, "isn't one of the permit's neighbors")
     Timeline { periods: assessment.timeline_at(job, job.permit.neighbors[at]) }
+  })
+}
+
+data Trial is Json { changes: Changes }
+
+fn try_changes(
+  caller: SignedIn<Text>,
+  request: Request,
+  site: Str,
+  id: Str,
+  trial: Trial,
+) -> Assessment {
+  database.read(request, state => {
+    job = jobs.for_plan(state, access.viewer_for(state, caller, site), id)
+    for index, change in trial.changes {
+      run = job.own.find_where(run => run.activity.name == change.activity)
+      _ = error.check_field("changes[{index}].activity", run, "isn't one of the plan's activities")
+      if change.machine is some(machine) {
+        plans.check_machine(job.permit, machine, "changes[{index}].machine")
+      }
+    }
+
+    assessment.assess(changes.applied(job, trial.changes))
   })
 }
