@@ -133,6 +133,16 @@ test "a trial tests changes without saving them" with scenarios {
   })
 }
 
+test "a fix that's offered passes as a trial" with scenarios {
+  with_server(() => {
+    ann = sign_up("ann")
+    plan = submit(ann, add_site(ann), [running("breaker", "09:00", "10:00")])
+    changes = ann.get("{plan}/fixes").json_at("combined.changes")
+    expect changes == `[{"activity":"breaker","machine":"muffled breaker"}]`
+    expect ann.post("{plan}/trial", "\{\"changes\": {changes}}").json_at("passes") == "true"
+  })
+}
+
 test "an old session needs the password to delete the account" with scenarios {
   with_server(() => {
     ann = sign_up("ann")

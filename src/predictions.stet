@@ -6,6 +6,7 @@ import server/verbs { Verbs }
 import ./access
 import ./assessment { Assessment, PeriodReport }
 import ./changes { Changes }
+import ./fixes { Fixes }
 import ./jobs
 import ./plans
 import ./state { database }
@@ -13,6 +14,7 @@ import ./state { database }
 pub fn add_routes(edit router: http.Router<Text>) {
   router.read("GET /sites/:site/plans/:id/assessment", assess)
   router.read("GET /sites/:site/plans/:id/timeline", show_timeline)
+  router.read("GET /sites/:site/plans/:id/fixes", find_fixes)
 
   router.with(http.Options { max_body: 2_000_000 }, group => {
     group.read("POST /sites/:site/plans/:id/trial", try_changes)
@@ -63,5 +65,11 @@ fn try_changes(
     }
 
     assessment.assess(changes.applied(job, trial.changes))
+  })
+}
+
+fn find_fixes(caller: SignedIn<Text>, request: Request, site: Str, id: Str) -> Fixes {
+  database.read(request, state => {
+    fixes.find(jobs.for_plan(state, access.viewer_for(state, caller, site), id))
   })
 }

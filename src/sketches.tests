@@ -1,4 +1,5 @@
-// Small generated jobs on the sample site, whose activities often overlap and cross a limit's start.
+// Small generated jobs on the sample site, whose activities often overlap and cross a limit's
+// start.
 import ./clock { SiteTime }
 import ./forecast { Job }
 import ./geometry { Point }
@@ -12,7 +13,15 @@ pub type Side = Int where -2 <= it <= 2
 pub type Slot = Int where 0 <= it < 8
 
 // Slots are an hour apart, less a minute, from 14:02, and `is_late` moves one six hours on.
-pub data Sketch { model: Model, count: Few, x: Place, y: Side, slot: Slot, slots: Few, is_late: Bool }
+pub data Sketch {
+  model: Model,
+  count: Few,
+  x: Place,
+  y: Side,
+  slot: Slot,
+  slots: Few,
+  is_late: Bool,
+}
 
 pub type Sketches = List<Sketch> where it.size <= 6
 
@@ -32,4 +41,6 @@ pub fn activities(sketches: [Sketch]) -> List<Activity> {
   })
 }
 
-pub fn sketched_job(own: [Sketch], booked: [Sketch]) -> Job { sample_job(activities(own), activities(booked)) }
+pub fn sketched_job(own: [Sketch], booked: [Sketch]) -> Job {
+  sample_job(activities(own), activities(booked))
+}

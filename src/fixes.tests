@@ -1,0 +1,61 @@
+import ./plan { Activity }
+import ./samples { running, sample_job }
+import ./sketches { Sketches, sketched_job }
+
+fn swap_for(activity: Str, machine: Str) -> Change { Change { activity, machine } }
+
+fn keep(activity: Str, count: Int) -> Change { Change { activity, count } }
+
+test "a plan that passes needs no changes" {
+  fixes = find(sample_job([running("saw", "09:00", "10:00")]))
+  expect fixes.alternatives == [] and fixes.combined.changes == []
+}
+
+test "a quieter machine of the same kind is preferred to switching off" {
+  // 77 dB and 73 dB, where the limit is 75 dB. With the muffled breaker's 70 dB, it's 74.77 dB.
+  fixes = find(sample_job([running("breaker", "09:00", "10:00"), running("saw", "09:00", "12:00")]))
+  expect fixes.alternatives
+    == [swap_for("breaker", "muffled breaker"), swap_for("breaker", "crusher"), keep("breaker", 0)]
+  expect fixes.combined.changes == [swap_for("breaker", "muffled breaker")]
+  expect fixes.combined.assessment.neighbors[0].loudest_db == 74.77
+}
+
+test "failures at different times take a change each" {
+  saws = Activity { ..running("saw", "09:00", "10:00"), count: 3 }
+  fixes = find(sample_job([saws, running("generator", "22:00", "23:30")]))
+  expect fixes.alternatives == []
+  expect fixes.combined.changes == [keep("saw", 1), swap_for("generator", "quiet generator")]
+}
+
+test "when booked work leaves no room, the plan's own is switched off" {
+  fixes =
+    find(sample_job([running("crusher", "09:00", "10:00")], [running("breaker", "09:59", "11:00")]))
+  expect fixes.alternatives == [keep("crusher", 0)]
+    and fixes.combined.changes == [keep("crusher", 0)]
+}
+
+test "each fix works, none is missed, and none has a needless change" (
+  own: Sketches,
+  booked: Sketches,
+) {
+  if own.is_empty() { return }  // A stored plan always has an activity.
+  job = sketched_job(own, booked.first_items(2))
+  fixes = find(job)
+  for change in fixes.alternatives { expect changes.applied(job, [change]).passes() }
+
+  for needed in fixes.combined.changes {
+    expect not changes.applied(job, fixes.combined.changes.filter(change => change != needed))
+      .passes()
+  }
+
+  if job.passes() { return }
+  for run in job.own {
+    name = run.activity.name
+    helps = changes.applied(job, [keep(name, 0)]).passes()
+    expect helps == fixes.alternatives.any(change => change.activity == name)
+    for machine in Candidate(job.permit, run).models {
+      swapped = swap_for(name, machine.name)
+      expect changes.applied(job, [swapped]).passes() == fixes.alternatives.has(swapped)
+    }
+  }
+}
