@@ -143,6 +143,25 @@ test "a fix that's offered passes as a trial" with scenarios {
   })
 }
 
+const two_machines: Str = `{"start": "2027-03-01T09:00", "end": "2027-03-01T12:00", "machines": [`
+  + `{"name": "cutting", "machine": "saw", "at": {"x": 0, "y": 0, "z": 1}},`
+  + `{"name": "lights", "machine": "generator", "at": {"x": 0, "y": 0, "z": 1}}]}`
+
+test "groups of machines fit in what the booked plans leave" with scenarios {
+  with_server(() => {
+    ann = sign_up("ann")
+    site = add_site(ann)
+    plan = submit(ann, site, [running("saw", "11:00", "13:00")])
+    expect ann.post("{site}/groups", two_machines).json_at("groups") == `[["cutting","lights"]]`
+    expect ann.post("{plan}/booking", "").status() == 200
+    expect ann.post("{site}/groups", two_machines).json_at("groups") == `[["lights"]]`
+
+    expect ann.post("{site}/groups", two_machines.replace("saw", "x")).text_at("field")
+      == "machines[0].machine"
+    expect ann.post("{site}/groups", two_machines.replace("12:00", "09:00")).status() == 400
+  })
+}
+
 test "an old session needs the password to delete the account" with scenarios {
   with_server(() => {
     ann = sign_up("ann")
@@ -174,6 +193,7 @@ fn set_up_customer(name: Str) -> Customer {
 
   trial = `{"changes": [{"activity": "generator", "machine": "quiet generator", "count": 2}]}`
   expect foreman.post("{plan}/trial", trial).status() == 200
+  expect foreman.post("{site}/groups", two_machines).status() == 200
   quiet = submit(foreman, site, [running("generator", "09:00", "12:00")], "{name}'s power")
   expect foreman.post("{quiet}/booking", "").status() == 200
 

@@ -6,10 +6,16 @@ import server/verbs { Verbs }
 import ./access
 import ./assessment { Assessment, PeriodReport }
 import ./changes { Changes }
+import ./clock { SiteTime, Span }
 import ./fixes { Fixes }
+import ./geometry { Point }
+import ./groups { Groups }
 import ./jobs
+import ./names { Name, are_distinct }
+import ./plan { Activity, Count }
 import ./plans
 import ./state { database }
+import ./forecast
 
 pub fn add_routes(edit router: http.Router<Text>) {
   router.read("GET /sites/:site/plans/:id/assessment", assess)
@@ -18,6 +24,7 @@ pub fn add_routes(edit router: http.Router<Text>) {
 
   router.with(http.Options { max_body: 2_000_000 }, group => {
     group.read("POST /sites/:site/plans/:id/trial", try_changes)
+    group.read("POST /sites/:site/groups", find_groups)
   })
 }
 
@@ -71,5 +78,39 @@ fn try_changes(
 fn find_fixes(caller: SignedIn<Text>, request: Request, site: Str, id: Str) -> Fixes {
   database.read(request, state => {
     fixes.find(jobs.for_plan(state, access.viewer_for(state, caller, site), id))
+  })
+}
+
+data Placed { name: Name, machine: Name, count: Count = 1, at: Point }
+
+type Candidates = List<Placed>
+  where 1 <= it.size <= 100 and are_distinct(it.map(placed => placed.name)),
+    "must have 1 to 100 machines, with different names"
+
+data GroupsWanted is Json { start: SiteTime, end: SiteTime, machines: Candidates }
+  where 0 < end.minute - start.minute <= plan.max_minutes,
+    "must end after it starts, and within 31 days"
+
+fn find_groups(
+  caller: SignedIn<Text>,
+  request: Request,
+  site: Str,
+  wanted: GroupsWanted,
+) -> Groups {
+  GroupsWanted { start, end, machines } = wanted
+  database.read(request, state => {
+    viewer = access.viewer_for(state, caller, site)
+    permit = viewer.site(state).permit
+    for index, placed in machines {
+      plans.check_machine(permit, placed.machine, "machines[{index}].machine")
+    }
+
+    runs = machines.map(placed => {
+      Placed { name, machine, count, at } = placed
+      forecast.run_of(permit, "", Activity { name, machine, count, at, start, end })
+    })
+
+    span = Span { start: start.minute, end: end.minute }
+    groups.find(permit, jobs.booked_during(state, viewer, permit, span), span, runs)
   })
 }
