@@ -94,14 +94,16 @@ proof fn same_fraction(a: Int, b: Int, c: Int, d: Int, rise: Int, top: Int) {
 // crosses that line.
 pub fn Wall.detour(self, a: Point, b: Point) -> F64 {
   ((a_along, a_away), (b_along, b_away)) = (@from_top(a), @from_top(b))
-  max((a_away + b_away).hypot(b_along - a_along) - distance(a, b), 0.0)
+  (over, along) = (a_away + b_away, b_along - a_along)
+  max((over * over + along * along).sqrt() / 100.0 - distance(a, b), 0.0)
 }
 
-// How far a point is along the wall's top edge, and how far away from it.
+// How many centimeters a point is along the wall's top edge, and how many away from it.
 fn Wall.from_top(self, point: Point) -> (F64, F64) {
-  (wall_x, wall_y) = (F64(@to.x - @from.x), F64(@to.y - @from.y))
-  (x, y, rise) = (F64(point.x - @from.x), F64(point.y - @from.y), F64(@top - point.z))
-  length = (wall_x * wall_x + wall_y * wall_y).sqrt()
-  across = (x * wall_y - y * wall_x) / length
-  ((x * wall_x + y * wall_y) / length, (across * across + rise * rise).sqrt())
+  (wall_x, wall_y) = (F64((@to.x - @from.x).units), F64((@to.y - @from.y).units))
+  (x, y) = (F64((point.x - @from.x).units), F64((point.y - @from.y).units))
+  rise = F64((@top - point.z).units)
+  per_length = 1.0 / (wall_x * wall_x + wall_y * wall_y).sqrt()
+  across = (x * wall_y - y * wall_x) * per_length
+  ((x * wall_x + y * wall_y) * per_length, (across * across + rise * rise).sqrt())
 }
