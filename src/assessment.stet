@@ -80,10 +80,22 @@ fn report_neighbor(job: Job, neighbor: Neighbor) -> NeighborReport {
   }
 }
 
-// Every period in which the job's own work runs, whether or not it fails.
-pub fn timeline_at(job: Job, neighbor: Neighbor) -> List<PeriodReport> {
+// `next` is the start of the first period that didn't fit on this page.
+pub data Timeline is Json { periods: List<PeriodReport>, next: SiteTime? }
+
+// The periods in which the job's own work runs, whether or not they fail, that end after `from`.
+pub fn timeline_at(
+  job: Job,
+  neighbor: Neighbor,
+  from: SiteTime? = none,
+  page_size: Size = 1_000,
+) -> Timeline {
   heard = job.forecast(neighbor)
-  report_periods(job, neighbor, heard, heard.periods)
+  wanted = heard.periods.filter(period => period.span.end > (from?.minute else 0))
+  Timeline {
+    periods: report_periods(job, neighbor, heard, wanted.first_items(page_size)),
+    next: wanted.get(page_size).map(period => SiteTime { minute: period.span.start }),
+  }
 }
 
 fn margin(period: Period) -> Decibels {

@@ -49,7 +49,11 @@ test "failures that aren't listed are still counted, and are in the timeline" {
   expect flats.failures.size == 100
     and flats.failing_periods == 120
     and flats.failing_minutes == 120
-  expect timeline_at(job, job.permit.neighbors[0]).size == 120
+
+  first = timeline_at(job, job.permit.neighbors[0], page_size: 100)
+  rest = timeline_at(job, job.permit.neighbors[0], first.next, 100)
+  expect first.periods == flats.failures and first.next == march("12:20")
+  expect rest.periods.size == 20 and rest.next is none
 }
 
 test "the loudest work that a site can hold is still on the scale" {
@@ -99,7 +103,7 @@ test "in every minute, the report is the model's, or up to 0.02 dB above it" (
   (own_work, all_work) = (activities(own), activities(own) + activities(booked))
   report = assess(job)
   for at, neighbor in job.permit.neighbors {
-    periods = timeline_at(job, neighbor)
+    periods = timeline_at(job, neighbor).periods
     var failing_minutes = 0
     for minute in march("14:00").minute..march("02T08:00").minute {
       covering = periods.filter(period => period.start.minute <= minute < period.end.minute)

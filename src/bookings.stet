@@ -6,10 +6,11 @@ import ./access { Viewer }
 import ./forecast { Job }
 import ./jobs
 import ./plans
+import ./predictions
 import ./state { database, State }
 
 pub fn add_routes(edit router: http.Router<Text>) {
-  router.write("POST /sites/:site/plans/:id/booking", book)
+  router.with(predictions.slow, group => group.write("POST /sites/:site/plans/:id/booking", book))
   router.write("DELETE /sites/:site/plans/:id/booking", cancel)
 }
 

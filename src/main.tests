@@ -189,11 +189,11 @@ fn set_up_customer(name: Str) -> Customer {
   work = [digging, running("generator", "09:00", "12:00")]
   plan = submit(foreman, site, work, "{name}'s works")
   expect foreman.put(plan, plan_json(work, "{name}'s digging")).status() == 200
-  expect foreman.get("{plan}/timeline?neighbor=Flats").status() == 200
+  expect foreman.get("{plan}/timeline?neighbor=Flats&from=2027-03-01T09:30").status() == 200
 
   trial = `{"changes": [{"activity": "generator", "machine": "quiet generator", "count": 2}]}`
   expect foreman.post("{plan}/trial", trial).status() == 200
-  expect foreman.post("{site}/groups", two_machines).status() == 200
+  expect foreman.post("{site}/groups", two_machines.replace("cutting", name)).status() == 200
   quiet = submit(foreman, site, [running("generator", "09:00", "12:00")], "{name}'s power")
   expect foreman.post("{quiet}/booking", "").status() == 200
 
@@ -233,7 +233,9 @@ test "nobody else can tell that Ann has a site" with scenarios {
     (ann, bo) = (sign_up("ann"), sign_up("bo"))
     site = bo.post("/sites", site_json("Tower", small_permit)).text_at("id")
     work = [running("saw", "09:00", "10:00")]
-    expect bo.put(submit(bo, "/sites/{site}", work), plan_json(work)).status() == 200
+    plan = submit(bo, "/sites/{site}", work)
+    expect bo.put(plan, plan_json(work)).status() == 200
+    expect bo.get("{plan}/timeline?neighbor=saw&from=2027-03-01T09:00").status() == 200
     expect bo.put("/sites/{site}", site_json("Tower", small_permit)).status() == 200
     _ = worlds.secretly(
       owner: ann,

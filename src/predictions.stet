@@ -1,15 +1,16 @@
-// The routes that predict noise, and save nothing.
+// The routes that predict noise, and save nothing. Each writes its JSON inside `database.read`,
+// since a large reply would otherwise hold up other requests.
 import error
 import json { Json }
-import server/http { Request, SignedIn }
+import server/http { Request, Response, SignedIn }
 import server/verbs { Verbs }
 import ./access
-import ./assessment { Assessment, PeriodReport }
+import ./assessment
 import ./changes { Changes }
 import ./clock { SiteTime, Span }
-import ./fixes { Fixes }
+import ./fixes
 import ./geometry { Point }
-import ./groups { Groups }
+import ./groups
 import ./jobs
 import ./names { Name, are_distinct }
 import ./plan { Activity, Count }
@@ -17,25 +18,29 @@ import ./plans
 import ./state { database }
 import ./forecast
 
-pub fn add_routes(edit router: http.Router<Text>) {
-  router.read("GET /sites/:site/plans/:id/assessment", assess)
-  router.read("GET /sites/:site/plans/:id/timeline", show_timeline)
-  router.read("GET /sites/:site/plans/:id/fixes", find_fixes)
+// The largest site's fixes take about 25 s, if every barrier is in the way of every machine.
+pub const slow = http.Options { max_body: 2_000_000, time_limit: 120s }
 
-  router.with(http.Options { max_body: 2_000_000 }, group => {
+pub fn add_routes(edit router: http.Router<Text>) {
+  router.with(slow, group => {
+    group.read("GET /sites/:site/plans/:id/assessment", assess)
+    group.read("GET /sites/:site/plans/:id/timeline", show_timeline)
+    group.read("GET /sites/:site/plans/:id/fixes", find_fixes)
     group.read("POST /sites/:site/plans/:id/trial", try_changes)
     group.read("POST /sites/:site/groups", find_groups)
   })
 }
 
-fn assess(caller: SignedIn<Text>, request: Request, site: Str, id: Str) -> Assessment {
+fn assess(caller: SignedIn<Text>, request: Request, site: Str, id: Str) -> Response {
   database.read(request, state => {
-    assessment.assess(jobs.for_plan(state, access.viewer_for(state, caller, site), id))
+    http.json_of(
+      200,
+      assessment.assess(jobs.for_plan(state, access.viewer_for(state, caller, site), id)),
+    )
   })
 }
 
-data WhichNeighbor is http.Query { neighbor: Text }
-data Timeline is Json { periods: List<PeriodReport> }
+data WhichNeighbor is http.Query { neighbor: Text, from: SiteTime? }
 
 fn show_timeline(
   caller: SignedIn<Text>,
@@ -43,12 +48,12 @@ fn show_timeline(
   site: Str,
   id: Str,
   which: WhichNeighbor,
-) -> Timeline {
+) -> Response {
   database.read(request, state => {
     job = jobs.for_plan(state, access.viewer_for(state, caller, site), id)
     named = job.permit.neighbors.find_where(neighbor => neighbor.name == which.neighbor)
     at = error.check_field("neighbor", named, "isn't one of the permit's neighbors")
-    Timeline { periods: assessment.timeline_at(job, job.permit.neighbors[at]) }
+    http.json_of(200, assessment.timeline_at(job, job.permit.neighbors[at], which.from))
   })
 }
 
@@ -60,7 +65,7 @@ fn try_changes(
   site: Str,
   id: Str,
   trial: Trial,
-) -> Assessment {
+) -> Response {
   database.read(request, state => {
     job = jobs.for_plan(state, access.viewer_for(state, caller, site), id)
     for index, change in trial.changes {
@@ -71,13 +76,13 @@ fn try_changes(
       }
     }
 
-    assessment.assess(changes.applied(job, trial.changes))
+    http.json_of(200, assessment.assess(changes.applied(job, trial.changes)))
   })
 }
 
-fn find_fixes(caller: SignedIn<Text>, request: Request, site: Str, id: Str) -> Fixes {
+fn find_fixes(caller: SignedIn<Text>, request: Request, site: Str, id: Str) -> Response {
   database.read(request, state => {
-    fixes.find(jobs.for_plan(state, access.viewer_for(state, caller, site), id))
+    http.json_of(200, fixes.find(jobs.for_plan(state, access.viewer_for(state, caller, site), id)))
   })
 }
 
@@ -96,7 +101,7 @@ fn find_groups(
   request: Request,
   site: Str,
   wanted: GroupsWanted,
-) -> Groups {
+) -> Response {
   GroupsWanted { start, end, machines } = wanted
   database.read(request, state => {
     viewer = access.viewer_for(state, caller, site)
@@ -111,6 +116,9 @@ fn find_groups(
     })
 
     span = Span { start: start.minute, end: end.minute }
-    groups.find(permit, jobs.booked_during(state, viewer, permit, span), span, runs)
+    http.json_of(
+      200,
+      groups.find(permit, jobs.booked_during(state, viewer, permit, span), span, runs),
+    )
   })
 }

@@ -1,0 +1,119 @@
+#!/usr/bin/env python3
+"""Sends the built server the largest site that its limits allow, through every route that computes.
+
+The plan under test shares its 31 days with all the rest of the site's quota. Five of the barriers
+are in the way of every line, and slow/all_screened.sh puts all 100 there. It also checks that the
+data outlasts a kill.
+"""
+import json
+import os
+import subprocess
+import time
+import urllib.error
+import urllib.parse
+import urllib.request
+from datetime import datetime, timedelta
+
+MINUTES = 31 * 1440
+IN_THE_WAY = int(os.environ.get("IN_THE_WAY", 5))
+token = ""
+
+
+def start():
+    server = subprocess.Popen([os.environ["PROGRAM"]], stdout=subprocess.PIPE)
+    assert server.stdout.readline(), "the server didn't start"
+    return server
+
+
+def call(method, path, body=None, expect=200):
+    headers = {"content-type": "application/json"}
+    if token:
+        headers["authorization"] = "Bearer " + token
+    data = None if body is None else json.dumps(body).encode()
+    began = time.monotonic()
+    try:
+        reply = urllib.request.urlopen(urllib.request.Request(os.environ["URL"] + path, data, headers, method=method))
+    except urllib.error.HTTPError as refusal:
+        reply = refusal
+    text, seconds = reply.read(), time.monotonic() - began
+    if seconds > 0.2:
+        print(f"{seconds:.1f} s, {len(text)} bytes: {method} {path.split('/')[-1][:10]}", flush=True)
+    assert reply.status == expect, (method, path, reply.status, text[:300])
+    return json.loads(text) if text else None
+
+
+def name(kind, number):
+    return f"{kind}{number}".ljust(80, "\U00020000")  # a Chinese character of four bytes
+
+
+def at_minute(minute):
+    return (datetime(2027, 3, 1) + timedelta(minutes=minute)).strftime("%Y-%m-%dT%H:%M")
+
+
+def site(neighbors, barriers, limit):
+    limits = [{"from": f"{i // 2:02}:{i % 2 * 30:02}", "limit_db": limit + i % 2} for i in range(48)]
+    walls = [
+        {"from": {"x": 50 + i, "y": -900 if i < IN_THE_WAY else 800}, "to": {"x": 50 + i, "y": 900}, "top": 96 + i}
+        for i in range(barriers)
+    ]
+    return {"name": "Largest", "permit": {
+        "neighbors": [{"name": name("n", i), "at": {"x": 200, "y": i, "z": 2}, "limits": limits} for i in range(neighbors)],
+        "barriers": [{"name": name("b", i), "wall": wall, "loss_db": 150} for i, wall in enumerate(walls)],
+        "machines": [{"name": name("m", i), "kind": "one", "sound_power_db": (1200 - i) / 10} for i in range(500)],
+        "formulas": {
+            "distance": {"type": "logarithmic", "db_at_1_m": 8, "db_per_tenfold": 20},
+            "screening": {"type": "path_difference", "frequency_hz": 500},
+            "facade_db": 3,
+        },
+    }}
+
+
+def placed(i, row, machine, count):
+    return {"name": name("a", i), "machine": name("m", machine), "count": count, "at": {"x": row, "y": i / 10, "z": 1}}
+
+
+def plan(row, machine, count):
+    edges = [i * 40 + row for i in range(500)]
+    return {"name": name("p", row), "activities": [
+        {**placed(i, row, machine, count), "start": at_minute(edge), "end": at_minute(MINUTES - edge)}
+        for i, edge in enumerate(edges)
+    ]}
+
+
+server = start()
+try:
+    token = call("POST", "/join", {"name": "ann", "password": "a long password"})["token"]
+
+    # Booking is quick under a small permit, and those plans still count under the large one.
+    path = "/sites/" + call("POST", "/sites", site(1, 0, 149), 201)["id"]
+    for row in range(1, 40):
+        call("POST", f"{path}/plans/{call('POST', path + '/plans', plan(row, 499, 1), 201)['id']}/booking")
+    loud = f"{path}/plans/{call('POST', path + '/plans', plan(0, 0, 100), 201)['id']}"
+    assert call("POST", path + "/plans", plan(40, 0, 1), 409)["error"] == "site_full"
+    call("PUT", path, site(100, 100, 35))
+
+    server.kill()
+    server.wait()
+    server = start()
+
+    report = call("GET", loud + "/assessment")
+    assert not report["passes"] and report["neighbors"][99]["failing_minutes"] == MINUTES
+    timeline = call("GET", f"{loud}/timeline?neighbor={urllib.parse.quote(name('n', 99))}")
+    assert timeline["periods"][:100] == report["neighbors"][99]["failures"] and "next" in timeline
+    call("POST", loud + "/booking", expect=409)
+
+    changes = call("GET", loud + "/fixes")["combined"]["changes"]
+    assert call("POST", loud + "/trial", {"changes": changes})["passes"]
+
+    machines = [placed(i, 0, i, 1) for i in range(100)]
+    groups = call("POST", path + "/groups", {"start": at_minute(0), "end": at_minute(MINUTES), "machines": machines})
+    assert groups["groups"] and not groups["is_complete"]
+
+    call("PUT", loud, plan(0, 499, 1))
+    assert call("POST", loud + "/booking")["status"] == "booked"
+    call("DELETE", path, expect=204)
+
+    server.terminate()
+    assert server.wait(10) == 0, "the server didn't stop cleanly"
+finally:
+    server.kill()
