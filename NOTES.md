@@ -17,3 +17,23 @@
 4. Plans that are shown as booked are within the permit when they all run together.
 5. A fix or a group of machines that the service offers really is within the permit.
 6. Only a site's own people see it, and only its compliance officer changes its permit.
+
+## Other rules
+- A level that equals its limit passes. Each loss is rounded down to 0.01 dB and each total up, so
+  a level is never below the formulas' own.
+- A machine that would be heard below −50 dB counts as −50 dB.
+- A plan is judged in the minutes in which it runs a machine. Other plans' noise in its idle
+  minutes doesn't fail it.
+- A line that only touches a barrier's end or top, or runs along it, isn't screened. So overlap two
+  barriers where they join.
+- Of several barriers in the way, only the best counts. Sound that bends around the ends is ignored.
+- A period ends when a machine starts or stops, or the neighbor's limit changes.
+- A substitute is a quieter machine of the same `kind`, though a trial may name any machine.
+- The combined fix swaps machines before it switches any off. None of its changes is needless, but
+  another fix might have fewer.
+- A booked plan can't be edited until its booking is canceled.
+- A machine can't be taken out of the permit while any plan uses it.
+- If a very large site changes while a plan is being booked, the booking may get 422, and should be
+  sent again.
+- Anyone may sign up. An officer takes on a foreman without asking them, and the foreman may leave.
+- A foreman's plans and bookings stay when they leave. An officer's sites go with their account.
