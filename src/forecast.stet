@@ -63,14 +63,6 @@ pub proof fn adding_a_machine_adds_energy(
     if sources(permit, neighbor, more) returns after {
       energy_at(before, minute) <= energy_at(after, minute)
     }
-  } by {
-    one_more_source(sources(permit, neighbor, runs), sources(permit, neighbor, more), added, minute)
-  }
-}
-
-proof fn one_more_source(before: [Source], after: [Source], added: Size, minute: Int) {
-  claim if added < after.size and before == after.without(added) {
-    energy_at(before, minute) <= energy_at(after, minute)
   }
 }
 

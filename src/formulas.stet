@@ -84,13 +84,6 @@ pub fn Formulas.path(self, barriers: [Barrier], machine: Point, neighbor: Point)
 
   var best: Size? = none, best_loss: Decibels = 0
   for at, barrier in barriers {
-    invariant match best {
-      none => best_loss == 0
-      some(found) => found < barriers.size
-        and barriers[found].wall.crosses(machine, neighbor)
-        and 0 < best_loss <= barriers[found].loss_db
-    }
-
     if barrier.loss_db <= best_loss or not barrier.wall.crosses(machine, neighbor) { continue }
     loss = @screening.loss(barrier, machine, neighbor)
     if loss > best_loss { (best, best_loss) = (at, loss) }

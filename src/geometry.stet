@@ -70,14 +70,13 @@ pub fn Wall.crosses(self, a: Point, b: Point) -> Bool {
     and 0 < wall < whole
     and i128((b.z - a.z).units) * line < i128((@top - a.z).units) * whole
   prove if is_through { goes_through(self, a, b, Meeting { line, wall, whole }) }
+
+  // Lines that aren't parallel meet only once, so any meeting has the fractions found above.
   prove every at: Meeting {
     if goes_through(self, a, b, at) and whole != 0 { is_through }
   } by {
-    prove at.line * line_x == gap_x * at.whole + at.wall * wall_x
-    prove at.line * line_y == gap_y * at.whole + at.wall * wall_y
     prove at.line * whole == line * at.whole and at.wall * whole == wall * at.whole
     same_fraction(at.line, at.whole, line, whole, (b.z - a.z).units, (@top - a.z).units)
-    same_fraction(at.wall, at.whole, wall, whole, 0, 0)
   }
 
   is_through

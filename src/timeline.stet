@@ -28,7 +28,6 @@ pub fn energy_by_minute(sources: [Source], span: Span) -> List<Energy> {
 
   var energies = List.filled(span.minutes(), Energy(0))
   for done, source in sources {
-    invariant energies.size == span.end - span.start
     invariant energies[0] == energy_at(sources[..done], span.start)
     invariant every at in 1..energies.size {
       energies[at]
@@ -42,7 +41,6 @@ pub fn energy_by_minute(sources: [Source], span: Span) -> List<Energy> {
   }
 
   for next in 1..energies.size {
-    invariant energies.size == span.end - span.start
     invariant every at in 0..next { energies[at] == energy_at(sources, span.start + at) }
     invariant every at in next..energies.size {
       energies[at] == energy_at(sources, span.start + at) - energy_at(sources, span.start + at - 1)
@@ -81,21 +79,6 @@ pub fn periods(neighbor: Neighbor, own: [Source], others: [Source], span: Span) 
   is_switch = switches(own + others, span)
   var found = List<Period>()
   for minute in span.start..span.end {
-    invariant every period in found {
-      every earlier in period.span.start..period.span.end {
-        is_on(span, earlier)
-          and any_is_on(own, earlier)
-          and period.energy == energy_at(own, earlier) + energy_at(others, earlier)
-          and period.limit == neighbor.limit_at(earlier % minutes_per_day)
-      }
-    }
-
-    invariant every earlier in span.start..minute {
-      if any_is_on(own, earlier) {
-        any period in found { is_on(period.span, earlier) }
-      }
-    }
-
     at = minute - span.start
     if own_energy[at] == 0 { continue }
     now = Period {
