@@ -68,6 +68,7 @@ type Search {
 }
 
 // Tries the option `next` both in and out of the group, given the room that the earlier ones left.
+// allow(may-not-terminate): each call decides one more option, and a request has at most 100.
 fn Search.decide(edit self, next: Size, room: [Energy]) {
   @steps += 1
   if @steps > max_steps { @has_given_up = true }
