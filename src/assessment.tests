@@ -1,9 +1,12 @@
+import ./drawn
+import ./model
 import ./formulas
 import ./state
 import ./geometry { Point }
 import ./plan { Activity }
 import ./samples { march, running, sample_job }
 import ./sketches { Sketches, activities, sketched_job }
+import ./names
 
 test "a failure has its period, its level and its contributors, loudest first" {
   screened = Activity { ..running("breaker", "17:00", "18:00"), at: Point { x: 200, y: 0, z: 1 } }
@@ -121,4 +124,87 @@ test "in every minute, the report is the model's, or up to 0.02 dB above it" (
     expect report.neighbors[at].passes == (failing_minutes == 0)
     expect report.neighbors[at].failures == periods.filter(period => period.margin_db < 0)
   }
+}
+
+test "under any permit, a report is the model's in every minute" (seed: u64) {
+  site = drawn.site(seed)
+  (permit, report) = (site.permit, assess(site.job()))
+  for at, neighbor in permit.neighbors {
+    periods = timeline_at(site.job(), neighbor).periods
+    heard = model.hear(permit, neighbor, site.own + site.booked)
+    var failing_minutes = 0
+    for minute in drawn.night().start - 1..=drawn.night().end {
+      covering = periods.filter(period => period.start.minute <= minute < period.end.minute)
+      is_working = site.own.any(activity => model.is_running(activity, minute))
+      expect covering.size == (if is_working { 1 } else { 0 })
+      [period] = covering else continue
+      expect model.is_rounded(permit, period.level_db, model.level(heard, minute))
+      expect period.limit_db == model.limit(neighbor, minute)
+      expect period.margin_db == period.limit_db - period.level_db
+      if period.level_db > period.limit_db { failing_minutes += 1 }
+    }
+
+    failures = periods.filter(period => period.level_db > period.limit_db)
+    expect report.neighbors[at] == NeighborReport {
+      name: neighbor.name,
+      passes: failing_minutes == 0,
+      loudest_db: periods.map(period => period.level_db).max(),
+      margin_db: periods.map(period => period.margin_db).min(),
+      failing_minutes,
+      failing_periods: failures.size,
+      failures,
+    }
+  }
+}
+
+test "a period's contributors are the model's five loudest, each with its best barrier" (
+  seed: u64,
+) {
+  site = drawn.site(seed)
+  (permit, neighbor) = (site.permit, site.permit.neighbors[0])
+  heard = model.hear(permit, neighbor, site.own + site.booked)
+  for period in timeline_at(site.job(), neighbor).periods {
+    last = period.end.minute - 1
+    loudest_first =
+      heard.filter(it => model.is_running(it.activity, last)).sorted_by(it => -it.level)
+    expect period.contributors.size == min(loudest_first.size, 5)
+    expect names.are_distinct(period.contributors.map(it => "{it.plan} {it.activity}"))
+    for rank, contributor in period.contributors {
+      of_plan = if contributor.plan == "own" {
+        heard[..site.own.size]
+      } else {
+        heard[site.own.size..]
+      }
+
+      named =
+        of_plan.first_where(it => it.activity.name == contributor.activity) else panic("unknown")
+      expect model.is_running(named.activity, last)
+        and contributor.machine == named.activity.machine
+      expect model.is_rounded(permit, contributor.level_db, named.level)
+      expect model.is_rounded(permit, contributor.level_db, loudest_first[rank].level)
+
+      // Rounding the losses moves a share by under 0.12, and rounding the share by 0.05.
+      share = 100.0 * F64(10.0).pow((named.level - model.level(heard, last)) / 10.0)
+      expect (F64(contributor.share_percent) - share).abs() < 0.17
+
+      credited = permit.barriers
+        .filter(barrier => contributor.screened_by == barrier.name)
+        .sum(barrier => model.screening(permit, barrier, named.activity.at, neighbor.at))
+      expect model.best_screening(permit, named.activity.at, neighbor.at) - credited < 0.01
+      expect (credited > 0.0) == (contributor.screened_by is not none)
+    }
+  }
+}
+
+test "the loudest and the faintest machines can be reported" {
+  (power, loss, expected) = each((150, 0, 200), (0, 150, -10))
+  var permit = samples.sample_permit()
+  permit.machines[0].sound_power_db = Decibels(power)
+  permit.formulas.facade_db = 10
+  permit.formulas.distance =
+    :logarithmic(formulas.Logarithmic { db_at_1_m: Decibels(loss), db_per_tenfold: 0 })
+  own = List.filled(100, Activity { ..running("breaker", "09:00", "10:00"), count: 100 })
+  job = drawn.Site { permit, own, booked: [] }.job()
+  period = timeline_at(job, job.permit.neighbors[0]).periods[0]
+  expect period.level_db == Decibels(expected) and period.contributors[0].share_percent == 1
 }

@@ -1,0 +1,142 @@
+// Small sites that are drawn from a seed: formulas, neighbors, limits, barriers, machines and work.
+// They're crowded, so that barriers are often in the way and limits often matter.
+import random { Rng }
+import ./clock { SiteTime, Span, TimeOfDay }
+import ./forecast { Job, runs_of }
+import ./formulas { Barrier, Formulas, Logarithmic, PathDifference, Step, Steps }
+import ./geometry { Meters, Point, Spot, Wall }
+import ./model
+import ./permit { Limit, Machine, Neighbor, Permit }
+import ./plan { Activity }
+import ./samples { march }
+import ./sound { Decibels }
+
+fn from_to(edit rng: Rng, low: Int, high: Int) -> Int { low + rng.below(high - low + 1) }
+
+fn meters(edit rng: Rng, low: Int, high: Int) -> Meters { Meters(from_to(edit rng, low, high)) }
+
+fn decibels(edit rng: Rng, low: Int, high: Int) -> Decibels {
+  Decibels.units(from_to(edit rng, low * 100, high * 100))
+}
+
+// All that's drawn happens in these minutes, which go across midnight.
+pub fn night() -> Span {
+  Span { start: march("23:40").minute, end: march("02T00:23").minute }
+}
+
+// Times come in clusters, so that two are often equal or a minute apart.
+fn minute(edit rng: Rng) -> Int { night().start + 10 * rng.below(5) + rng.below(2) }
+
+pub fn span(edit rng: Rng) -> Span {
+  (first, second) = (minute(edit rng), minute(edit rng))
+  Span { start: min(first, second), end: max(first, second) + 1 }
+}
+
+pub fn point(edit rng: Rng) -> Point {
+  Point { x: meters(edit rng, -20, 20), y: meters(edit rng, -20, 20), z: meters(edit rng, -3, 15) }
+}
+
+pub fn wall(edit rng: Rng) -> Wall {
+  loop {
+    (a, b) = (point(edit rng), point(edit rng))
+    (from, to) = (Spot { x: a.x * 2, y: a.y * 2 }, Spot { x: b.x, y: b.y })
+    if from != to { return Wall { from, to, top: meters(edit rng, 2, 14) } }
+  }
+}
+
+fn any_formulas(edit rng: Rng) -> Formulas {
+  curve = Logarithmic {
+    db_at_1_m: decibels(edit rng, 5, 11),
+    db_per_tenfold: decibels(edit rng, 15, 25),
+  }
+
+  // Nothing says that a table's losses rise with the distance, so these needn't.
+  steps = List.filled_by(rng.below(5), at => Step {
+    from_m: meters(edit rng, at * 10, at * 10 + 9),
+    loss_db: decibels(edit rng, 25 + at * 3, 35 + at * 3),
+  })
+
+  maekawa = PathDifference { frequency_hz: from_to(edit rng, 20, 1000) }
+  Formulas {
+    distance: if rng.below(2) == 0 { :logarithmic(curve) } else { :steps(Steps { steps }) },
+    screening: if rng.below(2) == 0 { :fixed } else { :path_difference(maekawa) },
+    facade_db: decibels(edit rng, 0, 3),
+  }
+}
+
+fn neighbor(edit rng: Rng, name: Str) -> Neighbor {
+  var starts = List.filled_by(from_to(edit rng, 1, 4), _ => minute(edit rng) % 1440).sorted()
+  starts.dedup()
+  limits = starts.map(start => Limit {
+    from: TimeOfDay { minute: start },
+    limit_db: decibels(edit rng, 62, 80),
+  })
+
+  Neighbor { name, at: point(edit rng), limits }
+}
+
+// Most machines are of one kind, and some are equally loud.
+pub fn any_permit(edit rng: Rng) -> Permit {
+  Permit {
+    neighbors: List.filled_by(from_to(edit rng, 1, 3), at => neighbor(edit rng, "block {at}")),
+    barriers: List.filled_by(rng.below(5), at => Barrier {
+      name: "wall {at}",
+      wall: wall(edit rng),
+      loss_db: decibels(edit rng, 0, 25),
+    }),
+    machines: List.filled_by(from_to(edit rng, 1, 12), at => Machine {
+      name: "machine {at}",
+      kind: if rng.below(4) == 0 { "saw" } else { "breaker" },
+      sound_power_db: Decibels(from_to(edit rng, 80, 102)),
+    }),
+    formulas: any_formulas(edit rng),
+  }
+}
+
+pub fn work(edit rng: Rng, permit: Permit, least: Int, most: Int) -> List<Activity> {
+  List.filled_by(from_to(edit rng, least, most), at => {
+    during = span(edit rng)
+    Activity {
+      name: "{at}",
+      machine: permit.machines[rng.below(permit.machines.size)].name,
+      count: from_to(edit rng, 1, 4),
+      at: point(edit rng),
+      start: SiteTime { minute: during.start },
+      end: SiteTime { minute: during.end },
+    }
+  })
+}
+
+pub data Site { permit: Permit, own: List<Activity>, booked: List<Activity> }
+
+pub fn site(seed: u64) -> Site {
+  var rng = random.new(seed)
+  permit = any_permit(edit rng)
+  Site { own: work(edit rng, permit, 1, 6), booked: work(edit rng, permit, 0, 3), permit }
+}
+
+pub fn Site.job(self) -> Job {
+  Job {
+    permit: @permit,
+    own: runs_of(@permit, "own", @own),
+    booked: runs_of(@permit, "other", @booked),
+  }
+}
+
+test "each case that matters is drawn often" {
+  var seen = Map<Text, Int>()
+  for seed in 0..200 {
+    drawn = site(u64(seed))
+    Formulas { distance, screening, .. } = drawn.permit.formulas
+    seen.increment("passes: {drawn.job().passes()}")
+    for barrier in drawn.permit.barriers {
+      for activity in drawn.own {
+        sight = model.sight(barrier.wall, activity.at, drawn.permit.neighbors[0].at)
+        seen.increment("{distance is :steps(_)}, {screening is :fixed}, {sight}")
+      }
+    }
+  }
+
+  // There are two verdicts, and three kinds of line for each of the four pairs of formulas.
+  expect seen.size == 2 + 3 * 4 and seen.all((_, times) => times >= 10)
+}
