@@ -8,14 +8,19 @@ import ./sound { Energy }
 
 // The number of groups can grow exponentially with the number of machines, so a search gives up
 // after this many, or this many steps. 12 machines never need more of either.
-const max_groups = 1_000
-const max_steps = 100_000
+pub data Effort { max_groups: Size = 1_000, max_steps: Size = 100_000 }
 
 // Each group may run for the whole span, and has no room for another of the machines. Any part of
 // a group may run too. `too_loud` may not even run alone. Unless `is_complete`, there may be more.
 pub data Groups is Json { groups: List<List<Text>>, too_loud: List<Text>, is_complete: Bool }
 
-pub fn find(permit: Permit, booked: [Run], span: Span, runs: [Run]) -> Groups {
+pub fn find(
+  permit: Permit,
+  booked: [Run],
+  span: Span,
+  runs: [Run],
+  effort: Effort = Effort {},
+) -> Groups {
   room = Budget(permit, booked, [span]).room(span)
   var options = List<Option>(), too_loud = List<Text>()
   for at, run in runs {
@@ -31,7 +36,7 @@ pub fn find(permit: Permit, booked: [Run], span: Span, runs: [Run]) -> Groups {
 
   // With the loudest first, a dead end shows sooner.
   options.sort_by(option => -option.load.sum())
-  var search = Search { rest: totals_from(options), options }
+  var search = Search { rest: totals_from(options), options, effort }
   search.decide(0, room)
 
   groups = search.found.map(group => group.sorted()).sorted_by(group => -group.size)
@@ -60,6 +65,7 @@ fn totals_from(options: [Option]) -> List<Load> {
 type Search {
   options: List<Option>,
   rest: List<Load>,
+  effort: Effort,
   taken: List<Size> = [],
   passed_over: List<Size> = [],
   found: List<List<Size>> = [],
@@ -71,7 +77,7 @@ type Search {
 // allow(may-not-terminate): each call decides one more option, and a request has at most 100.
 fn Search.decide(edit self, next: Size, room: [Energy]) {
   @steps += 1
-  if @steps > max_steps { @has_given_up = true }
+  if @steps > @effort.max_steps { @has_given_up = true }
   if @has_given_up { return }
 
   // If one that was left out would fit beside all the rest, no group down this path is full.
@@ -79,7 +85,7 @@ fn Search.decide(edit self, next: Size, room: [Energy]) {
   if @passed_over.any(option => fits(@options[option].load, spare)) { return }
 
   if next == @options.size {
-    if @found.size == max_groups { @has_given_up = true } else { @found.push(@taken) }
+    if @found.size == @effort.max_groups { @has_given_up = true } else { @found.push(@taken) }
     return
   }
 

@@ -1,5 +1,8 @@
+import random
+import ./clock { SiteTime }
+import ./drawn
 import ./plan { Activity }
-import ./samples { march, running, sample_job }
+import ./samples { march, running, sample_job, sample_permit }
 import ./sketches { Sketches, activities }
 
 fn groups_of(wanted: [Activity], booked: [Activity] = []) -> Groups {
@@ -33,6 +36,28 @@ test "a search says when it has left groups out" {
   expect found.groups.all(group => group.size == 5)
 }
 
+// Finds the groups by giving every set of machines to the verdict that a plan gets.
+fn full_groups(permit: Permit, wanted: [Activity], booked: [Activity]) -> List<List<Text>> {
+  // Each set of machines is a mask of bits.
+  subsets = List.filled_by(1 << wanted.size, mask => {
+    List
+      .filled_by(wanted.size, at => at)
+      .filter(at => ((mask >> at) & 1) == 1)
+      .map(at => wanted[at])
+  })
+
+  passes = subsets.map(subset => drawn.Site { permit, own: subset, booked }.job().passes())
+  var expected = List<List<Text>>()
+  for mask in 1..subsets.size {
+    joined = List.filled_by(wanted.size, at => mask | (1 << at))
+    if passes[mask] and joined.all(larger => larger == mask or not passes[larger]) {
+      expected.push(subsets[mask].map(activity => activity.name))
+    }
+  }
+
+  expected
+}
+
 test "the groups are the passing sets that nothing can join" (
   own: Sketches,
   booked: Sketches,
@@ -43,24 +68,58 @@ test "the groups are the passing sets that nothing can join" (
   wanted =
     activities(own).map(activity => Activity { ..activity, start: march(start), end: march(end) })
   others = activities(booked.first_items(2))
-
-  // Each set of machines is a mask of bits.
-  subsets = List.filled_by(1 << wanted.size, mask => {
-    List
-      .filled_by(wanted.size, at => at)
-      .filter(at => ((mask >> at) & 1) == 1)
-      .map(at => wanted[at])
-  })
-
-  passes = subsets.map(subset => sample_job(subset, others).passes())
-  var expected = List<List<Text>>()
-  for mask in 1..subsets.size {
-    joined = List.filled_by(wanted.size, at => mask | (1 << at))
-    if passes[mask] and joined.all(larger => larger == mask or not passes[larger]) {
-      expected.push(subsets[mask].map(activity => activity.name))
-    }
-  }
-
+  expected = full_groups(sample_permit(), wanted, others)
   found = groups_of(wanted, others)
   expect found.is_complete and found.groups.sorted() == expected.sorted()
+}
+
+// A drawn site, with all of its own work moved to one span.
+fn drawn_request(seed: u64) -> (drawn.Site, Span) {
+  var site = drawn.site(seed), rng = random.new(~seed)
+  span = drawn.span(edit rng)
+  (start, end) = (SiteTime { minute: span.start }, SiteTime { minute: span.end })
+  site.own = site.own.map(activity => Activity { ..activity, start, end })
+  (site, span)
+}
+
+test "under any permit, the groups and the machines that are too loud are the verdict's" (
+  seed: u64,
+) {
+  (site, span) = drawn_request(seed)
+  job = site.job()
+  found = find(job.permit, job.booked, span, job.own)
+  expect found.is_complete
+  expect found.groups.sorted() == full_groups(site.permit, site.own, site.booked).sorted()
+  expect found.groups.map(group => -group.size).is_sorted()
+
+  failing = site.own.filter(alone => not drawn.Site { ..site, own: [alone] }.job().passes())
+  expect found.too_loud == failing.map(activity => activity.name)
+}
+
+test "wherever a search gives up, its groups are right and it says if any is missing" (seed: u64) {
+  (site, span) = drawn_request(seed)
+  job = site.job()
+  all = find(job.permit, job.booked, span, job.own)
+  for limit in 0..24 {
+    few_steps = find(job.permit, job.booked, span, job.own, Effort { max_steps: limit })
+    few_groups = find(job.permit, job.booked, span, job.own, Effort { max_groups: limit })
+    for found in [few_steps, few_groups] {
+      expect found.groups.all(group => all.groups.has(group)) and found.too_loud == all.too_loud
+      expect Set.of(found.groups).size == found.groups.size
+      if found.is_complete { expect found == all }
+    }
+
+    expect few_groups.groups.size == min(limit, all.groups.size)
+    expect few_groups.is_complete == (limit >= all.groups.size)
+
+    // The first group takes a step for each machine that fits alone, and one more.
+    fit_alone = site.own.size - all.too_loud.size
+    expect few_steps.groups.is_empty() == (fit_alone == 0 or limit <= fit_alone)
+  }
+}
+
+test "a search that runs out of steps keeps the groups that it has" {
+  job = sample_job(by_day(["saw", "muffled breaker", "generator"]))
+  found = find(job.permit, [], job.own[0].activity.span(), job.own, Effort { max_steps: 5 })
+  expect found == Groups { groups: [["saw", "muffled breaker"]], too_loud: [], is_complete: false }
 }
