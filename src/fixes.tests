@@ -1,3 +1,4 @@
+import ./drawn { Site }
 import ./plan { Activity }
 import ./samples { running, sample_job }
 import ./sketches { Sketches, sketched_job }
@@ -58,4 +59,62 @@ test "each fix works, none is missed, and none has a needless change" (
       expect changes.applied(job, [swapped]).passes() == fixes.alternatives.has(swapped)
     }
   }
+}
+
+// The verdict once these changes are made, without `changes.applied`.
+fn passes_with(site: Site, made: [Change]) -> Bool {
+  var own = copy site.own
+  for change in made {
+    at = own.find_where(activity => activity.name == change.activity) else panic("it's unknown")
+    if change.machine is some(machine) { own[at].machine = machine }
+    if change.count is some(count) {
+      if count == 0 { _ = own.remove(at) } else { own[at].count = count }
+    }
+  }
+
+  Site { ..site, own }.job().passes()
+}
+
+// For each activity, the five loudest substitutes that pass, and the most machines that may stay
+// on.
+fn every_single_fix(site: Site) -> List<Change> {
+  var found = List<Change>()
+  for activity in site.own {
+    [planned] = site.permit.machines.filter(it => it.name == activity.machine) else panic("one")
+    swaps = site.permit.machines
+      .filter(it => it.kind == planned.kind)
+      .sorted_by(it => -it.sound_power_db)
+      .map(it => swap_for(activity.name, it.name))
+    fewer = List.filled_by(activity.count, count => keep(activity.name, count))
+    found.extend(swaps.filter(change => passes_with(site, [change])).first_items(5))
+    found.extend(fewer.filter(change => passes_with(site, [change])).last_items(1))
+  }
+
+  found
+}
+
+test "under any permit, the alternatives are those that trying every change finds" (seed: u64) {
+  site = drawn.site(seed)
+  expected = if site.job().passes() { List<Change>() } else { every_single_fix(site) }
+  expect find(site.job()).alternatives == expected
+}
+
+test "under any permit, the combined fix passes, and needs each of its changes in full" (
+  seed: u64,
+) {
+  site = drawn.site(seed)
+  together = find(site.job()).combined.changes
+  expect passes_with(site, together)
+  for needed in together {
+    others = together.filter(change => change != needed)
+    expect not passes_with(site, others)
+    if needed.count is some(count) {
+      expect not passes_with(site, others + [Change { ..needed, count: count + 1 }])
+    }
+  }
+}
+
+test "a fix may reach the limit exactly" {
+  fixes = find(sample_job([Activity { ..running("generator", "09:00", "10:00"), count: 11 }]))
+  expect fixes.alternatives == [swap_for("generator", "quiet generator"), keep("generator", 10)]
 }
