@@ -1,8 +1,14 @@
+import json
+import random
 import tasks
 import server/scenarios { TestClient, kill, start }
+import ./drawn
 import ./main
+import ./model
+import ./plan { Activity }
 import ./samples { permit_json, running }
 import ./scenes { add_site, hire, plan_json, sign_up, site_json, submit }
+import ./state { Status }
 
 with scenarios
 
@@ -33,6 +39,122 @@ test "a booked plan takes its share of the budget, until it's canceled" {
     expect gus.delete("{first}/booking").status() == 403
     expect ann.delete("{first}/booking").status() == 204
     expect gus.post("{second}/booking", "").status() == 200
+  })
+}
+
+// Submits a plan and tries to book it. Returns the booking's status.
+fn try_booking(client: TestClient, site: Str, work: [Activity]) -> Int {
+  client.post("{submit(client, site, work)}/booking", "").status()
+}
+
+test "booked plans add up, to refuse one that would fit beside each of them" {
+  scenarios.run(main.main, () => {
+    ann = sign_up("ann")
+    site = add_site(ann)
+
+    // Ten generators reach the flats' limit exactly.
+    generator = running("generator", "09:00", "12:00")
+    for (count, status) in [(4, 200), (4, 200), (3, 409), (2, 200), (1, 409)] {
+      expect try_booking(ann, site, [Activity { ..generator, count }]) == status
+    }
+  })
+}
+
+test "one minute of overlap with a booked plan counts, at either end" {
+  scenarios.run(main.main, () => {
+    ann = sign_up("ann")
+    site = add_site(ann)
+    for (from, to, status) in [
+      ("10:00", "12:00", 200),
+      ("09:00", "10:01", 409),
+      ("11:59", "13:00", 409),
+      ("11:00", "11:01", 409),
+      ("09:00", "10:00", 200),
+      ("12:00", "13:00", 200),
+      ("02T10:00", "02T12:00", 200),
+    ] {
+      expect try_booking(ann, site, [running("saw", from, to)]) == status
+    }
+  })
+}
+
+test "a clash counts wherever it comes in either plan" {
+  (lights, clash) = (running("generator", "09:00", "10:00"), running("saw", "20T15:00", "20T16:00"))
+  quiet = running("quiet generator", "05T09:00", each("05T10:00", "30T10:00"))
+  long = each([lights, quiet, clash], [lights, clash, quiet], [clash, quiet, lights])
+  short = [running("saw", "20T15:59", "20T17:00")]
+  scenarios.run(main.main, () => {
+    ann = sign_up("ann")
+    (pier, tower) = (add_site(ann), add_site(ann))
+    expect try_booking(ann, pier, long) == 200 and try_booking(ann, pier, short) == 409
+
+    // The other site's booking doesn't count here.
+    expect try_booking(ann, tower, short) == 200 and try_booking(ann, tower, long) == 409
+  })
+}
+
+data ModelPlan { path: Text, work: List<Activity>, status: Status = :draft }
+
+fn work_of(listed: [ModelPlan], counts: fn(ModelPlan) -> Bool) -> List<Activity> {
+  listed.filter(it => counts(it)).flat_map(it => it.work)
+}
+
+test "bookings agree with a plain list, and those shown as booked fit together" (seed: u64) {
+  set_time_limit(120s)
+  scenarios.run(main.main, () => {
+    var rng = random.new(seed), permit = drawn.any_permit(edit rng), listed = List<ModelPlan>()
+    ann = sign_up("ann")
+    site = "/sites/{ann.post("/sites", site_json("Pier", json.encode(permit))).text_at("id")}"
+    for _ in 0..16 {
+      while listed.size < 4 {
+        work = drawn.work(edit rng, permit, 1, 3)
+        listed.push(ModelPlan { path: submit(ann, site, work), work })
+      }
+
+      at = rng.below(listed.size)
+      chosen = listed[at]
+      match rng.below(12) {
+        0 => {
+          expect ann.delete(chosen.path).status() == 204
+          _ = listed.remove(at)
+        }
+        1 => {
+          expect ann.delete("{chosen.path}/booking").status() == 204
+          listed[at].status = :draft
+        }
+        2 => {
+          work = drawn.work(edit rng, permit, 1, 3)
+          status = ann.put(chosen.path, plan_json(work)).status()
+          expect status == if chosen.status is :draft { 200 } else { 409 }
+          if chosen.status is :draft { listed[at].work = work }
+        }
+        3 => {
+          for edit machine in permit.machines { machine.sound_power_db += 1 }
+          expect ann.put(site, site_json("Pier", json.encode(permit))).status() == 200
+          for edit it in listed {
+            if it.status is :booked { it.status = :needs_recheck }
+          }
+        }
+        else => {
+          booked = work_of(listed, it => it.status is not :draft and it.path != chosen.path)
+          passes = drawn.Site { permit, own: chosen.work, booked }.job().passes()
+          expect ann.post("{chosen.path}/booking", "").status() == if passes { 200 } else { 409 }
+          if passes { listed[at].status = :booked }
+        }
+      }
+
+      shown = ann.get("{site}/plans")
+      for index, it in listed.reversed() {
+        expect shown.text_at("plans.{index}.status") == it.status.name
+      }
+
+      for neighbor in permit.neighbors {
+        heard = model.hear(permit, neighbor, work_of(listed, it => it.status is :booked))
+        for minute in drawn.night().start..drawn.night().end {
+          expect model.level(heard, minute) <= F64(model.limit(neighbor, minute)) + 1e-6
+        }
+      }
+    }
   })
 }
 
