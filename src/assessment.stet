@@ -1,7 +1,7 @@
 // A job's forecast, as it's reported: the periods that fail, and who contributes most to each.
 import json { Json }
 import ./clock { SiteTime }
-import ./forecast { Forecast, Job, is_within_limits, sources }
+import ./forecast { Forecast, Job }
 import ./permit { Neighbor }
 import ./sound { Decibels }
 import ./timeline { Period }
@@ -45,24 +45,14 @@ pub data Contributor {
 }
 
 pub fn assess(job: Job) -> Assessment {
-  claim result.passes == every neighbor in job.permit.neighbors {
-    is_within_limits(
-      neighbor,
-      sources(job.permit, neighbor, job.own),
-      sources(job.permit, neighbor, job.booked),
-    )
-  }
+  claim result.passes == job.is_within_permit()
 
   neighbors = job.permit.neighbors.map(neighbor => report_neighbor(job, neighbor))
   Assessment { passes: neighbors.all(neighbor => neighbor.passes), neighbors }
 }
 
 fn report_neighbor(job: Job, neighbor: Neighbor) -> NeighborReport {
-  claim result.passes == is_within_limits(
-    neighbor,
-    sources(job.permit, neighbor, job.own),
-    sources(job.permit, neighbor, job.booked),
-  )
+  claim result.passes == job.is_within_limits(neighbor)
 
   heard = job.forecast(neighbor)
   failing = heard.periods.filter(period => not period.is_within_limit())

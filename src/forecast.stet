@@ -1,22 +1,44 @@
 // Predicts the noise of some work at a permit's neighbors.
-import ./clock { Span, minutes_per_day }
+import ./clock { Minute, Span }
 import ./formulas { SoundPath, SoundPower }
 import ./geometry { Point }
+import ./noise
 import ./permit { Neighbor, Permit }
 import ./plan { Activity, Count }
 import ./sound { Energy }
-import ./timeline { Period, Source, any_is_on, energy_at }
+import ./timeline { Period, Source, energy_at }
 
 // An activity, with its machine's loudness. `plan` is the id of the plan that it's from.
 pub data Run { plan: Text, activity: Activity, power: SoundPower }
 
+// The energy of all these runs at a neighbor, in one minute.
+pub spec fn noise_of(permit: Permit, neighbor: Neighbor, runs: [Run], minute: Int) -> Int {
+  claim result >= 0
+
+  runs.sum(run => noise.of_activity(permit, neighbor, run.activity, run.power, minute))
+}
+
 // The caller has made sure that the permit has this machine.
 pub fn run_of(permit: Permit, plan: Str, activity: Activity) -> Run {
+  claim result.plan == plan and result.activity == activity
+  claim result.power == noise.power_of(permit, activity.machine)
+  claim any machine in permit.machines {
+    machine.name == activity.machine and machine.sound_power_db == result.power
+  }
+
   machine = permit.machine(activity.machine) else panic("the permit has every planned machine")
   Run { plan, activity, power: machine.sound_power_db }
 }
 
 pub fn runs_of(permit: Permit, plan: Str, activities: [Activity]) -> List<Run> {
+  claim result.map(run => run.activity) == activities
+  claim every neighbor: Neighbor {
+    every minute: Minute {
+      noise_of(permit, neighbor, result, minute)
+        == noise.of_work(permit, neighbor, activities, minute)
+    }
+  }
+
   activities.map(activity => run_of(permit, plan, activity))
 }
 
@@ -26,6 +48,7 @@ pub fn path_to(permit: Permit, neighbor: Neighbor, from: Point) -> SoundPath {
 
 pub fn energy_heard(path: SoundPath, power: SoundPower, count: Count) -> Energy {
   claim result > 0
+  claim result == noise.after_gain(power, path.gain) * count
 
   sound.energy_of(path.level(power)) * count
 }
@@ -39,6 +62,10 @@ pub fn sources(permit: Permit, neighbor: Neighbor, runs: [Run]) -> List<Source> 
       and result[at].span.end == activity.end.minute
       and result[at].energy
         == energy_heard(path_to(permit, neighbor, activity.at), runs[at].power, activity.count)
+  }
+
+  claim every minute: Int {
+    energy_at(result, minute) == noise_of(permit, neighbor, runs, minute)
   }
 
   runs.map(run => Source {
@@ -88,13 +115,24 @@ pub fn Job.span(self) -> Span? {
 
 // What it means to pass, for one neighbor: whenever any of the job's own work is running, the
 // energy of all that's running is no more than that of the limit in force.
-pub spec fn is_within_limits(neighbor: Neighbor, own: [Source], booked: [Source]) -> Bool {
-  every minute: clock.Minute {
-    if any_is_on(own, minute) {
-      energy_at(own, minute) + energy_at(booked, minute)
-        <= sound.energy_of(neighbor.limit_at(minute % minutes_per_day))
-    }
+pub spec fn Job.is_within_limits(self, neighbor: Neighbor) -> Bool {
+  every minute: Minute {
+    if @is_working(minute) { @noise(neighbor, minute) <= noise.allowed(neighbor, minute) }
   }
+}
+
+pub spec fn Job.is_within_permit(self) -> Bool {
+  every neighbor in @permit.neighbors { @is_within_limits(neighbor) }
+}
+
+pub spec fn Job.is_working(self, minute: Int) -> Bool {
+  any run in @own {
+    run.activity.start.minute <= minute < run.activity.end.minute
+  }
+}
+
+pub spec fn Job.noise(self, neighbor: Neighbor, minute: Int) -> Int {
+  noise_of(@permit, neighbor, @own, minute) + noise_of(@permit, neighbor, @booked, minute)
 }
 
 // What one neighbor hears. `own` and `booked` are in the order of the job's runs.
@@ -106,11 +144,7 @@ pub fn Forecast.source(self, at: Size) -> Source {
 }
 
 pub fn Job.forecast(self, neighbor: Neighbor) -> Forecast {
-  claim result.passes == is_within_limits(
-    neighbor,
-    sources(@permit, neighbor, @own),
-    sources(@permit, neighbor, @booked),
-  )
+  claim result.passes == @is_within_limits(neighbor)
 
   (own, booked) = (sources(@permit, neighbor, @own), sources(@permit, neighbor, @booked))
   periods = match @span() {
@@ -123,13 +157,7 @@ pub fn Job.forecast(self, neighbor: Neighbor) -> Forecast {
 }
 
 pub fn Job.passes(self) -> Bool {
-  claim result == every neighbor in @permit.neighbors {
-    is_within_limits(
-      neighbor,
-      sources(@permit, neighbor, @own),
-      sources(@permit, neighbor, @booked),
-    )
-  }
+  claim result == @is_within_permit()
 
   @permit.neighbors.all(neighbor => @forecast(neighbor).passes)
 }

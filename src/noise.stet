@@ -1,0 +1,56 @@
+// What the claims mean by the noise of some work. None of this runs, and the code doesn't call it.
+import ./clock { Minute, minutes_per_day }
+import ./formulas { SoundPower }
+import ./geometry { Point }
+import ./permit { Neighbor, Permit }
+import ./plan { Activity }
+import ./sound { Decibels }
+
+// The sound power that the permit lists for this machine.
+pub spec fn power_of(permit: Permit, name: Str) -> SoundPower {
+  permit.machines.first_where(machine => machine.name == name)?.sound_power_db else 0
+}
+
+// The energy of one machine that's heard `gain` above its power, within the ends of the scale.
+pub spec fn after_gain(power: SoundPower, gain: Decibels) -> Int {
+  claim result > 0
+
+  sound.energy_of(Decibels.units(min(max(power.units + gain.units, -50_00), 230_00)))
+}
+
+// The energy at this neighbor of one machine at `from`.
+pub spec fn of_machine(permit: Permit, neighbor: Neighbor, from: Point, power: SoundPower) -> Int {
+  claim result > 0
+
+  after_gain(power, permit.formulas.path(permit.barriers, from, neighbor.at).gain)
+}
+
+pub spec fn of_activity(
+  permit: Permit,
+  neighbor: Neighbor,
+  activity: Activity,
+  power: SoundPower,
+  minute: Int,
+) -> Int {
+  claim result >= 0
+  claim (result > 0) == (activity.start.minute <= minute < activity.end.minute)
+
+  if minute < activity.start.minute or minute >= activity.end.minute { return 0 }
+  of_machine(permit, neighbor, activity.at, power) * activity.count
+}
+
+// The energy of all these activities in one minute, each with its own machine's power.
+pub spec fn of_work(permit: Permit, neighbor: Neighbor, work: [Activity], minute: Int) -> Int {
+  claim result >= 0
+  claim (result > 0)
+    == any activity in work { activity.start.minute <= minute < activity.end.minute }
+
+  work.sum(it => of_activity(permit, neighbor, it, power_of(permit, it.machine), minute))
+}
+
+// The energy of the limit that's in force.
+pub spec fn allowed(neighbor: Neighbor, minute: Minute) -> Int {
+  claim result > 0
+
+  sound.energy_of(neighbor.limit_at(minute % minutes_per_day))
+}
