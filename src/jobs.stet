@@ -1,11 +1,96 @@
 // Gathers what a prediction needs from a site's stored rows.
 import ./access { Viewer }
-import ./clock { Span }
-import ./forecast { Job, Run }
-import ./permit { Permit }
-import ./state { State }
+import ./clock { Minute, Span }
+import ./forecast { Job, Run, noise_of }
+import ./noise
+import ./permit { Neighbor, Permit }
+import ./plan { Activity }
+import ./state { PlanRow, State }
+import ./sums
+
+// A stored plan, with its site's id and its own.
+pub type Entry = ((Text, Text), PlanRow)
+
+pub spec fn is_other_booking(entry: Entry, site_id: Str, except_id: Str?) -> Bool {
+  entry.0.0 == site_id and except_id != entry.0.1 and entry.1.booked_under is not none
+}
+
+// The energy of the site's plans that hold a booking, apart from the plan `except_id`.
+pub spec fn booked_noise(
+  entries: [Entry],
+  site_id: Str,
+  except_id: Str?,
+  permit: Permit,
+  neighbor: Neighbor,
+  minute: Int,
+) -> Int {
+  entries.sum(entry => share(entry, site_id, except_id, permit, neighbor, minute))
+}
+
+pub spec fn share(
+  entry: Entry,
+  site_id: Str,
+  except_id: Str?,
+  permit: Permit,
+  neighbor: Neighbor,
+  minute: Int,
+) -> Int {
+  claim result >= 0
+
+  if is_other_booking(entry, site_id, except_id) {
+    noise.of_work(permit, neighbor, entry.1.work(), minute)
+  } else {
+    0
+  }
+}
+
+// Rule 1, in terms of the stored rows: whenever the plan runs a machine, every neighbor is within
+// its limit, with all of the plan's activities and all of the site's other bookings.
+pub spec fn plan_passes(state: State, site_id: Str, id: Str) -> Bool {
+  site = state.site(site_id) else return false
+  row = state.plans.row((site_id, id)) else return false
+  every neighbor in site.permit.neighbors {
+    every minute: Minute {
+      own = noise.of_work(site.permit, neighbor, row.work(), minute)
+      others = booked_noise(state.plans.entries(), site_id, id, site.permit, neighbor, minute)
+      own == 0 or own + others <= noise.allowed(neighbor, minute)
+    }
+  }
+}
 
 pub fn for_plan(state: State, viewer: Viewer, id: Str) -> Job {
+  // It has the site's permit, and just the plan's activities.
+  claim if succeeds {
+    state.site(viewer.site_id()) is some(site)
+      and result.permit == site.permit
+      and state.plans.row(viewer.key(id)) is some(row)
+      and result.own.map(run => run.activity) == row.work()
+  }
+
+  // Whenever one of them runs, its noise is that of the plan and all the site's other bookings.
+  claim if succeeds and state.spans_are_right() and state.plans.row(viewer.key(id)) is some(row) {
+    every neighbor: Neighbor {
+      every minute: Minute {
+        if result.is_working(minute) {
+          result.noise(neighbor, minute)
+            == noise.of_work(result.permit, neighbor, row.work(), minute) + booked_noise(
+              state.plans.entries(),
+              viewer.site_id(),
+              id,
+              result.permit,
+              neighbor,
+              minute,
+            )
+        }
+      }
+    }
+  }
+
+  // So the job passes just when the stored plan does.
+  claim if succeeds and state.spans_are_right() {
+    result.is_within_permit() == plan_passes(state, viewer.site_id(), id)
+  }
+
   (permit, row) = (viewer.site(state).permit, viewer.plan_row(state, id))
   own = forecast.runs_of(permit, id, viewer.plan(row).activities)
   Job { own, booked: booked_during(state, viewer, permit, row.span, id), permit }
@@ -20,12 +105,72 @@ pub fn booked_during(
   span: Span,
   except_id: Str? = none,
 ) -> List<Run> {
+  claim every neighbor: Neighbor {
+    every minute: Minute {
+      if state.spans_are_right() and span.start <= minute < span.end {
+        noise_of(permit, neighbor, result, minute) == booked_noise(
+          state.plans.entries(),
+          viewer.site_id(),
+          except_id,
+          permit,
+          neighbor,
+          minute,
+        )
+      }
+    }
+  }
+
+  entries = state.plans.all().under(viewer.site_id()).to_list()
+  spec all = state.plans.entries()
+  prove sums.has_no_repeats(entries)
+  prove sums.has_no_repeats(all)
+  prove every entry in entries { sums.holds(all, entry) }
+  prove every entry in all {
+    if entry.0.0 == viewer.site_id() { sums.holds(entries, entry) }
+  }
+
+  prove every neighbor: Neighbor {
+    every minute: Minute {
+      booked_noise(entries, viewer.site_id(), except_id, permit, neighbor, minute)
+        == booked_noise(all, viewer.site_id(), except_id, permit, neighbor, minute)
+    }
+  } by {
+    sums.part_is_no_more(
+      entries,
+      all,
+      it => share(it, viewer.site_id(), except_id, permit, neighbor, minute),
+    )
+    sums.part_is_no_more(
+      all,
+      entries,
+      it => share(it, viewer.site_id(), except_id, permit, neighbor, minute),
+    )
+  }
+
   var runs = List<Run>()
-  for ((_, id), row) in state.plans.all().under(viewer.site_id()).to_list() {
+  for done, ((_, id), row) in entries {
+    invariant every neighbor: Neighbor {
+      every minute: Minute {
+        if state.spans_are_right() and span.start <= minute < span.end {
+          noise_of(permit, neighbor, runs, minute)
+            == booked_noise(entries[..done], viewer.site_id(), except_id, permit, neighbor, minute)
+        }
+      }
+    }
+
     if except_id == id or row.booked_under is none or not row.span.overlaps(span) { continue }
-    during = viewer.plan(row).activities.filter(activity => activity.span().overlaps(span))
-    runs.append(forecast.runs_of(permit, id, during))
+    runs.append(runs_during(permit, id, viewer.plan(row).activities, span))
   }
 
   runs
+}
+
+fn runs_during(permit: Permit, id: Str, work: [Activity], span: Span) -> List<Run> {
+  claim every neighbor: Neighbor {
+    every minute in span.start..span.end {
+      noise_of(permit, neighbor, result, minute) == noise.of_work(permit, neighbor, work, minute)
+    }
+  }
+
+  forecast.runs_of(permit, id, work.filter(activity => activity.span().overlaps(span)))
 }

@@ -4,7 +4,7 @@ import server/saved_state { Tx }
 import server/store
 import ./clock { Span }
 import ./permit { Permit }
-import ./plan { Plan }
+import ./plan { Activity, Plan }
 
 pub const max_sites = 20           // for each officer
 pub const max_foremen = 100        // for each site
@@ -16,6 +16,9 @@ pub data Site { name: Text, permit: Permit, revision: Int = 1 }
 
 // The site's id owns `details`, so they can only be read through access.stet.
 pub data SiteRow { officer: Text, details: Private<Site> }
+
+// What it holds, for claims.
+pub spec fn SiteRow.site(self) -> Site? { @details.read(private_rows.read_as(@details.owner)) }
 
 pub data SiteIndexes { officer: store.Index<Text> }
 
@@ -44,6 +47,18 @@ pub data PlanRow {
   booked_under: Int? = none,
 }
 
+// The activities that it holds, for claims.
+pub spec fn PlanRow.work(self) -> [Activity] {
+  stored = @plan.read(private_rows.read_as(@plan.owner)) else return []
+  stored.activities
+}
+
+pub spec fn PlanRow.spans_its_work(self) -> Bool {
+  every it in @work() {
+    @span.start <= it.start.minute and it.end.minute <= @span.end
+  }
+}
+
 pub type Status = draft | booked | needs_recheck
 
 pub fn PlanRow.status(self, site: Site) -> Status {
@@ -60,6 +75,14 @@ pub type State {
 pub State is store.Tables
 
 pub const database = saved_state.Database<State>.new()
+
+pub spec fn State.site(self, site_id: Str) -> Site? { (try @sites.row(site_id)).site() }
+
+pub spec fn State.spans_are_right(self) -> Bool {
+  every key: (Text, Text) {
+    if @plans.row(key) is some(row) { row.spans_its_work() }
+  }
+}
 
 pub fn State.role(self, member_id: Str, site_id: Str) -> Role? {
   officer = try @sites.read(site_id, site => site.officer)
