@@ -5,6 +5,7 @@ import server/verbs { Verbs }
 import ./access { Viewer }
 import ./forecast { Job }
 import ./jobs
+import ./ledger
 import ./plans
 import ./predictions
 import ./state { database, State }
@@ -16,13 +17,13 @@ pub fn add_routes(edit router: http.Router<Text>) {
 
 // A verdict that was worked out ahead of a change, so that other writers needn't wait for it.
 type Verdict { job: Job, passes: Bool }
-  claim @passes == @job.passes()
+  claim @passes == @job.is_within_permit()
 
 fn Verdict.new(take job: Job) -> Verdict { Verdict { passes: job.passes(), job } }
 
 // The site may have changed since, and then the job is judged again.
 fn Verdict.on(self, job: Job) -> Bool {
-  claim result == job.passes()
+  claim result == job.is_within_permit()
 
   if job == @job { @passes } else { job.passes() }
 }
@@ -42,7 +43,16 @@ fn book(caller: SignedIn<Text>, request: Request, site: Str, id: Str) -> Respons
 }
 
 fn book_if_it_passes(edit state: State, viewer: Viewer, id: Str, earlier: Verdict) {
-  claim if succeeds { jobs.for_plan(old state, viewer, id).passes() }
+  claim if succeeds { jobs.for_plan(old state, viewer, id).is_within_permit() }
+
+  // For someone who may book it, a plan is booked just when it passes.
+  claim if (old state).spans_are_right() and viewer.plan_row_to_change(old state, id) succeeds {
+    succeeds == jobs.plan_passes(old state, viewer.site_id(), id)
+  }
+
+  claim if succeeds {
+    viewer.plan_row(state, id).status(viewer.site(state)) is :booked
+  }
 
   var row = viewer.plan_row_to_change(state, id)
   if not earlier.on(jobs.for_plan(state, viewer, id)) {

@@ -39,9 +39,10 @@ pub data Barrier is Json { name: Name, wall: Wall, loss_db: Loss }
 
 const speed_of_sound = 343.0  // in meters a second
 
-// Losses are rounded down, so that rounding never helps a plan to pass.
+// Losses are rounded down, so that rounding never helps a plan to pass. On the whole grid, they're
+// from -300 to 981 dB. The prover can't see that through a logarithm, so the clamp tells it.
 fn rounded_loss(db: F64) -> Decibels {
-  Decibels.units((db * 100.0).floor().to_int() else panic("a loss is finite"))
+  Decibels.units((db * 100.0).floor().to_int_clamped(-1000_00, 1000_00))
 }
 
 fn DistanceFormula.loss(self, meters: F64) -> Decibels {
@@ -75,6 +76,7 @@ pub fn Formulas.open_air_gain(self, machine: Point, neighbor: Point) -> Decibels
 
 // Of several barriers in the way, only the best one counts.
 pub fn Formulas.path(self, barriers: [Barrier], machine: Point, neighbor: Point) -> SoundPath {
+  claim never panics
   claim match result.barrier {
     none => result.gain == @open_air_gain(machine, neighbor)
     some(at) => at < barriers.size

@@ -30,6 +30,15 @@ test "a machine at the window is as loud as its sound power" {
   expect heard(simple, [], each(0, 0.01, 0.3)) == 113
 }
 
+test "the steepest formula isn't clamped, at a centimeter or across the whole grid" {
+  steepest: DistanceFormula = :logarithmic(Logarithmic { db_at_1_m: 150, db_per_tenfold: 150 })
+  (low, high) = (Coordinate(-1_000_000), Coordinate(1_000_000))
+  farthest =
+    geometry.distance(Point { x: low, y: low, z: low }, Point { x: high, y: high, z: high })
+  expect steepest.loss(farthest) == 1130.93
+  expect steepest.loss(0.01) == 0 and rounded_loss(-300.0) == -300
+}
+
 test "a table of distances" {
   steps = Steps { steps: [Step { from_m: 1, loss_db: 8 }, Step { from_m: 30.1, loss_db: 38 }] }
   formulas = Formulas { ..simple, distance: :steps(steps) }

@@ -36,6 +36,10 @@ test "it doesn't matter which end is which" (wall: Wall, a: Point, b: Point) {
   expect wall.crosses(a, b) == turned.crosses(a, b)
 }
 
+test "any distance or detour is an ordinary number" (wall: Wall, a: Point, b: Point) {
+  expect 0.0 <= distance(a, b) < 1e7 and 0.0 <= wall.detour(a, b) < 1e7
+}
+
 expect distance(machine, Point { x: 3, y: -4, z: 13 }) == 13.0
 
 test "the way over a wall" {

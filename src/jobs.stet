@@ -5,7 +5,7 @@ import ./forecast { Job, Run, noise_of }
 import ./noise
 import ./permit { Neighbor, Permit }
 import ./plan { Activity }
-import ./state { PlanRow, State }
+import ./state { Id, PlanRow, State }
 import ./sums
 
 // A stored plan, with its site's id and its own.
@@ -46,7 +46,8 @@ pub spec fn share(
 
 // Rule 1, in terms of the stored rows: whenever the plan runs a machine, every neighbor is within
 // its limit, with all of the plan's activities and all of the site's other bookings.
-pub spec fn plan_passes(state: State, site_id: Str, id: Str) -> Bool {
+pub spec fn plan_passes(state: State, site_id: Id, id: Id) -> Bool {
+  opaque
   site = state.site(site_id) else return false
   row = state.plans.row((site_id, id)) else return false
   every neighbor in site.permit.neighbors {

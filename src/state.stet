@@ -3,6 +3,7 @@ import server/private_rows { Private }
 import server/saved_state { Tx }
 import server/store
 import ./clock { Span }
+import ./ledger
 import ./permit { Permit }
 import ./plan { Activity, Plan }
 
@@ -76,7 +77,10 @@ pub State is store.Tables
 
 pub const database = saved_state.Database<State>.new()
 
-pub spec fn State.site(self, site_id: Str) -> Site? { (try @sites.row(site_id)).site() }
+// A proof's texts have no limit, but a table's keys do.
+pub type Id = Text where it.size <= 1 << 48
+
+pub spec fn State.site(self, site_id: Id) -> Site? { (try @sites.row(site_id)).site() }
 
 pub spec fn State.spans_are_right(self) -> Bool {
   every key: (Text, Text) {
@@ -106,6 +110,14 @@ pub fn State.remove_site(edit self, site_id: Str) {
 // An officer's sites go with their account. A foreman's plans stay with the site. The library calls
 // this as that member.
 pub fn State.remove_member(edit self, edit tx: Tx, _member_id: Str) {
+  // Each plan that's left is as it was, and so is its site.
+  claim every key: (Text, Text) {
+    if @plans.row(key) is not none {
+      identical(@plans.row(key), (old self).plans.row(key))
+        and identical(@sites.row(key.0), (old self).sites.row(key.0))
+    }
+  }
+
   for site_id in @sites.all_with_key(it => it.officer, tx.user_id).keys() { @remove_site(site_id) }
   for key in @foremen.all_with_key(it => it.member, tx.user_id).keys() { @foremen.remove(key) }
 }
@@ -155,5 +167,12 @@ pub State is saved_state.Stored {
 
     few_sites = sites.count_by(it => it.officer, tx.user_id) <= max_sites
     tx.guard_rule("an officer's sites are limited", few_sites, message: "You have too many sites.")
+
+    // Booked plans fit together. That's too slow to test at each change, so it's only proved.
+    if not tx.skips_proof {
+      proved require if ledger.is_valid(before) { ledger.books_only_what_passes(before, after) }
+      proof ledger.booked_plans_still_fit(before, after)
+      proved require if ledger.is_valid(before) { ledger.is_valid(after) }
+    }
   }
 }
