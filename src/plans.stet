@@ -83,6 +83,7 @@ fn create(caller: SignedIn<Text>, request: Request, site: Str, body: Plan) -> Re
   database.write(request, caller, (state, tx) => {
     viewer = access.writer_for(state, tx, site)
     id = tx.new_id()
+    if state.plans.has(viewer.key(id)) { panic("a new id isn't in use") }
     save(edit state, viewer, id, tx.user_id, body)
     Created(in_full(state, viewer, tx.members, id)).respond()
   })

@@ -89,6 +89,13 @@ pub spec fn State.spans_are_right(self) -> Bool {
 }
 
 pub fn State.role(self, member_id: Str, site_id: Str) -> Role? {
+  // The rules and the routes both call this, so only these claims would notice a mistake in it.
+  claim (result == :officer) == (@sites.row(site_id)?.officer == member_id)
+  claim (result == :foreman)
+    == (@sites.row(site_id) is some(site)
+      and site.officer != member_id
+      and @foremen.row((site_id, member_id)) is not none)
+
   officer = try @sites.read(site_id, site => site.officer)
   if officer == member_id { return :officer }
   if @foremen.has((site_id, member_id)) { :foreman } else { none }
@@ -130,13 +137,16 @@ pub State is saved_state.Stored {
 
     by_officer = sites.all_old_rows(before.sites, site => site.officer == tx.user_id)
       and sites.all_new_values(before.sites, site => site.officer, id => id == tx.user_id)
-    tx.guard_rule("only its officer changes a site", by_officer)
+    kept_by_officer = tx.keeps_rule("only its officer changes a site", by_officer)
+    proved require kept_by_officer
 
     hired_by_officer = foremen.all_changes(before.foremen, ((site_id, member_id), _, now) => {
       before.role(tx.user_id, site_id) == :officer or (now is none and member_id == tx.user_id)
     })
 
-    tx.guard_rule("only the officer changes who's a foreman, unless one leaves", hired_by_officer)
+    kept_hired_by_officer =
+      tx.keeps_rule("only the officer changes who's a foreman, unless one leaves", hired_by_officer)
+    proved require kept_hired_by_officer
 
     by_author = plans.all_changes(before.plans, ((site_id, _), was, now) => {
       match before.role(tx.user_id, site_id) {
@@ -147,13 +157,16 @@ pub State is saved_state.Stored {
       }
     })
 
-    tx.guard_rule("only its author or the officer changes a plan", by_author)
+    kept_by_author = tx.keeps_rule("only its author or the officer changes a plan", by_author)
+    proved require kept_by_author
 
     booked_as_stored = plans.all_changes(before.plans, (_, was, now) => {
       now?.booked_under is none or now?.plan == was?.plan
     })
 
-    tx.guard_rule("a booked plan is the one that was checked", booked_as_stored)
+    kept_booked_as_stored =
+      tx.keeps_rule("a booked plan is the one that was checked", booked_as_stored)
+    proved require kept_booked_as_stored
 
     few_foremen = foremen.all_changes(
       before.foremen,
