@@ -11,6 +11,7 @@ import ./state { PlanRow, Role, Site, State }
 pub check Viewer { reader: Reader, member_id: Text, role: Role }
 
 pub fn viewer_for(state: State, caller: http.SignedIn<Text>, site_id: Str) -> Viewer {
+  claim succeeds == (state.role(caller.id, site_id) is not none)
   claim if succeeds {
     result.site_id() == site_id and state.role(caller.id, site_id) == result.role()
   }
@@ -20,6 +21,7 @@ pub fn viewer_for(state: State, caller: http.SignedIn<Text>, site_id: Str) -> Vi
 
 // The same, for whoever a change is made for.
 pub fn writer_for(state: State, tx: Tx, site_id: Str) -> Viewer {
+  claim succeeds == (state.role(tx.user_id, site_id) is not none)
   claim if succeeds {
     result.site_id() == site_id and state.role(tx.user_id, site_id) == result.role()
   }
@@ -31,6 +33,15 @@ pub fn writer_for(state: State, tx: Tx, site_id: Str) -> Viewer {
 fn admit(state: State, member_id: Str, site_id: Str) -> Viewer {
   role = error.found(state.role(member_id, site_id))
   Viewer { reader: private_rows.read_as(site_id), member_id, role }
+}
+
+// Whatever is stored, and whether or not the site exists, an outsider gets the same refusal.
+pub proof fn outsiders_are_refused_alike(one: State, other: State, member_id: Text, site_id: Text) {
+  require one.role(member_id, site_id) is none, other.role(member_id, site_id) is none
+
+  claim admit(one, member_id, site_id) fails first
+    and admit(other, member_id, site_id) fails second
+    and identical(first, second)
 }
 
 pub fn Viewer.site_id(self) -> Str { @reader.owner }

@@ -227,7 +227,7 @@ const small_permit: Str = `{"neighbors": [{"name": "saw", "at": {"x": 0, "y": 0,
   + `"formulas": {"distance": {"type": "steps", "steps": []}, "screening": {"type": "fixed"},`
   + `"facade_db": 0}}`
 
-test "nobody else can tell that Ann has a site" with scenarios {
+test "nobody else can tell that Ann has a site, with a booked plan" with scenarios {
   set_time_limit(5m)
   two_worlds.run(with_server, worlds => {
     (ann, bo) = (sign_up("ann"), sign_up("bo"))
@@ -237,10 +237,11 @@ test "nobody else can tell that Ann has a site" with scenarios {
     expect bo.put(plan, plan_json(work)).status() == 200
     expect bo.get("{plan}/timeline?neighbor=saw&from=2027-03-01T09:00").status() == 200
     expect bo.put("/sites/{site}", site_json("Tower", small_permit)).status() == 200
-    _ = worlds.secretly(
-      owner: ann,
-      outsiders: [bo, anonymous()],
-      () => ann.post("/sites", site_json("Pier", small_permit)),
-    )
+    booking = worlds.secretly(owner: ann, outsiders: [bo, anonymous()], () => {
+      pier = ann.post("/sites", site_json("Pier", small_permit)).text_at("id")
+      ann.post("{submit(ann, "/sites/{pier}", work)}/booking", "")
+    })
+
+    expect booking.text_at("status") == "booked"
   })
 }
