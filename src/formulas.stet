@@ -84,6 +84,17 @@ pub fn Formulas.path(self, barriers: [Barrier], machine: Point, neighbor: Point)
       and 0 < @open_air_gain(machine, neighbor) - result.gain <= barriers[at].loss_db
   }
 
+  claim if result.barrier is some(at) {
+    @open_air_gain(machine, neighbor) - result.gain
+      == @screening.loss(barriers[at], machine, neighbor)
+  }
+
+  claim every barrier in barriers {
+    if barrier.wall.crosses(machine, neighbor) {
+      @open_air_gain(machine, neighbor) - result.gain >= @screening.loss(barrier, machine, neighbor)
+    }
+  }
+
   var best: Size? = none, best_loss: Decibels = 0
   for at, barrier in barriers {
     if barrier.loss_db <= best_loss or not barrier.wall.crosses(machine, neighbor) { continue }
