@@ -14,6 +14,9 @@ pub data Run { plan: Text, activity: Activity, power: SoundPower }
 // The energy of all these runs at a neighbor, in one minute.
 pub spec fn noise_of(permit: Permit, neighbor: Neighbor, runs: [Run], minute: Int) -> Int {
   claim result >= 0
+  claim (result > 0) == any run in runs {
+    run.activity.start.minute <= minute < run.activity.end.minute
+  }
 
   runs.sum(run => noise.of_activity(permit, neighbor, run.activity, run.power, minute))
 }
@@ -74,8 +77,7 @@ pub fn sources(permit: Permit, neighbor: Neighbor, runs: [Run]) -> List<Source> 
   })
 }
 
-// `more` is `runs` with another put in anywhere. With `sound.more_energy_is_never_quieter`, this
-// says that adding a machine never lowers a predicted level.
+// `more` is `runs` with another put in anywhere.
 pub proof fn adding_a_machine_adds_energy(
   permit: Permit,
   neighbor: Neighbor,
@@ -135,6 +137,58 @@ pub spec fn Job.noise(self, neighbor: Neighbor, minute: Int) -> Int {
   noise_of(@permit, neighbor, @own, minute) + noise_of(@permit, neighbor, @booked, minute)
 }
 
+// Whether `more` is `runs` with another put in anywhere, or with a higher count for one of them.
+pub spec fn has_more_machines(more: [Run], runs: [Run]) -> Bool {
+  any at in 0..more.size { runs == more.without(at) or has_higher_count(more, runs, at) }
+}
+
+pub spec fn has_higher_count(more: [Run], runs: [Run], at: Int) -> Bool {
+  (some(was), some(now)) = (runs.get(at), more.get(at)) else return false
+  more == runs.with_item_at(at, now)
+    and now.power == was.power
+    and now.activity.count > was.activity.count
+    and (now.activity.at, now.activity.start, now.activity.end)
+      == (was.activity.at, was.activity.start, was.activity.end)
+}
+
+// Whether this is `job` with machines added to its own work or to the booked work.
+pub spec fn Job.adds_to(self, job: Job) -> Bool {
+  @permit == job.permit
+    and ((has_more_machines(@own, job.own) and @booked == job.booked)
+      or (has_more_machines(@booked, job.booked) and @own == job.own))
+}
+
+pub proof fn more_machines_make_more_noise(job: Job, more: Job, neighbor: Neighbor, minute: Int) {
+  require more.adds_to(job)
+
+  claim job.noise(neighbor, minute) <= more.noise(neighbor, minute)
+  claim if job.is_working(minute) { more.is_working(minute) }
+
+  more_runs_make_more_noise(job.permit, neighbor, job.own, more.own, minute)
+  more_runs_make_more_noise(job.permit, neighbor, job.booked, more.booked, minute)
+}
+
+proof fn more_runs_make_more_noise(
+  permit: Permit,
+  neighbor: Neighbor,
+  runs: [Run],
+  more: [Run],
+  minute: Int,
+) {
+  claim if has_more_machines(more, runs) {
+    noise_of(permit, neighbor, runs, minute) <= noise_of(permit, neighbor, more, minute)
+  }
+}
+
+// Whether the job works throughout this period, with the period's energy and limit.
+pub spec fn Job.has_period(self, neighbor: Neighbor, period: Period) -> Bool {
+  every minute in period.span.start..period.span.end {
+    @is_working(minute)
+      and period.energy == @noise(neighbor, minute)
+      and period.limit == neighbor.limit_at(minute % clock.minutes_per_day)
+  }
+}
+
 // What one neighbor hears. `own` and `booked` are in the order of the job's runs.
 pub data Forecast { own: List<Source>, booked: List<Source>, periods: List<Period>, passes: Bool }
 
@@ -145,6 +199,13 @@ pub fn Forecast.source(self, at: Size) -> Source {
 
 pub fn Job.forecast(self, neighbor: Neighbor) -> Forecast {
   claim result.passes == @is_within_limits(neighbor)
+  claim result.passes == every period in result.periods { period.is_within_limit() }
+  claim every period in result.periods { @has_period(neighbor, period) }
+  claim every minute: Minute {
+    if @is_working(minute) {
+      any period in result.periods { timeline.is_on(period.span, minute) }
+    }
+  }
 
   (own, booked) = (sources(@permit, neighbor, @own), sources(@permit, neighbor, @booked))
   periods = match @span() {

@@ -4,7 +4,7 @@ import ./formulas { SoundPower }
 import ./geometry { Point }
 import ./permit { Neighbor, Permit }
 import ./plan { Activity }
-import ./sound { Decibels }
+import ./sound { Decibels, Level }
 
 // The sound power that the permit lists for this machine.
 pub spec fn power_of(permit: Permit, name: Str) -> SoundPower {
@@ -53,4 +53,17 @@ pub spec fn allowed(neighbor: Neighbor, minute: Minute) -> Int {
   claim result > 0
 
   sound.energy_of(neighbor.limit_at(minute % minutes_per_day))
+}
+
+// Whether this is the lowest level on the scale that has at least this energy.
+pub spec fn is_level_of(level: Decibels, energy: Int) -> Bool {
+  sound.quietest <= level <= sound.loudest
+    and every step: Level { (level <= step) == (energy <= sound.energy_of(step)) }
+}
+
+pub proof fn more_energy_is_never_lower(low: Decibels, less: Int, high: Decibels, more: Int) {
+  about is_level_of(low, less), is_level_of(high, more)
+  claim if is_level_of(low, less) and is_level_of(high, more) and less <= more { low <= high }
+
+  if is_level_of(high, more) { prove more <= sound.energy_of(high) }
 }
