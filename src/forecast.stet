@@ -21,6 +21,10 @@ pub spec fn noise_of(permit: Permit, neighbor: Neighbor, runs: [Run], minute: In
   runs.sum(run => noise.of_activity(permit, neighbor, run.activity, run.power, minute))
 }
 
+pub spec fn have_different_names(runs: [Run]) -> Bool {
+  runs.all_distinct(run => run.activity.name)
+}
+
 // The caller has made sure that the permit has this machine.
 pub fn run_of(permit: Permit, plan: Str, activity: Activity) -> Run {
   claim result.plan == plan and result.activity == activity
