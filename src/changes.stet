@@ -1,7 +1,10 @@
 // Trying a plan with other machines, or with some switched off.
 import json { Json }
-import ./forecast { Job }
+import ./clock { Minute }
+import ./forecast { Job, Run, noise_of }
 import ./names { Name, are_distinct }
+import ./noise
+import ./permit { Neighbor, Permit }
 
 pub type LeftOn = Int where 0 <= it <= 100
 
@@ -13,20 +16,69 @@ pub type Changes = List<Change>
   where it.size <= 500 and are_distinct(it.map(change => change.activity)),
     "must have up to 500 changes, each to a different activity"
 
+// The energy of a run in one minute, with the machine and the count that these changes give it.
+pub spec fn noise_after(
+  permit: Permit,
+  neighbor: Neighbor,
+  run: Run,
+  changes: [Change],
+  minute: Int,
+) -> Int {
+  claim result >= 0
+
+  activity = run.activity
+  if minute < activity.start.minute or minute >= activity.end.minute { return 0 }
+  change = changes.first_where(it => it.activity == activity.name)
+  power = noise.power_of(permit, change?.machine else activity.machine)
+  noise.of_machine(permit, neighbor, activity.at, power) * (change?.count else activity.count)
+}
+
+// Whether the job is within its permit once these changes are made.
+pub spec fn would_pass(job: Job, changes: [Change]) -> Bool {
+  every neighbor in job.permit.neighbors {
+    every minute: Minute {
+      own = job.own.sum(run => noise_after(job.permit, neighbor, run, changes, minute))
+      own == 0
+        or own + noise_of(job.permit, neighbor, job.booked, minute)
+          <= noise.allowed(neighbor, minute)
+    }
+  }
+}
+
 // The caller has made sure that the permit has each of the new machines.
 pub fn applied(job: Job, changes: [Change]) -> Job {
-  kept = job.own.filter_map(run => {
-    var activity = run.activity
-    if changes.first_where(change => change.activity == run.activity.name) is some(change) {
-      if change.machine is some(machine) { activity.machine = machine }
-      if change.count is some(count) {
-        if count == 0 { return none }
-        activity.count = count
+  claim result.permit == job.permit and result.booked == job.booked
+  claim every neighbor: Neighbor {
+    every minute: Minute {
+      noise_of(job.permit, neighbor, result.own, minute)
+        == job.own.sum(run => noise_after(job.permit, neighbor, run, changes, minute))
+    }
+  }
+
+  claim result.is_within_permit() == would_pass(job, changes)
+
+  Job { ..job, own: job.own.filter_map(run => changed(job.permit, run, changes)) }
+}
+
+// Returns none if it's switched off.
+fn changed(permit: Permit, run: Run, changes: [Change]) -> Run? {
+  claim every neighbor: Neighbor {
+    every minute: Minute {
+      noise_after(permit, neighbor, run, changes, minute) == match result {
+        some(kept) => noise.of_activity(permit, neighbor, kept.activity, kept.power, minute)
+        none => 0
       }
     }
+  }
 
-    forecast.run_of(job.permit, run.plan, activity)
-  })
+  var activity = run.activity
+  if changes.first_where(change => change.activity == run.activity.name) is some(change) {
+    if change.machine is some(machine) { activity.machine = machine }
+    if change.count is some(count) {
+      if count == 0 { return none }
+      activity.count = count
+    }
+  }
 
-  Job { ..job, own: kept }
+  forecast.run_of(permit, run.plan, activity)
 }

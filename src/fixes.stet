@@ -59,6 +59,7 @@ fn Candidate.change_to(self, model: Size, count: changes.LeftOn) -> Change? {
 // The job has to have some work of its own. If it already passes, there's nothing to change.
 pub fn find(job: Job) -> Fixes {
   claim assessment.assess(changes.applied(job, result.combined.changes)).passes
+  claim changes.would_pass(job, result.combined.changes)
 
   candidates = job.own.map(run => Candidate(job.permit, run))
   unspent = Budget(job.permit, job.booked, job.own.map(run => run.activity.span()))
