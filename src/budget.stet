@@ -27,11 +27,36 @@ pub fn Reach.new(permit: Permit, from: Point) -> Reach {
   Reach { paths: permit.neighbors.map(neighbor => forecast.path_to(permit, neighbor, from)) }
 }
 
+pub fn Reach.size(self) -> Size { @paths.size }
+
 pub fn Reach.load(self, power: SoundPower, count: Count) -> Load {
   claim result.size == @paths.size
   claim every at, energy in result { energy == noise.after_gain(power, @paths[at].gain) * count }
 
   @paths.map(path => forecast.energy_heard(path, power, count))
+}
+
+pub spec fn Reach.has_room(self, power: SoundPower, count: Int, room: [Energy]) -> Bool {
+  @paths.size <= room.size
+    and every at, path in @paths { noise.after_gain(power, path.gain) * count <= room[at] }
+}
+
+pub proof fn a_quieter_machine_fits_too(
+  reach: Reach,
+  quiet: SoundPower,
+  loud: SoundPower,
+  count: Count,
+  room: [Energy],
+) {
+  require quiet <= loud, reach.has_room(loud, count, room)
+
+  claim reach.has_room(quiet, count, room)
+
+  prove every path in reach.paths {
+    noise.after_gain(quiet, path.gain) * count <= noise.after_gain(loud, path.gain) * count
+  } by {
+    noise.a_quieter_machine_has_no_more_energy(quiet, loud, path.gain)
+  }
 }
 
 pub fn fits(load: [Energy], room: [Energy]) -> Bool {
@@ -264,13 +289,19 @@ pub fn Budget.refund(edit self, span: Span, load: [Energy]) {
   @spend(span, load.map(energy => -energy))
 }
 
-// From the first minute that's overspent to the last, or none if none is.
-pub fn Budget.overspent(self) -> Span? {
-  claim every at in 0..@neighbors() {
+pub spec fn Budget.is_only_overspent_in(self, overspent: Span?) -> Bool {
+  every at in 0..@neighbors() {
     every minute: Minute {
-      if @covers(minute) and @left_at(minute, at) < 0 { result is some(span) and span.has(minute) }
+      if @covers(minute) and @left_at(minute, at) < 0 {
+        overspent is some(span) and span.has(minute)
+      }
     }
   }
+}
+
+// From the first minute that's overspent to the last, or none if none is.
+pub fn Budget.overspent(self) -> Span? {
+  claim @is_only_overspent_in(result)
 
   first = try @left.find_where(stretch => stretch.any(energy => energy < 0))
   last = try @left.find_last_where(stretch => stretch.any(energy => energy < 0))

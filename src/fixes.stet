@@ -3,7 +3,9 @@ import json { Json }
 import ./assessment { Assessment }
 import ./budget { Budget, Load, Reach, fits }
 import ./changes { Change }
-import ./forecast { Job, Run }
+import ./clock { Minute, Span }
+import ./forecast { Job, Run, noise_of }
+import ./noise
 import ./permit { Machine, Permit }
 import ./sound { Energy }
 import ./plan
@@ -18,9 +20,20 @@ pub data Fixes is Json { alternatives: List<Change>, combined: Fix }
 pub data Fix { changes: List<Change>, assessment: Assessment }
 
 // An activity, and its machine followed by the quieter ones of its kind, from loudest to quietest.
-type Candidate { run: Run, reach: Reach, models: List<Machine> }
+type Candidate { run: Run, reach: Reach, models: List<Machine>, permit: ProofOnly<Permit> }
+  claim @reach.is_from(@permit, @run.activity.at)
+  claim @run.power == noise.power_of(@permit, @run.activity.machine)
+  claim @models.size > 0 and @models[0].sound_power_db == @run.power
+  claim every model in @models { model.sound_power_db == noise.power_of(@permit, model.name) }
+  claim every j in 0..@models.size {
+    every i in 0..j { @models[j].sound_power_db <= @models[i].sound_power_db }
+  }
 
 fn Candidate.new(permit: Permit, run: Run) -> Candidate {
+  proved require run.power == noise.power_of(permit, run.activity.machine)
+
+  claim result.run == run and result.permit == permit
+
   planned = permit.machine(run.activity.machine) else panic("the permit has every planned machine")
   quieter = permit.machines.filter(
     machine => machine.kind == planned.kind and machine.sound_power_db < run.power
@@ -29,6 +42,7 @@ fn Candidate.new(permit: Permit, run: Run) -> Candidate {
     run,
     reach: Reach(permit, run.activity.at),
     models: [planned] + quieter.sorted_by(machine => -machine.sound_power_db),
+    permit: proof_only(permit),
   }
 }
 
@@ -38,6 +52,11 @@ fn Candidate.load(self, model: Size, count: plan.Count) -> Load {
 
 // How many machines of this model fit, up to the number that was planned.
 fn Candidate.most_that_fit(self, model: Size, room: [Energy]) -> changes.LeftOn {
+  claim result <= @run.activity.count
+  claim if every energy in room { energy >= 0 } {
+    @reach.has_room(@models[model].sound_power_db, result, room)
+  }
+
   var most = i128(@run.activity.count)
   for at, energy in @load(model, 1) { most = min(most, room[at] / energy) }
   Int(most)
@@ -45,6 +64,10 @@ fn Candidate.most_that_fit(self, model: Size, room: [Energy]) -> changes.LeftOn 
 
 // The loudest model of which `count` fit, or the number of models if there's none.
 fn Candidate.first_that_fits(self, count: plan.Count, room: [Energy]) -> Size {
+  require room.size == @reach.size()
+
+  claim if result < @models.size { @reach.has_room(@models[result].sound_power_db, count, room) }
+
   @models.partition_point(model => not fits(@reach.load(model.sound_power_db, count), room))
 }
 
@@ -58,6 +81,11 @@ fn Candidate.change_to(self, model: Size, count: changes.LeftOn) -> Change? {
 
 // The job has to have some work of its own. If it already passes, there's nothing to change.
 pub fn find(job: Job) -> Fixes {
+  proved require job.is_of_a_plan()
+
+  claim every change in result.alternatives { changes.would_pass(job, [change]) }
+
+  // These two hold because of the check below.
   claim assessment.assess(changes.applied(job, result.combined.changes)).passes
   claim changes.would_pass(job, result.combined.changes)
 
@@ -69,38 +97,166 @@ pub fn find(job: Job) -> Fixes {
   after = assessment.assess(changes.applied(job, together))
   if not after.passes { panic("the combined fix doesn't pass") }
   Fixes {
-    alternatives: alternatives(candidates, unspent),
+    alternatives: alternatives(job, candidates, spend_all(job, candidates, unspent)),
     combined: Fix { changes: together, assessment: after },
   }
 }
 
-fn alternatives(candidates: [Candidate], take budget: Budget) -> List<Change> {
-  for candidate in candidates {
-    budget.spend(candidate.run.activity.span(), candidate.load(0, candidate.run.activity.count))
+spec fn are_for(candidates: [Candidate], job: Job) -> Bool {
+  candidates.size == job.own.size
+    and every at, it in candidates { it.run == job.own[at] and it.permit == job.permit }
+}
+
+// Whether the budget has no more than what the booked work and these runs leave.
+spec fn is_left_by(left: Budget, job: Job, runs: [Run]) -> Bool {
+  left.neighbors() == job.permit.neighbors.size
+    and (every run in job.own { left.has_span(run.activity.span()) })
+    and every at, neighbor in job.permit.neighbors {
+      every minute: Minute {
+        if left.covers(minute) {
+          left.left_at(minute, at) + noise_of(job.permit, neighbor, runs, minute)
+            <= budget.spare(job.permit, neighbor, job.booked, minute)
+        }
+      }
+    }
+}
+
+fn spend_all(job: Job, candidates: [Candidate], take left: Budget) -> Budget {
+  proved require are_for(candidates, job) and is_left_by(left, job, [])
+
+  claim is_left_by(result, job, job.own)
+
+  for done, candidate in candidates {
+    invariant is_left_by(left, job, job.own[..done])
+
+    left.spend(candidate.run.activity.span(), candidate.load(0, candidate.run.activity.count))
   }
 
-  overspent = budget.overspent() else return []
+  left
+}
+
+fn alternatives(job: Job, candidates: [Candidate], left: Budget) -> List<Change> {
+  proved require job.is_of_a_plan() and are_for(candidates, job) and is_left_by(left, job, job.own)
+
+  claim every change in result { changes.would_pass(job, [change]) }
+
+  overspent = left.overspent() else return []
   var found = List<Change>()
-  for candidate in candidates {
-    (span, count) = (candidate.run.activity.span(), candidate.run.activity.count)
-    if span.start > overspent.start or span.end < overspent.end { continue }
+  for at, candidate in candidates {
+    invariant every change in found { changes.would_pass(job, [change]) }
 
-    // This is the room that it would have if it were switched off.
-    var room = budget.room(span)
-    for at, energy in candidate.load(0, count) { room[at] += energy }
-    if room.any(energy => energy < 0) { continue }
-
-    first = candidate.first_that_fits(count, room)
-    for model in first..min(first + max_substitutes, candidate.models.size) {
-      found.push(candidate.change_to(model, count) else panic("the planned machine doesn't fit"))
+    room = candidate.room_if_off(job, left, overspent) else continue
+    fitting = candidate.changes_that_fit(room)
+    prove every change in fitting { changes.would_pass(job, [change]) } by {
+      one_change_is_enough(job, at, change, room)
     }
 
-    found.push(
-      candidate.change_to(0, candidate.most_that_fit(0, room)) else panic("they don't all fit")
-    )
+    found.append(fitting)
   }
 
   found
+}
+
+// Whether the job would pass if this run made only as much noise as `room`.
+spec fn is_room_for(job: Job, run: Run, room: [Energy]) -> Bool {
+  room.size == job.permit.neighbors.size and every at, neighbor in job.permit.neighbors {
+    every minute: Minute {
+      others = noise_of(job.permit, neighbor, job.own, minute)
+        - noise.of_activity(job.permit, neighbor, run.activity, run.power, minute)
+      others + (if run.activity.span().has(minute) { room[at] } else { 0 })
+        <= budget.spare(job.permit, neighbor, job.booked, minute)
+    }
+  }
+}
+
+// The room that it would have if it were switched off, or none if the job would still fail.
+fn Candidate.room_if_off(self, job: Job, left: Budget, overspent: Span) -> Load? {
+  proved require @permit == job.permit and job.own.has(@run)
+  proved require is_left_by(left, job, job.own) and left.is_only_overspent_in(overspent)
+
+  claim if result is some(room) {
+    is_room_for(job, @run, room) and every energy in room { energy >= 0 }
+  }
+
+  span = @run.activity.span()
+  if span.start > overspent.start or span.end < overspent.end { return none }
+  var room = left.room(span)
+  spec before = room
+  load = @load(0, @run.activity.count)
+  for at, energy in load { room[at] += energy }
+  if room.any(energy => energy < 0) { return none }
+  prove every at, energy in room { energy == before[at] + load[at] }
+  prove every minute: Minute {
+    if job.is_working(minute) { left.covers(minute) }
+  }
+
+  room
+}
+
+// Whether this change is to `run`, and leaves it no louder than `room`.
+spec fn fits_after(permit: Permit, run: Run, change: Change, room: [Energy]) -> Bool {
+  power = noise.power_of(permit, change.machine else run.activity.machine)
+  change.activity == run.activity.name
+    and room.size == permit.neighbors.size
+    and every at, neighbor in permit.neighbors {
+      noise.of_machine(permit, neighbor, run.activity.at, power)
+          * (change.count else run.activity.count)
+        <= room[at]
+    }
+}
+
+fn Candidate.changes_that_fit(self, room: [Energy]) -> List<Change> {
+  proved require room.size == @permit.neighbors.size and every energy in room { energy >= 0 }
+
+  claim every change in result { fits_after(@permit, @run, change, room) }
+
+  count = @run.activity.count
+  first = @first_that_fits(count, room)
+  var found = List<Change>()
+  for model in first..min(first + max_substitutes, @models.size) {
+    invariant every change in found { fits_after(@permit, @run, change, room) }
+
+    proof budget.a_quieter_machine_fits_too(
+      @reach,
+      @models[model].sound_power_db,
+      @models[first].sound_power_db,
+      count,
+      room,
+    )
+    found.push(@change_to(model, count) else panic("the planned machine doesn't fit"))
+  }
+
+  found.push(@change_to(0, @most_that_fit(0, room)) else panic("they don't all fit"))
+  found
+}
+
+proof fn one_change_is_enough(job: Job, at: Size, change: Change, room: [Energy]) {
+  require job.is_of_a_plan(), at < job.own.size
+  require is_room_for(job, job.own[at], room), fits_after(job.permit, job.own[at], change, room)
+
+  claim changes.would_pass(job, [change])
+
+  (permit, run) = (job.permit, job.own[at])
+  prove every neighbor in permit.neighbors {
+    every minute: Minute {
+      job.own.sum(it => changes.noise_after(permit, neighbor, it, [change], minute))
+        == noise_of(permit, neighbor, job.own, minute)
+          - noise.of_activity(permit, neighbor, run.activity, run.power, minute)
+          + changes.noise_after(permit, neighbor, run, [change], minute)
+    }
+  } by {
+    sum_without(job.own, at, it => changes.noise_after(permit, neighbor, it, [change], minute))
+    sum_without(
+      job.own,
+      at,
+      it => noise.of_activity(permit, neighbor, it.activity, it.power, minute),
+    )
+    sum_same(
+      job.own.without(at),
+      it => changes.noise_after(permit, neighbor, it, [change], minute),
+      it => noise.of_activity(permit, neighbor, it.activity, it.power, minute),
+    )
+  }
 }
 
 // Keeps as much running as it can, and then swaps as little as it can. None of the changes could be

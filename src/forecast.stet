@@ -39,6 +39,7 @@ pub fn run_of(permit: Permit, plan: Str, activity: Activity) -> Run {
 
 pub fn runs_of(permit: Permit, plan: Str, activities: [Activity]) -> List<Run> {
   claim result.map(run => run.activity) == activities
+  claim every run in result { run.power == noise.power_of(permit, run.activity.machine) }
   claim every neighbor: Neighbor {
     every minute: Minute {
       noise_of(permit, neighbor, result, minute)
@@ -101,6 +102,12 @@ pub proof fn adding_a_machine_adds_energy(
 
 // The work to be judged, which is `own`, and the work that's already booked around it.
 pub data Job { permit: Permit, own: List<Run>, booked: List<Run> }
+
+// What's true of a stored plan's job, and lets a change name one of its runs.
+pub spec fn Job.is_of_a_plan(self) -> Bool {
+  have_different_names(@own)
+    and every run in @own { run.power == noise.power_of(@permit, run.activity.machine) }
+}
 
 // The job's own runs are counted first, and then the booked ones.
 pub fn Job.run(self, at: Size) -> read Run {

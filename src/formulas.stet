@@ -67,8 +67,9 @@ fn ScreeningFormula.loss(self, barrier: Barrier, machine: Point, neighbor: Point
   }
 }
 
-// What happens to sound on its way. `barrier` is the index of the one that screens it.
-pub data SoundPath { gain: Decibels, barrier: Size? }
+// What happens to sound on its way. `barrier` is the index of the one that screens it. Only the
+// echo from a facade adds anything.
+pub data SoundPath { gain: Decibels, barrier: Size? } where gain <= 10
 
 pub fn Formulas.open_air_gain(self, machine: Point, neighbor: Point) -> Decibels {
   @facade_db - @distance.loss(geometry.distance(machine, neighbor))

@@ -60,6 +60,8 @@ pub spec fn plan_passes(state: State, site_id: Id, id: Id) -> Bool {
 }
 
 pub fn for_plan(state: State, viewer: Viewer, id: Str) -> Job {
+  claim if succeeds { result.is_of_a_plan() }
+
   // It has the site's permit, and just the plan's activities.
   claim if succeeds {
     state.site(viewer.site_id()) is some(site)

@@ -18,6 +18,14 @@ pub spec fn after_gain(power: SoundPower, gain: Decibels) -> Int {
   sound.energy_of(Decibels.units(min(max(power.units + gain.units, -50_00), 230_00)))
 }
 
+pub proof fn a_quieter_machine_has_no_more_energy(
+  quiet: SoundPower,
+  loud: SoundPower,
+  gain: Decibels,
+) {
+  claim if quiet <= loud { after_gain(quiet, gain) <= after_gain(loud, gain) }
+}
+
 // The energy at this neighbor of one machine at `from`.
 pub spec fn of_machine(permit: Permit, neighbor: Neighbor, from: Point, power: SoundPower) -> Int {
   claim result > 0
