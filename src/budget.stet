@@ -228,7 +228,6 @@ pub fn Budget.room(self, span: Span) -> Load {
   first = @stretch(span.start)
   var room = @left[first]
   for next in first + 1..@stretch(span.end) {
-    invariant room.size == @neighbors()
     invariant every stretch in first..next {
       every at, energy in room { energy <= @left[stretch][at] }
     }
@@ -261,7 +260,6 @@ pub fn Budget.spend(edit self, span: Span, load: [Energy]) {
 
   (first, end) = (@stretch(span.start), @stretch(span.end))
   for next in first..end {
-    invariant @left.size == (old @left).size
     invariant every stretch, left in @left {
       was = (old @left)[stretch]
       if first <= stretch < next { is_difference(left, was, load) } else { left == was }

@@ -143,8 +143,6 @@ fn alternatives(job: Job, candidates: [Candidate], left: Budget) -> List<Change>
   overspent = left.overspent() else return []
   var found = List<Change>()
   for at, candidate in candidates {
-    invariant every change in found { changes.would_pass(job, [change]) }
-
     room = candidate.room_if_off(job, left, overspent) else continue
     fitting = candidate.changes_that_fit(room)
     prove every change in fitting { changes.would_pass(job, [change]) } by {
@@ -181,11 +179,9 @@ fn Candidate.room_if_off(self, job: Job, left: Budget, overspent: Span) -> Load?
   span = @run.activity.span()
   if span.start > overspent.start or span.end < overspent.end { return none }
   var room = left.room(span)
-  spec before = room
   load = @load(0, @run.activity.count)
   for at, energy in load { room[at] += energy }
   if room.any(energy => energy < 0) { return none }
-  prove every at, energy in room { energy == before[at] + load[at] }
   prove every minute: Minute {
     if job.is_working(minute) { left.covers(minute) }
   }

@@ -175,6 +175,7 @@ pub proof fn more_machines_make_more_noise(job: Job, more: Job, neighbor: Neighb
   claim job.noise(neighbor, minute) <= more.noise(neighbor, minute)
   claim if job.is_working(minute) { more.is_working(minute) }
 
+  // The machines were added to one list or the other.
   more_runs_make_more_noise(job.permit, neighbor, job.own, more.own, minute)
   more_runs_make_more_noise(job.permit, neighbor, job.booked, more.booked, minute)
 }

@@ -76,6 +76,8 @@ pub fn Wall.crosses(self, a: Point, b: Point) -> Bool {
     if goes_through(self, a, b, at) and whole != 0 { is_through }
   } by {
     prove at.line * whole == line * at.whole and at.wall * whole == wall * at.whole
+
+    // Equal fractions are both between the ends, and both below the top.
     same_fraction(at.line, at.whole, line, whole, (b.z - a.z).units, (@top - a.z).units)
   }
 

@@ -153,10 +153,6 @@ proof fn old_bookings_fit(
       it => shown_noise(it, site_id, site, neighbor, minute),
       it => shown_noise(it, site_id, was, neighbor, minute),
     )
-  } else {
-    prove every it in after.plans.entries() {
-      shown_noise(it, site_id, site, neighbor, minute) == 0
-    }
   }
 }
 

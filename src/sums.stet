@@ -22,10 +22,7 @@ pub proof fn part_is_no_more<T: Exact>(part: [T], whole: [T], amount: fn(T) -> I
   if part.last() is some(last) {
     earlier = part[..part.size - 1]
     match whole.find_where(item => identical(item, last)) {
-      some(at) => {
-        part_is_no_more(earlier, whole.without(at), amount)
-        sum_without(whole, at, amount)
-      }
+      some(at) => part_is_no_more(earlier, whole.without(at), amount)
       none => part_is_no_more(earlier, whole, amount)
     }
   }
