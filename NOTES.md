@@ -29,6 +29,8 @@
 - Of several barriers in the way, only the best counts. Sound that bends around the ends is ignored.
 - A period ends when a machine starts or stops, or the neighbor's limit changes.
 - A substitute is a quieter machine of the same `kind`, though a trial may name any machine.
+- An activity's `alternatives` are the five loudest substitutes that would pass, and the most of its
+  own machines that may stay on.
 - The combined fix swaps machines before it switches any off. None of its changes is needless, but
   another fix might have fewer.
 - A booked plan can't be edited until its booking is canceled.

@@ -74,25 +74,47 @@ officer has up to 20 sites. With all those activities in one month, an assessmen
 or 14 s if every barrier is in every line of sight, and fixes take twice as long.
 
 ## What's proved, and what isn't
-Proved, for every call that returns an answer:
-- A plan passes exactly when, at every neighbor and in every minute that it runs a machine, the
-  energy of its machines and the booked ones adds up to no more than the limit then in force.
-- Booking refuses a plan unless it passes as the site stands at the moment it's saved.
-- A barrier takes nothing off unless the line from machine to neighbor goes through it, between its
-  ends and below its top. It never takes off more than its `loss_db`.
-- Adding a machine never lowers the energy at any neighbor in any minute, and more energy never
-  gives a lower level.
-- A site's stored permit and plans can only be opened for its officer or one of its foremen.
+The proofs cover every call that returns an answer, and take the store's word for what it holds.
+The numbers are those of the rules in NOTES.md.
 
-Checked on every call: the `combined` fix passes. Checked on every save: only the officer changes a
-site, only its author or the officer changes a plan, and a booked plan's contents don't change.
+1. **The verdict.** A stored plan passes exactly when, in every minute that it runs a machine, every
+   neighbor is within the limit then in force. That counts each of its activities and each of the
+   site's other booked ones, once, with its count and the loudness that the permit gives its
+   machine. A trial is judged in the same way, with just the changes that it names.
+2. **Barriers.** One takes nothing off unless the line from machine to neighbor goes through it,
+   between its ends and below its top. Of those in the way, the best is credited, and never with
+   more than its `loss_db`.
+3. **Levels.** A period's `level_db` and `limit_db` are those of each of its minutes, and
+   `loudest_db` is that of the noisiest minute in which the plan works. Adding an activity or
+   raising a count, in the plan or in booked work, lowers neither `level_db` nor `loudest_db`. Each
+   failure that's listed is over its limit, and a neighbor that fails has at least one.
+4. **Bookings.** After any sequence of requests, the plans whose status is `booked` are within the
+   permit when they all run together. For someone who may book it, a plan is booked exactly when it
+   passes. This starts from an empty store, and nothing checks it of data that's loaded. It says
+   nothing of plans that need a recheck.
+5. **Offers.** Each of the `alternatives` makes the plan pass. Each of the `groups` would pass as a
+   plan, even if the search gave up. That they're all found is only tested.
+6. **Access.** A site's stored permit and plans can only be opened for its officer or one of its
+   foremen, and that check refuses anyone else in the same way whether or not the site exists. On
+   every route, only the officer changes a site or its foremen, though one may leave. Only its
+   author or the officer changes a plan, and a booked plan's contents don't change.
+
+The proofs about noise stop at two places. They start from the losses that the formulas work out and
+from the table of each level's energy, and they end at the value that a route turns into JSON.
+
+Checked as it runs: on every call, that the `combined` fix passes. On every save, the limits on
+foremen and sites, and who changes what, although that's proved too.
 
 Only tested:
-- The decibel arithmetic of the formulas, and that the best barrier in the way is the one credited.
-- Reading times, looking up a machine's loudness or a person's role, and finding the booked work
-  that overlaps a plan.
-- The levels, periods and contributors in a report. Its levels are compared with a plain model in
-  every minute.
-- `alternatives` and `groups`, which are compared with trying every choice on small sites.
-- That a changed permit marks booked plans for a recheck, that foremen who race can't both get the
-  last of the budget, and that a booking outlasts a crash.
+- The formulas' arithmetic, the detour over a barrier and the table of energies. Reports are
+  compared with a plain model in every minute, to within their rounding and a millionth of a
+  decibel, on drawn permits with every formula, and with any heights, barriers and limits.
+- The rest of a report: its contributors and their levels, where periods are cut, the counts of
+  failing minutes and periods, a neighbor's `margin_db`, and a timeline's pages.
+- That no alternative or group is missed, that each group is full, `too_loud` and `is_complete`, and
+  that the combined fix has no needless change. These are compared with trying every choice on
+  small drawn sites, where searches for groups are also stopped early.
+- Reading times and JSON, that each route passes on what it was asked and sends what was worked
+  out, and that it lets the site's people do what they may.
+- That no reply tells an outsider of a site, a plan or a booking.
+- That a machine in use stays in the permit, and that a booking outlasts a crash.

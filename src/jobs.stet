@@ -124,6 +124,8 @@ pub fn booked_during(
   }
 
   entries = state.plans.all().under(viewer.site_id()).to_list()
+
+  // The walk has each of the site's rows once, so it adds up to the same as the whole table.
   spec all = state.plans.entries()
   prove sums.has_no_repeats(entries)
   prove sums.has_no_repeats(all)
