@@ -39,6 +39,12 @@ test "the steepest formula isn't clamped, at a centimeter or across the whole gr
   expect steepest.loss(0.01) == 0 and rounded_loss(-300.0) == -300
 }
 
+test "a loss that's a whole number of hundredths isn't rounded down" {
+  // 19.9 dB for each tenfold is 6 dB for each doubling.
+  distance: DistanceFormula = :logarithmic(Logarithmic { db_at_1_m: 8, db_per_tenfold: 19.9 })
+  expect heard(Formulas { ..simple, distance }, [], 100) == 65.2
+}
+
 test "a table of distances" {
   steps = Steps { steps: [Step { from_m: 1, loss_db: 8 }, Step { from_m: 30.1, loss_db: 38 }] }
   formulas = Formulas { ..simple, distance: :steps(steps) }
