@@ -45,6 +45,22 @@ test "a loss that's a whole number of hundredths isn't rounded down" {
   expect heard(Formulas { ..simple, distance }, [], 100) == 65.2
 }
 
+// A logarithm is a fraction only where the distance squared is a power of ten. So these are all the
+// losses that can fall right on a hundredth, where the least error would round them wrongly.
+test "each distance with an exact logarithm has its exact loss, at every slope" {
+  for power in 0..=16 {
+    side = Int(10).pow(power / 2)  // in centimeters
+    (x, y) = if power % 2 == 0 { (side, 0) } else { (3 * side, side) }
+    neighbor = Point { x: Meters.units(x), y: Meters.units(y), z: 1 }
+    for slope in 0..=150_00 {
+      formula = Logarithmic { db_at_1_m: 150, db_per_tenfold: Decibels.units(slope) }
+      formulas = Formulas { ..simple, distance: :logarithmic(formula), facade_db: 0 }
+      loss = max(150_00 + (slope * (power - 4)).floor_div(2), 0)
+      expect formulas.open_air_gain(at(0), neighbor).units == -loss
+    }
+  }
+}
+
 test "a table of distances" {
   steps = Steps { steps: [Step { from_m: 1, loss_db: 8 }, Step { from_m: 30.1, loss_db: 38 }] }
   formulas = Formulas { ..simple, distance: :steps(steps) }
