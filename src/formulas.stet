@@ -41,8 +41,10 @@ const speed_of_sound = 343.0  // in meters a second
 
 // Losses are rounded down, so that rounding never helps a plan to pass. On the whole grid, they're
 // from -300 to 981 dB. The prover can't see that through a logarithm, so the clamp tells it.
-fn rounded_loss(db: F64) -> Decibels {
-  Decibels.units((db * 100.0).floor().to_int_clamped(-1000_00, 1000_00))
+fn rounded_loss(db_per_tenfold: Loss, ratio: F64) -> Decibels {
+  // A float holds 1990 hundredths exactly, but not 19.9.
+  hundredths = F64(db_per_tenfold.units) * ratio.log10()
+  Decibels.units(hundredths.floor().to_int_clamped(-1000_00, 1000_00))
 }
 
 fn DistanceFormula.loss(self, meters: F64) -> Decibels {
@@ -50,7 +52,7 @@ fn DistanceFormula.loss(self, meters: F64) -> Decibels {
     :logarithmic(formula) => {
       // Right beside a machine the formula goes below zero, but distance can't add to its power.
       if meters == 0.0 { return 0 }
-      max(formula.db_at_1_m + rounded_loss(F64(formula.db_per_tenfold) * meters.log10()), 0)
+      max(formula.db_at_1_m + rounded_loss(formula.db_per_tenfold, meters), 0)
     }
     :steps(formula) => formula.steps.last_where(step => F64(step.from_m) <= meters)?.loss_db else 0
   }
@@ -62,7 +64,7 @@ fn ScreeningFormula.loss(self, barrier: Barrier, machine: Point, neighbor: Point
     :path_difference(formula) => {
       detour = barrier.wall.detour(machine, neighbor)
       fresnel_number = 2.0 * detour * F64(formula.frequency_hz) / speed_of_sound
-      min(rounded_loss(10.0 * (3.0 + 20.0 * fresnel_number).log10()), barrier.loss_db)
+      min(rounded_loss(10, 3.0 + 20.0 * fresnel_number), barrier.loss_db)
     }
   }
 }

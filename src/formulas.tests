@@ -36,7 +36,7 @@ test "the steepest formula isn't clamped, at a centimeter or across the whole gr
   farthest =
     geometry.distance(Point { x: low, y: low, z: low }, Point { x: high, y: high, z: high })
   expect steepest.loss(farthest) == 1130.93
-  expect steepest.loss(0.01) == 0 and rounded_loss(-300.0) == -300
+  expect steepest.loss(0.01) == 0 and rounded_loss(150, 0.01) == -300
 }
 
 test "a loss that's a whole number of hundredths isn't rounded down" {
