@@ -1,4 +1,5 @@
 // These tests run the real server on a simulated network, disk and clock.
+import json
 import server/access_test { Customer }
 import server/request_search
 import server/scenarios { TestClient, anonymous, as_user, day, kill, start, wait }
@@ -58,6 +59,21 @@ test "a foreman reads the permit until dismissed, and can't change it" with scen
     expect ann.get("{site}/foremen").text_at("foremen.0") == "gus"
     expect gus.delete("{site}/foremen/gus").status() == 204
     expect ann.get("{site}/foremen").int_at("foremen.size") == 0
+  })
+}
+
+fn join_as(name: Str) -> Int {
+  login = json.object().put("name", name).put("password", "a long password").finish()
+  anonymous().post("/join", login).status()
+}
+
+test "an email address isn't a name, since no officer could take it on" with scenarios {
+  with_server(() => {
+    expect join_as("chan@example.com") == 400
+    expect anonymous()
+        .post("/login", "name=chan@example.com&password=a+long+password", :form)
+        .status()
+      == 401
   })
 }
 
