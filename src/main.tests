@@ -77,6 +77,25 @@ test "an email address isn't a name, since no officer could take it on" with sce
   })
 }
 
+test "whoever can sign up can be taken on and dismissed, by the name that they gave"
+    with scenarios {
+  set_time_limit(120s)
+  with_server(() => {
+    ann = sign_up("ann")
+    site = add_site(ann)
+    marks = List.filled_by(95, at => "{Char(u8(32 + at))}").filter(mark => not mark[0].is_letter())
+    names = marks.flat_map(mark => ["{mark}fai", "f{mark}ai", "fai{mark}"])
+    joined = (names + ["陳大文", "..", "%2F", "fai@pier.hk"]).filter(name => join_as(name) == 200)
+    expect joined.has("陳大文") and joined.has("f ai")
+    for name in joined {
+      foreman = "{site}/foremen/{name.percent_encode()}"
+      expect (name, ann.put(foreman, "").status()) == (name, 204)
+      expect ann.get("{site}/foremen").text_at("foremen.0") == name
+      expect ann.delete(foreman).status() == 204
+    }
+  })
+}
+
 test "a foreman stores plans, and can change only their own" with scenarios {
   with_server(() => {
     ann = sign_up("ann")
