@@ -38,4 +38,6 @@
 - If a very large site changes while a plan is being booked, the booking may get 422, and should be
   sent again.
 - Anyone may sign up. An officer takes on a foreman without asking them, and the foreman may leave.
+- A new account's name can't be an email address, or have an @ after its first character, since
+  nothing here confirms an address. An account that already has such a name can't be a foreman.
 - A foreman's plans and bookings stay when they leave. An officer's sites go with their account.
