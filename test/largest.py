@@ -3,7 +3,7 @@
 
 The plan under test shares its 31 days with all the rest of the site's quota. Five of the barriers
 are in the way of every line, and slow/all_screened.sh puts all 100 there. It also checks that the
-data outlasts a kill.
+data outlasts a kill, and that a booking holds up no other site.
 """
 import json
 import os
@@ -12,6 +12,7 @@ import time
 import urllib.error
 import urllib.parse
 import urllib.request
+from concurrent.futures import ThreadPoolExecutor
 from datetime import datetime, timedelta
 
 MINUTES = 31 * 1440
@@ -40,6 +41,12 @@ def call(method, path, body=None, expect=200):
         print(f"{seconds:.1f} s, {len(text)} bytes: {method} {path.split('/')[-1][:10]}", flush=True)
     assert reply.status == expect, (method, path, reply.status, text[:300])
     return json.loads(text) if text else None
+
+
+def seconds_for(*request):
+    began = time.monotonic()
+    call(*request)
+    return time.monotonic() - began
 
 
 def name(kind, number):
@@ -110,7 +117,20 @@ try:
     assert groups["groups"] and not groups["is_complete"]
 
     call("PUT", loud, plan(0, 499, 1))
-    assert call("POST", loud + "/booking")["status"] == "booked"
+    judging = seconds_for("POST", loud + "/booking")
+    assert call("GET", loud)["status"] == "booked"
+
+    # The permit changes while the plan is being judged, so it has to be judged again.
+    other = "/sites/" + call("POST", "/sites", site(1, 0, 149), 201)["id"]
+    with ThreadPoolExecutor() as pool:
+        booking = pool.submit(call, "POST", loud + "/booking")
+        time.sleep(judging / 4)
+        call("PUT", path, site(100, 100, 36))
+        while not booking.done():
+            assert seconds_for("PUT", other, site(1, 0, 149)) < judging / 2, "another site had to wait"
+            time.sleep(judging / 20)
+    assert booking.result()["status"] == "booked"
+
     call("DELETE", path, expect=204)
 
     server.terminate()
