@@ -18,10 +18,14 @@ import ./plans
 import ./predictions
 import ./sites
 import ./state { database }
+import ./timeline
 
 // A site's rows can only be read for its own people. That takes this claim, and those on the two
 // functions that it names.
 claim never uses private_rows.read_as except [access.viewer_for, access.writer_for]
+
+// A forecast can take seconds, and every writer waits for a change. So none is made in one.
+claim before timeline.energy_by_minute(_, _) inside saved_state.Database.read { true }
 
 fn add_routes(edit router: http.Router<Text>) {
   accounts.add_routes(edit router)
