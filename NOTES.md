@@ -35,8 +35,8 @@
   another fix might have fewer.
 - A booked plan can't be edited until its booking is canceled.
 - A machine can't be taken out of the permit while any plan uses it.
-- If a very large site changes while a plan is being booked, the booking may get 422, and should be
-  sent again.
+- If a site changes while a plan is being booked, the plan is judged again, for up to two minutes in
+  all. Other sites' saves don't wait for that.
 - Anyone may sign up. An officer takes on a foreman without asking them, and the foreman may leave.
 - A new account's name can't be an email address, or have an @ after its first character, since
   nothing here confirms an address. An account that already has such a name can't be a foreman.

@@ -90,8 +90,8 @@ The numbers are those of the rules in NOTES.md.
    failure that's listed is over its limit, and a neighbor that fails has at least one.
 4. **Bookings.** After any sequence of requests, the plans whose status is `booked` are within the
    permit when they all run together. For someone who may book it, a plan is booked exactly when it
-   passes. This starts from an empty store, and nothing checks it of data that's loaded. It says
-   nothing of plans that need a recheck.
+   passes, and it's never judged while other saves wait. This starts from an empty store, and
+   nothing checks it of data that's loaded. It says nothing of plans that need a recheck.
 5. **Offers.** Each of the `alternatives` makes the plan pass. Each of the `groups` would pass as a
    plan, even if the search gave up. That they're all found is only tested.
 6. **Access.** A site's stored permit and plans can only be opened for its officer or one of its
@@ -116,5 +116,6 @@ Only tested:
   small drawn sites, where searches for groups are also stopped early.
 - Reading times and JSON, that each route passes on what it was asked and sends what was worked
   out, and that it lets the site's people do what they may.
+- That a plan is judged again, and not refused, if its site changes while it's being booked.
 - That no reply tells an outsider of a site, a plan or a booking.
 - That a machine in use stays in the permit, and that a booking outlasts a crash.

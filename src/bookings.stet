@@ -21,15 +21,19 @@ type Verdict { job: Job, passes: Bool }
 
 fn Verdict.new(take job: Job) -> Verdict { Verdict { passes: job.passes(), job } }
 
-// The site may have changed since, and then the job is judged again.
-fn Verdict.on(self, job: Job) -> Bool {
-  claim result == job.is_within_permit()
-
-  if job == @job { @passes } else { job.passes() }
+// If the site changes while the plan is being judged, it's judged again. That goes on until the
+// request's time is up.
+fn book(caller: SignedIn<Text>, request: Request, site: Str, id: Str) -> Response {
+  loop {
+    return judge_and_book(caller, request, site, id) catch error.Error { status: 412, .. } {
+      continue
+    }
+  }
 }
 
-fn book(caller: SignedIn<Text>, request: Request, site: Str, id: Str) -> Response {
-  earlier = database.read(request, state => {
+// Fails with 412, which no client sees, if its verdict is out of date.
+fn judge_and_book(caller: SignedIn<Text>, request: Request, site: Str, id: Str) -> Response {
+  verdict = database.read(request, state => {
     viewer = access.viewer_for(state, caller, site)
     _ = viewer.plan_row_to_change(state, id)
     Frozen.of(Verdict(jobs.for_plan(state, viewer, id)))
@@ -37,12 +41,22 @@ fn book(caller: SignedIn<Text>, request: Request, site: Str, id: Str) -> Respons
 
   database.write(request, caller, (state, tx) => {
     viewer = access.writer_for(state, tx, site)
-    book_if_it_passes(edit state, viewer, id, earlier)
+    if jobs.for_plan(state, viewer, id) != verdict.job {
+      tx.rollback()  // This lets the request write again.
+      fail error.new(412, code: "site_changed")
+    }
+
+    book_if_it_passes(edit state, viewer, id, verdict)
     http.json_of(200, plans.in_full(state, viewer, tx.members, id))
   })
 }
 
-fn book_if_it_passes(edit state: State, viewer: Viewer, id: Str, earlier: Verdict) {
+fn book_if_it_passes(edit state: State, viewer: Viewer, id: Str, verdict: Verdict) {
+  proved require jobs.for_plan(state, viewer, id) == verdict.job
+  proved require if state.spans_are_right() {
+    verdict.passes == jobs.plan_passes(state, viewer.site_id(), id)
+  }
+
   claim if succeeds { jobs.for_plan(old state, viewer, id).is_within_permit() }
 
   // For someone who may book it, a plan is booked just when it passes.
@@ -55,7 +69,7 @@ fn book_if_it_passes(edit state: State, viewer: Viewer, id: Str, earlier: Verdic
   }
 
   var row = viewer.plan_row_to_change(state, id)
-  if not earlier.on(jobs.for_plan(state, viewer, id)) {
+  if not verdict.passes {
     fail error.conflict("The plan is over a limit. See its assessment.", code: "over_limit")
   }
 

@@ -233,3 +233,17 @@ test "whatever fails, an acknowledged booking is kept, and the budget isn't give
     expect paths.count(path => status_of(ann, path) == "booked") <= 1
   })
 }
+
+test "when many foremen book at once and all of them fit, each gets their booking" {
+  scenarios.run(main.main, () => {
+    ann = sign_up("ann")
+    site = add_site(ann)
+    paths = List.filled_by(6, _ => submit(ann, site, [running("generator", "09:00", "12:00")]))
+    statuses = simulate(only: [], () => tasks.map_index(paths.size, i => {
+      ann.with_header("idempotency-key", "{i}").post("{paths[i]}/booking", "").status()
+    }))
+
+    expect statuses.all(status => status == 200)
+    expect paths.all(path => status_of(ann, path) == "booked")
+  })
+}
