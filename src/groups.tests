@@ -1,6 +1,7 @@
 import random
 import ./clock { SiteTime }
 import ./drawn
+import ./geometry { Point }
 import ./plan { Activity }
 import ./samples { march, running, sample_job, sample_permit }
 import ./sketches { Sketches, activities }
@@ -34,6 +35,24 @@ test "a search says when it has left groups out" {
   found = groups_of(List.filled_by(count, at => Activity { ..pair, name: "{at}" }))
   expect found.groups.size == expected and found.is_complete == (count == 12)
   expect found.groups.all(group => group.size == 5)
+}
+
+test "many machines that always fit don't hide the groups of the others" {
+  // Each pump makes 58 dB at the flats. Only one saw or one light at a time suits the school.
+  quiet = running("quiet generator", "09:00", "12:00")
+  pumps = List.filled_by(16, at => Activity {
+    ..quiet,
+    name: "pump {at}",
+    at: Point { x: 58, y: 0, z: 1 },
+  })
+
+  lights =
+    ["light 1", "light 2"].map(name => Activity { ..quiet, name, at: Point { x: 0, y: 940, z: 1 } })
+  saws = ["saw 1", "saw 2"].map(name => Activity { ..running("saw", "09:00", "12:00"), name })
+  found = groups_of(lights + saws + pumps)
+  expect found.groups.sorted()
+    == (lights + saws).map(one => ([one] + pumps).map(activity => "{activity.name}"))
+  expect found.is_complete
 }
 
 // Finds the groups by giving every set of machines to the verdict that a plan gets.
