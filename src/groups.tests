@@ -115,6 +115,15 @@ test "under any permit, the groups and the machines that are too loud are the ve
   expect found.too_loud == failing.map(activity => activity.name)
 }
 
+test "a search's work depends only on the machines that some group leaves out" (seed: u64) {
+  (site, span) = drawn_request(seed)
+  job = site.job()
+  expected = full_groups(site.permit, site.own, site.booked)
+  contested = site.own.count(it => 0 < expected.count(group => group.has(it.name)) < expected.size)
+  found = find(job.permit, job.booked, span, job.own, Effort { max_steps: 1 << contested })
+  expect found.is_complete and found.groups.sorted() == expected.sorted()
+}
+
 test "wherever a search gives up, its groups are right and it says if any is missing" (seed: u64) {
   (site, span) = drawn_request(seed)
   job = site.job()
