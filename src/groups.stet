@@ -9,7 +9,8 @@ import ./sound { Energy }
 import ./sums
 
 // The number of groups can grow exponentially with the number of machines, so a search gives up
-// after this many, or this many steps. 12 machines never need more of either.
+// after this many, or this many steps. 12 machines never need more of either, however many others
+// are in every group.
 pub data Effort { max_groups: Size = 1_000, max_steps: Size = 100_000 }
 
 // Each group may run for the whole span, and has no room for another of the machines. Any part of
@@ -52,10 +53,10 @@ pub fn find(
 
   if options.is_empty() { return Groups { groups: [], too_loud, is_complete: true } }
 
-  // With the loudest first, a dead end shows sooner.
-  options.sort_by(option => -option.load.sum())
-  var search = Search { rest: totals_from(options), effort }
-  search.decide(options, 0, room)
+  // With the quietest first, a group leaves out fewer, so there are fewer to try.
+  options.sort_by(option => option.load.sum())
+  var search = Search { effort }
+  search.explore(options, room, taken: [], open: List.filled_by(options.size, at => at), tried: [])
 
   groups = search.found.map(group => names_of(group, options, runs))
   prove every at in 0..groups.size { may_run(permit, booked, runs, groups[at]) } by {
@@ -137,60 +138,78 @@ proof fn group_may_run(
   }
 }
 
-// Item i is the load of all the options from i on. The last is of none.
-fn totals_from(options: [Option]) -> List<Load> {
-  var totals = List.filled(options.size + 1, options[0].load.map(_ => Energy(0)))
-  for at, option in reverse options {
-    totals[at] = List.filled_by(option.load.size, i => option.load[i] + totals[at + 1][i])
-  }
-
-  totals
-}
-
-// `taken` and `found` have indexes of options. `passed_over` has those that fitted but were left
-// out.
+// Each of `found` has indexes of options.
 type Search {
-  rest: List<Load>,
   effort: Effort,
-  taken: List<Size> = [],
-  passed_over: List<Size> = [],
   found: List<List<Size>> = [],
   steps: Int = 0,
   has_given_up: Bool = false,
 }
 
-// Tries the option `next` both in and out of the group, given the room that the earlier ones left.
-// allow(may-not-terminate): each call decides one more option, and a request has at most 100.
-fn Search.decide(edit self, options: [Option], next: Size, room: [Energy]) {
-  claim @taken == old @taken
+// Finds the groups that have all of `taken`, which leave this room, and any of `open`. Those with
+// one of `tried` have been found already.
+// allow(may-not-terminate): each call has fewer that are open, and a request has at most 100.
+fn Search.explore(
+  edit self,
+  options: [Option],
+  room: [Energy],
+  taken: [Size],
+  open: [Size],
+  tried: [Size],
+) {
   claim every group in @found {
-    (old @found).has(group) or every at, energy in room {
-      total(group, options, at) <= total(@taken, options, at) + max(energy, 0)
-    }
+    (old @found).has(group) or adds_at_most(room, group, taken, options)
   }
 
   @steps += 1
   if @steps > @effort.max_steps { @has_given_up = true }
   if @has_given_up { return }
 
-  // If one that was left out would fit beside all the rest, no group down this path is full.
-  spare = minus(room, @rest[next])
-  if @passed_over.any(option => fits(options[option].load, spare)) { return }
-
-  if next == options.size {
-    if @found.size == @effort.max_groups { @has_given_up = true } else { @found.push(@taken) }
-    return
+  (added, spare) = fill(options, open, room)
+  if not tried.any(option => fits(options[option].load, spare)) {
+    if @found.size == @effort.max_groups {
+      @has_given_up = true
+    } else {
+      @found.push(taken + added)
+    }
   }
 
-  if not fits(options[next].load, room) { return @decide(options, next + 1, room) }
+  // Any other group has an option that this one left out, so only those need trying.
+  var untried = open.filter(option => fits(options[option].load, room)), done = copy tried
+  for option in untried.filter(it => not added.has(it)).reversed() {
+    invariant every group in @found {
+      (old @found).has(group) or adds_at_most(room, group, taken, options)
+    }
 
-  @taken.push(next)
-  @decide(options, next + 1, minus(room, options[next].load))
-  _ = @taken.pop()
+    untried.retain(it => it != option)
+    @explore(options, minus(room, options[option].load), taken + [option], untried, done)
+    done.push(option)
+  }
+}
 
-  @passed_over.push(next)
-  @decide(options, next + 1, room)
-  _ = @passed_over.pop()
+// Whether `group` makes no more than `room` beyond what `taken` makes.
+spec fn adds_at_most(room: [Energy], group: [Size], taken: [Size], options: [Option]) -> Bool {
+  every at, energy in room {
+    total(group, options, at) <= total(taken, options, at) + max(energy, 0)
+  }
+}
+
+// Takes each of `open` that still fits. Returns those, and the room that they leave.
+fn fill(options: [Option], open: [Size], room: [Energy]) -> (List<Size>, Load) {
+  claim every at, energy in room { total(result.0, options, at) <= max(energy, 0) }
+
+  var added = List<Size>(), spare = copy room
+  for option in open {
+    invariant spare.size == room.size and every at, energy in room {
+      total(added, options, at) == energy - spare[at] and spare[at] >= min(energy, 0)
+    }
+
+    if not fits(options[option].load, spare) { continue }
+    added.push(option)
+    spare = minus(spare, options[option].load)
+  }
+
+  (added, spare)
 }
 
 fn minus(room: [Energy], load: [Energy]) -> Load {

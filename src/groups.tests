@@ -140,14 +140,15 @@ test "wherever a search gives up, its groups are right and it says if any is mis
     expect few_groups.groups.size == min(limit, all.groups.size)
     expect few_groups.is_complete == (limit >= all.groups.size)
 
-    // The first group takes a step for each machine that fits alone, and one more.
+    // The first group takes one step.
     fit_alone = site.own.size - all.too_loud.size
-    expect few_steps.groups.is_empty() == (fit_alone == 0 or limit <= fit_alone)
+    expect few_steps.groups.is_empty() == (fit_alone == 0 or limit == 0)
   }
 }
 
 test "a search that runs out of steps keeps the groups that it has" {
   job = sample_job(by_day(["saw", "muffled breaker", "generator"]))
-  found = find(job.permit, [], job.own[0].activity.span(), job.own, Effort { max_steps: 5 })
-  expect found == Groups { groups: [["saw", "muffled breaker"]], too_loud: [], is_complete: false }
+  found = find(job.permit, [], job.own[0].activity.span(), job.own, Effort { max_steps: 1 })
+  expect found
+    == Groups { groups: [["muffled breaker", "generator"]], too_loud: [], is_complete: false }
 }
