@@ -9,6 +9,14 @@
   and are shown as needing a recheck until they're booked again.
 - **Does a limit apply to each minute, or to an average?** To each minute, with every planned
   machine at its full loudness. Background noise isn't counted.
+- **Should sound that bends around a barrier's ends count?** It doesn't, so a post 2 cm wide that's
+  right on the line gets the same credit as a long wall, and can make a plan pass. The other way is
+  to credit the shortest way around or over.
+- **Should a plan fail for minutes in which it runs nothing?** It doesn't, so it can pass on a day
+  when plans that need a recheck are over a new permit. The other way blocks all new work until
+  those are dealt with.
+- **May anyone sign up and store this much?** One account can store about 300 MB, so a few could
+  fill the server, and then nobody could save. The other way is to have officers invited.
 
 ## Rules that must always hold
 1. A plan passes only if every neighbor is within its limit in every minute.
@@ -31,6 +39,8 @@
 - A substitute is a quieter machine of the same `kind`, though a trial may name any machine.
 - An activity's `alternatives` are the five loudest substitutes that would pass, and the most of its
   own machines that may stay on.
+- A list of groups that isn't complete may lack the biggest ones, and any with a given machine. Ask
+  about fewer machines to see those.
 - The combined fix swaps machines before it switches any off. None of its changes is needless, but
   another fix might have fewer.
 - A booked plan can't be edited until its booking is canceled.

@@ -48,7 +48,7 @@ the routes below need. There's also `POST /logout`, `DELETE /me` and `GET /healt
 | `GET …/plans/:id/timeline?neighbor=NAME` | its people | All of one neighbor's periods, 1,000 at a time (`from` = the last `next`) |
 | `POST …/plans/:id/trial` | its people | The assessment with `changes` made, saving nothing. Each names an `activity`, and a new `machine`, `count` or both. A count of 0 switches it off |
 | `GET …/plans/:id/fixes` | its people | `alternatives`, each enough by itself, and a `combined` set of changes that passes |
-| `POST …/groups` | its people | The largest `groups` of these `machines` that may run together from `start` to `end`. It stops at 1,000 groups or after a long search, and then `is_complete` is false |
+| `POST …/groups` | its people | The `groups` of these `machines` that may run together from `start` to `end`, with no room for another. It stops at 1,000 groups or after a long search, and then `is_complete` is false |
 
 Assessments, trials, fixes and groups all count the site's booked plans too.
 
