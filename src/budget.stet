@@ -260,6 +260,7 @@ pub fn Budget.spend(edit self, span: Span, load: [Energy]) {
 
   (first, end) = (@stretch(span.start), @stretch(span.end))
   for next in first..end {
+    // The load has come off the stretches that are done, and the others are as they were.
     invariant every stretch, left in @left {
       was = (old @left)[stretch]
       if first <= stretch < next { is_difference(left, was, load) } else { left == was }
