@@ -44,6 +44,25 @@ pub fn wall(edit rng: Rng) -> Wall {
   }
 }
 
+// A wall that's in the way, at any angle. Each end is from a centimeter to tens of meters from the
+// line, so it may be a post, a screen or a hoarding.
+pub fn in_the_way(edit rng: Rng) -> (Wall, Point, Point) {
+  loop {
+    (a, b, part) = (point(edit rng), point(edit rng), from_to(edit rng, 1, 99))
+    (x, y) =
+      (a.x.units + (b.x - a.x).units * part / 100, a.y.units + (b.y - a.y).units * part / 100)
+    (east, north) = (from_to(edit rng, -3, 3), from_to(edit rng, -3, 3))
+    [from, to] = [-1, 1].map(side => {
+      steps = side * Int(2).pow(rng.below(12))
+      Spot { x: Meters.units(x + east * steps), y: Meters.units(y + north * steps) }
+    }) else panic("there are two")
+
+    if from == to { continue }
+    drawn = Wall { from, to, top: meters(edit rng, 2, 14) }
+    if drawn.crosses(a, b) { return (drawn, a, b) }
+  }
+}
+
 fn any_formulas(edit rng: Rng) -> Formulas {
   curve = Logarithmic {
     db_at_1_m: decibels(edit rng, 5, 11),
@@ -139,4 +158,14 @@ test "each case that matters is drawn often" {
 
   // There are two verdicts, and three kinds of line for each of the four pairs of formulas.
   expect seen.size == 2 + 3 * 4 and seen.all((_, times) => times >= 10)
+}
+
+test "each way past a wall is often the shortest" {
+  var rng = random.new(0), times = [0, 0, 0]
+  for _ in 0..200 {
+    (drawn, a, b) = in_the_way(edit rng)
+    times[model.ways_past(drawn, a, b).find_min_by(way => way) else panic("there are three")] += 1
+  }
+
+  expect times.all(it => it >= 20)
 }

@@ -1,3 +1,5 @@
+import random
+import ./drawn
 import ./geometry { Coordinate, Spot }
 
 const hemisphere: DistanceFormula = :logarithmic(Logarithmic { db_at_1_m: 8, db_per_tenfold: 20 })
@@ -96,4 +98,30 @@ test "a barrier never makes a machine louder, wherever they are" (
 ) {
   in_the_open = formulas.path([], machine, neighbor).level(power)
   expect formulas.path(barriers, machine, neighbor).level(power) <= in_the_open <= power + 10
+}
+
+// This doesn't look for the shortest way, so it shares no idea of where that is with the model.
+test "a barrier never takes off more than any open way past it allows" (
+  seed: u64,
+  frequency_hz: Hertz,
+) {
+  var rng = random.new(seed)
+  formulas = Formulas { ..simple, screening: :path_difference(PathDifference { frequency_hz }) }
+  (wall, machine, neighbor) = drawn.in_the_way(edit rng)
+  path = formulas.path([Barrier { name: "Screen", wall, loss_db: 150 }], machine, neighbor)
+  taken_off = F64(formulas.open_air_gain(machine, neighbor) - path.gain)
+
+  // Try places in line with the wall, at any height, that are above it or not between its ends.
+  for tenths in -10..=20 {
+    x = F64(wall.from.x) + F64(wall.to.x - wall.from.x) * F64(tenths) / 10.0
+    y = F64(wall.from.y) + F64(wall.to.y - wall.from.y) * F64(tenths) / 10.0
+    for z in -3..=20 {
+      if 0 < tenths < 10 and Meters(z) < wall.top { continue }
+      way = [machine, neighbor].sum(
+        end => (F64(end.x) - x).hypot(F64(end.y) - y).hypot(F64(end.z) - F64(z))
+      )
+      half_waves = (way - geometry.distance(machine, neighbor)) * F64(frequency_hz) / 171.5
+      expect taken_off <= 10.0 * (3.0 + 20.0 * half_waves).log10() + 1e-6
+    }
+  }
 }

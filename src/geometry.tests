@@ -62,7 +62,7 @@ test "the way over a diagonal wall, from a pit near it to a window far from it" 
   expect (wall.detour(pit, window) - (F64(38.0).hypot(10.0) - straight)).abs() < 1e-9
 }
 
-test "a detour is the shortest way over any wall, wherever the site is on the grid" (seed: u64) {
+test "a detour is the shortest way past any wall, wherever the site is on the grid" (seed: u64) {
   var rng = random.new(seed)
   for _ in 0..20 {
     (wall, a, b) = (drawn.wall(edit rng), drawn.point(edit rng), drawn.point(edit rng))
@@ -79,5 +79,13 @@ test "a detour is the shortest way over any wall, wherever the site is on the gr
 
     ends = [a, b].map(end => Point { x: end.x + east, y: end.y + north, z: end.z })
     expect moved.detour(ends[0], ends[1]) == wall.detour(a, b)
+  }
+}
+
+test "a detour is the shortest way past a wall of any width" (seed: u64) {
+  var rng = random.new(seed)
+  for _ in 0..20 {
+    (wall, a, b) = drawn.in_the_way(edit rng)
+    expect (wall.detour(a, b) - model.detour(wall, a, b)).abs() < 1e-9
   }
 }

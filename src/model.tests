@@ -37,17 +37,31 @@ pub fn sight(wall: Wall, machine: Point, neighbor: Point) -> Sight {
   if (a.z - from.z) * b_side.abs() + (b.z - from.z) * a_side.abs() < 0.0 { :blocked } else { :over }
 }
 
-// Searches the line of the wall's top edge for the shortest way across it.
+// How much longer than the straight line the shortest ways past a wall are: over its top, and
+// around each of its ends.
+pub fn ways_past(wall: Wall, machine: Point, neighbor: Point) -> [F64; 3] {
+  (a, b, from, to) = (place_of(machine), place_of(neighbor), on_top(wall, 0.0), on_top(wall, 1.0))
+  [
+    detour_by(a, b, part => on_top(wall, part)),
+    detour_by(a, b, z => Place { ..from, z }),
+    detour_by(a, b, z => Place { ..to, z }),
+  ]
+}
+
 pub fn detour(wall: Wall, machine: Point, neighbor: Point) -> F64 {
-  (a, b) = (place_of(machine), place_of(neighbor))
-  var low = -1000.0, high = 1000.0
-  for _ in 0..80 {
+  ways_past(wall, machine, neighbor).min() else panic("there are three")
+}
+
+// Searches a straight line for the shortest way from a to b that touches it.
+fn detour_by(a: Place, b: Place, line: fn(F64) -> Place) -> F64 {
+  var low = -10_000.0, high = 10_000.0
+  for _ in 0..90 {
     (left, right) = ((2.0 * low + high) / 3.0, (low + 2.0 * high) / 3.0)
-    is_left = by_way_of(a, on_top(wall, left), b) < by_way_of(a, on_top(wall, right), b)
+    is_left = by_way_of(a, line(left), b) < by_way_of(a, line(right), b)
     if is_left { high = right } else { low = left }
   }
 
-  by_way_of(a, on_top(wall, low), b) - apart(a, b)
+  by_way_of(a, line(low), b) - apart(a, b)
 }
 
 fn by_way_of(a: Place, middle: Place, b: Place) -> F64 { apart(a, middle) + apart(middle, b) }
