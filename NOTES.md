@@ -9,9 +9,6 @@
   and are shown as needing a recheck until they're booked again.
 - **Does a limit apply to each minute, or to an average?** To each minute, with every planned
   machine at its full loudness. Background noise isn't counted.
-- **Should sound that bends around a barrier's ends count?** It doesn't, so a post 2 cm wide that's
-  right on the line gets the same credit as a long wall, and can make a plan pass. The other way is
-  to credit the shortest way around or over.
 - **Should a plan fail for minutes in which it runs nothing?** It doesn't, so it can pass on a day
   when plans that need a recheck are over a new permit. The other way blocks all new work until
   those are dealt with.
@@ -25,6 +22,8 @@
 4. Plans that are shown as booked are within the permit when they all run together.
 5. A fix or a group of machines that the service offers really is within the permit.
 6. Only a site's own people see it, and only its compliance officer changes its permit.
+7. Under `path_difference`, a barrier never takes off more than the shortest way over or around it
+   allows.
 
 ## Other rules
 - A level that equals its limit passes. Each loss is rounded down to 0.01 dB and each total up, so
@@ -33,8 +32,7 @@
 - A plan is judged in the minutes in which it runs a machine. Other plans' noise in its idle
   minutes doesn't fail it.
 - A line that only touches a barrier's end or top, or runs along it, isn't screened. So overlap two
-  barriers where they join.
-- Of several barriers in the way, only the best counts. Sound that bends around the ends is ignored.
+  barriers where they meet at a corner.
 - A period ends when a machine starts or stops, or the neighbor's limit changes.
 - A substitute is a quieter machine of the same `kind`, though a trial may name any machine.
 - An activity's `alternatives` are the five loudest substitutes that would pass, and the most of its

@@ -68,10 +68,21 @@ as energy.
 | `screening` | `fixed` | The barrier's `loss_db` |
 | `screening` | `path_difference` | Maekawa's `10 log10(3 + 20 N)` at `frequency_hz`, up to the barrier's `loss_db` |
 
+`path_difference` works out N from the shortest of three ways from machine to neighbor: over the
+barrier's top, or around either end. The way around an end is the shortest one, in three dimensions,
+that touches the upright line through that end.
+
+Each barrier is judged by itself, and the best one in the way is credited and named in
+`screened_by`. So an end counts as open even where another barrier joins or overlaps it, and levels
+behind a joint come out too high. **Enter a straight hoarding as one barrier.**
+
+`fixed` ignores a barrier's width, and gives a post the same `loss_db` as a hoarding. So the officer
+answers for that figure.
+
 A permit has up to 100 neighbors, 100 barriers and 500 machines, and a plan up to 500 activities
 within 31 days. A site holds 2,000 plans with 20,000 activities between them, and 100 foremen. An
 officer has up to 20 sites. With all those activities in one month, an assessment takes about 2 s,
-or 14 s if every barrier is in every line of sight, and fixes take twice as long.
+or 15 s if every barrier is in every line of sight, and fixes take twice as long.
 
 ## What's proved, and what isn't
 The proofs cover every call that returns an answer, and take the store's word for what it holds.
@@ -106,9 +117,11 @@ Checked as it runs: on every call, that the `combined` fix passes. On every save
 foremen and sites, and who changes what, although that's proved too.
 
 Only tested:
-- The formulas' arithmetic, the detour over a barrier and the table of energies. Reports are
+- The formulas' arithmetic, the detour past a barrier and the table of energies. Reports are
   compared with a plain model in every minute, to within their rounding and a millionth of a
   decibel, on drawn permits with every formula, and with any heights, barriers and limits.
+- Rule 7. On drawn barriers from 2 cm to tens of meters wide, the detour is compared with a search
+  along each edge, and the credit with ways through open places all around the barrier.
 - The rest of a report: its contributors and their levels, where periods are cut, the counts of
   failing minutes and periods, a neighbor's `margin_db`, and a timeline's pages.
 - That no alternative or group is missed, that each group is full, `too_loud` and `is_complete`, and

@@ -91,20 +91,36 @@ proof fn same_fraction(a: Int, b: Int, c: Int, d: Int, rise: Int, top: Int) {
   claim if rise * a < top * b { rise * c < top * d }
 }
 
-// How many meters longer the shortest way over the top is than the straight line, for a wall that
-// crosses that line.
+// How many meters longer than the straight line the shortest way past the wall is, for a wall that
+// crosses that line. It goes over the top, or around either end.
 pub fn Wall.detour(self, a: Point, b: Point) -> F64 {
-  ((a_along, a_away), (b_along, b_away)) = (@from_top(a), @from_top(b))
-  (over, along) = (a_away + b_away, b_along - a_along)
-  max((over * over + along * along).sqrt() / 100.0 - distance(a, b), 0.0)
+  over = squared_way(@from_top(a), @from_top(b))
+  around_from = squared_way(from_end(@from, a), from_end(@from, b))
+  around_to = squared_way(from_end(@to, a), from_end(@to, b))
+  max(min(over, min(around_from, around_to)).sqrt() / 100.0 - distance(a, b), 0.0)
 }
 
-// How many centimeters a point is along the wall's top edge, and how many away from it.
-fn Wall.from_top(self, point: Point) -> (F64, F64) {
+// How many centimeters a point is along the line of a wall's edge, and how many away from it.
+data Offset { along: F64, away: F64 }
+
+// The square of the shortest way between two points that touches an edge's line. Unfolded about
+// that line, the way is straight.
+fn squared_way(a: Offset, b: Offset) -> F64 {
+  (across, along) = (a.away + b.away, b.along - a.along)
+  across * across + along * along
+}
+
+fn from_end(end: Spot, point: Point) -> Offset {
+  (x, y) = ((point.x - end.x).units, (point.y - end.y).units)
+  Offset { along: F64(point.z.units), away: F64(x * x + y * y).sqrt() }
+}
+
+fn Wall.from_top(self, point: Point) -> Offset {
   (wall_x, wall_y) = (F64((@to.x - @from.x).units), F64((@to.y - @from.y).units))
   (x, y) = (F64((point.x - @from.x).units), F64((point.y - @from.y).units))
   rise = F64((@top - point.z).units)
   per_length = 1.0 / (wall_x * wall_x + wall_y * wall_y).sqrt()
   across = (x * wall_y - y * wall_x) * per_length
-  ((x * wall_x + y * wall_y) * per_length, (across * across + rise * rise).sqrt())
+  along = (x * wall_x + y * wall_y) * per_length
+  Offset { along, away: (across * across + rise * rise).sqrt() }
 }

@@ -18,7 +18,7 @@ import ./plans
 import ./state { database }
 import ./forecast
 
-// The largest site's fixes take about 25 s, if every barrier is in the way of every machine.
+// The largest site's fixes take about 30 s, if every barrier is in the way of every machine.
 pub const slow = http.Options { max_body: 2_000_000, time_limit: 120s }
 
 pub fn add_routes(edit router: http.Router<Text>) {
