@@ -66,12 +66,25 @@ fn detour_by(a: Place, b: Place, line: fn(F64) -> Place) -> F64 {
 
 fn by_way_of(a: Place, middle: Place, b: Place) -> F64 { apart(a, middle) + apart(middle, b) }
 
-// What this barrier would take off if it were the only one.
-pub fn screening(permit: Permit, barrier: Barrier, machine: Point, neighbor: Point) -> F64 {
+// What this barrier would take off if it were the only one. The first release went over the top
+// only.
+pub fn screening(
+  permit: Permit,
+  barrier: Barrier,
+  machine: Point,
+  neighbor: Point,
+  over_top_only: Bool = false,
+) -> F64 {
   if sight(barrier.wall, machine, neighbor) is not :blocked { return 0.0 }
   :path_difference(formula) = permit.formulas.screening else return F64(barrier.loss_db)
   half_wave = 343.0 / F64(formula.frequency_hz) / 2.0
-  fresnel_number = detour(barrier.wall, machine, neighbor) / half_wave
+  meters = if over_top_only {
+    ways_past(barrier.wall, machine, neighbor)[0]
+  } else {
+    detour(barrier.wall, machine, neighbor)
+  }
+
+  fresnel_number = meters / half_wave
   min(10.0 * (3.0 + 20.0 * fresnel_number).log10(), F64(barrier.loss_db))
 }
 

@@ -1,4 +1,8 @@
-// These tests break each rule in `State.rules` on purpose, since the routes never do.
+// These tests break each rule in `State.rules` on purpose, since the routes never do. The last ones
+// load sites that the first release saved.
+import bytes
+import ./drawn
+import ./model
 import ./samples { running, sample_permit }
 
 // Whether the rules let `user_id` make this edit, when Ann is the officer of the site "pier", and
@@ -19,10 +23,14 @@ fn put_site(edit state: State, id: Str, officer: Str) {
   state.sites.put(id, SiteRow { officer, details: Private(id, details) })
 }
 
-fn put_plan(edit state: State, id: Str, author: Str) {
+fn plan_row(author: Str, booked_under: Int? = none) -> PlanRow {
   activity = running("saw", "09:00", "10:00")
   plan = Private("pier", Frozen.of(Plan { name: "Works", activities: [activity] }))
-  state.plans.put(("pier", id), PlanRow { author, span: activity.span(), size: 1, plan })
+  PlanRow { author, span: activity.span(), size: 1, plan, booked_under }
+}
+
+fn put_plan(edit state: State, id: Str, author: Str) {
+  state.plans.put(("pier", id), plan_row(author))
 }
 
 test "only its author or the officer changes a plan" {
@@ -82,4 +90,38 @@ test "an officer's sites go with their account, and nobody else's do" {
   expect state.plans.size() == 0
   expect state.foremen.all().keys() == [("tower", "fai")]
   expect state.sites.all().keys() == ["tower"]
+}
+
+// A site as the first release saved it.
+data SiteV1 { name: Text, permit: Permit, revision: Int = 1 }
+SiteV1 is store.Row
+
+fn reloaded<T: store.Row>(site: T) -> Site {
+  var saved = List<u8>()
+  bytes.write_row(site, edit saved)
+  bytes.read_row<Site>(saved) else panic("it can't be read")
+}
+
+test "an old booking is shown as booked only if it had no more credit than it gets now" (
+  seed: u64,
+) {
+  site = drawn.site(seed)
+  loaded = reloaded(SiteV1 { name: "Pier", permit: site.permit, revision: 3 })
+  if [1, 2, 3].all(revision => plan_row("ann", revision).status(loaded) is :needs_recheck) {
+    return
+  }
+
+  for barrier in site.permit.barriers {
+    for neighbor in site.permit.neighbors {
+      for activity in site.own {
+        then = model.screening(site.permit, barrier, activity.at, neighbor.at, over_top_only: true)
+        expect then <= model.screening(site.permit, barrier, activity.at, neighbor.at)
+      }
+    }
+  }
+}
+
+test "a site that this build saves is loaded as it was" (seed: u64) {
+  site = Site { name: "Pier", permit: drawn.site(seed).permit, revision: 3 }
+  expect reloaded(site) == site
 }
