@@ -19,7 +19,8 @@
 1. A plan passes only if every neighbor is within its limit in every minute.
 2. A barrier counts only where it crosses the line between machine and neighbor.
 3. Adding a machine never lowers a predicted level.
-4. Plans that are shown as booked are within the permit when they all run together.
+4. Plans that are shown as booked are within the permit when they all run together, whenever they
+   were booked.
 5. A fix or a group of machines that the service offers really is within the permit.
 6. Only a site's own people see it, and only its compliance officer changes its permit.
 7. Under `path_difference`, a barrier never takes off more than the shortest way over or around it
@@ -41,6 +42,8 @@
   about fewer machines to see those.
 - The combined fix swaps machines before it switches any off. None of its changes is needless, but
   another fix might have fewer.
+- A plan that was booked before the ways around barriers' ends counted needs a recheck, once, if its
+  site then had `path_difference` and a barrier.
 - A booked plan can't be edited until its booking is canceled.
 - A machine can't be taken out of the permit while any plan uses it.
 - If a site changes while a plan is being booked, the plan is judged again, for up to two minutes in

@@ -28,6 +28,11 @@ sed 's/"Breaker"/"Muffled breaker"/' demo/plan.json | api $plan -X PUT --json @-
 api $plan/booking -X POST   # "status":"booked"
 ```
 
+It opens data from the first release, which ignored the ways around barriers. On a site with
+`path_difference` and a barrier, that release's bookings show `needs_recheck` until they're booked
+again. To go back to that release, restore a backup from before the upgrade, since it may misread
+later bookings even if it starts.
+
 ## Routes
 `POST /join` and `POST /login` take a `name` and a `password`, and return a bearer `token`, which
 the routes below need. There's also `POST /logout`, `DELETE /me` and `GET /healthz`. An error has
@@ -102,7 +107,9 @@ The numbers are those of the rules in NOTES.md.
 4. **Bookings.** After any sequence of requests, the plans whose status is `booked` are within the
    permit when they all run together. For someone who may book it, a plan is booked exactly when it
    passes, and it's never judged while other saves wait. This starts from an empty store, and
-   nothing checks it of data that's loaded. It says nothing of plans that need a recheck.
+   plans aren't judged again when data is loaded. It says nothing of plans that need a recheck. When
+   a site from the first release is loaded, its permit is kept, and its booked plans stay booked
+   just if it has `fixed` screening or no barrier.
 5. **Offers.** Each of the `alternatives` makes the plan pass. Each of the `groups` would pass as a
    plan, even if the search gave up. That they're all found is only tested.
 6. **Access.** A site's stored permit and plans can only be opened for its officer or one of its
@@ -131,4 +138,6 @@ Only tested:
   out, and that it lets the site's people do what they may.
 - That a plan is judged again, and not refused, if its site changes while it's being booked.
 - That no reply tells an outsider of a site, a plan or a booking.
+- That the first release's data opens, that the plans which stay booked have lost no credit, and
+  that the others need a recheck only once.
 - That a machine in use stays in the permit, and that a booking outlasts a crash.

@@ -12,8 +12,37 @@ pub const max_foremen = 100        // for each site
 pub const max_plans = 2_000        // for each site
 pub const max_activities = 20_000  // in all of a site's plans
 
-// `revision` goes up whenever the permit changes.
+// `revision` goes up whenever the permit changes, or a release raises the levels that it gives.
 pub data Site { name: Text, permit: Permit, revision: Int = 1 }
+
+pub Site is store.Row {
+  version = 2
+
+  // The store calls this each time that it loads an old row, and gets the same revision each time.
+  // So a plan that has been booked again stays booked.
+  fn upgrade(take old: SiteV1) -> Site {
+    claim result.name == old.name and result.permit == old.permit
+
+    // A plan stays booked just if it was, and no detour could have helped it.
+    claim every row: PlanRow {
+      if row.booked_under is some(revision) and revision <= old.revision {
+        (row.status(result) is :booked)
+          == (revision == old.revision
+            and (old.permit.formulas.screening is :fixed or old.permit.barriers.size == 0))
+      }
+    }
+
+    had_detours =
+      old.permit.formulas.screening is :path_difference(_) and not old.permit.barriers.is_empty()
+    revision = if had_detours { old.revision + 1 } else { old.revision }
+    Site { name: old.name, permit: old.permit, revision }
+  }
+}
+
+// A site from when `path_difference` only went over a barrier's top. Its revision counts changes
+// from 1, so there's room for another.
+data SiteV1 { name: Text, permit: Permit, revision: Int = 1 } where revision < Int.max_value()
+pub SiteV1 is store.Row
 
 // The site's id owns `details`, so they can only be read through access.stet.
 pub data SiteRow { officer: Text, details: Private<Site> }

@@ -92,10 +92,6 @@ test "an officer's sites go with their account, and nobody else's do" {
   expect state.sites.all().keys() == ["tower"]
 }
 
-// A site as the first release saved it.
-data SiteV1 { name: Text, permit: Permit, revision: Int = 1 }
-SiteV1 is store.Row
-
 fn reloaded<T: store.Row>(site: T) -> Site {
   var saved = List<u8>()
   bytes.write_row(site, edit saved)
