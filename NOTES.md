@@ -1,20 +1,5 @@
 # Notes
 
-## Open questions
-- **Do Sundays and public holidays have their own limits?** Hong Kong's permits often say so, but
-  SPEC.md speaks only of the time of day. So every day has the same limits.
-- **Is a plan judged alone?** Two foremen's plans could each pass and be too loud together. So a
-  plan is booked before it's worked, and is judged together with the site's other booked plans.
-- **What becomes of booked plans when the permit changes?** They keep their share of the budget,
-  and are shown as needing a recheck until they're booked again.
-- **Does a limit apply to each minute, or to an average?** To each minute, with every planned
-  machine at its full loudness. Background noise isn't counted.
-- **Should a plan fail for minutes in which it runs nothing?** It doesn't, so it can pass on a day
-  when plans that need a recheck are over a new permit. The other way blocks all new work until
-  those are dealt with.
-- **May anyone sign up and store this much?** One account can store about 300 MB, so a few could
-  fill the server, and then nobody could save. The other way is to have officers invited.
-
 ## Rules that must always hold
 1. A plan passes only if every neighbor is within its limit in every minute.
 2. A barrier counts only where it crosses the line between machine and neighbor.
@@ -27,11 +12,16 @@
    allows.
 
 ## Other rules
+- Every day has the same limits, including Sundays and public holidays.
+- A limit applies to each minute, with every planned machine at its full loudness, and without
+  background noise.
 - A level that equals its limit passes. Each loss is rounded down to 0.01 dB and each total up, so
   a level is never below the formulas' own.
 - A machine that would be heard below −50 dB counts as −50 dB.
-- A plan is judged in the minutes in which it runs a machine. Other plans' noise in its idle
-  minutes doesn't fail it.
+- A plan is judged together with the site's booked plans, and only in the minutes in which it runs
+  a machine. Other plans' noise in its idle minutes doesn't fail it.
+- When a permit changes, its booked plans need a recheck until they're booked again. Plans that need
+  a recheck keep their share of the budget.
 - A line that only touches a barrier's end or top, or runs along it, isn't screened. So overlap two
   barriers where they meet at a corner.
 - A period ends when a machine starts or stops, or the neighbor's limit changes.
@@ -48,7 +38,8 @@
 - A machine can't be taken out of the permit while any plan uses it.
 - If a site changes while a plan is being booked, the plan is judged again, for up to two minutes in
   all. Other sites' saves don't wait for that.
-- Anyone may sign up. An officer takes on a foreman without asking them, and the foreman may leave.
+- Anyone who can reach the service may sign up.
+- An officer takes on a foreman without asking them, and the foreman may leave.
 - A new account's name can't be an email address, or have an @ after its first character, since
   nothing here confirms an address. An account that already has such a name can't be a foreman.
 - A foreman's plans and bookings stay when they leave. An officer's sites go with their account.

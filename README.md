@@ -10,8 +10,14 @@ may run together, and books a plan only if it fits beside those already booked.
     stet build
     tmp/main        # listens on 127.0.0.1:8080, and keeps its data in data/
 
-HOST, PORT and DATA change those, and HOSTS lists the names that it answers to. This session uses
-the files in [demo/](demo), and needs curl and Python:
+HOST, PORT and DATA change those, and HOSTS lists the names that it answers to.
+
+**It's meant for a firm's own network.** Anyone who can reach it may sign up, and one account can
+store about 300 MB of sites and plans, which are held in memory as well as on disk. The reply to a
+write that has an `idempotency-key` is kept for a day on top of that: 0.4 MB for the largest plan,
+and up to 100,000 replies. So a hostile account could fill the server.
+
+This session uses the files in [demo/](demo), and needs curl and Python:
 
 ```sh
 field() { python3 -c "import json, sys; print(json.load(sys.stdin)['$1'])"; }
