@@ -85,7 +85,7 @@ that touches the upright line through that end.
 
 Each barrier is judged by itself, and the best one in the way is credited and named in
 `screened_by`. So an end counts as open even where another barrier joins or overlaps it, and levels
-behind a joint come out too high. **Enter a straight hoarding as one barrier.**
+behind a joint may come out too high. **Enter a straight hoarding as one barrier.**
 
 `fixed` ignores a barrier's width, and gives a post the same `loss_db` as a hoarding. So the officer
 answers for that figure.
