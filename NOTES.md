@@ -1,7 +1,7 @@
 # Notes
 
 ## Rules that must always hold
-1. A plan passes only if every neighbor is within its limit in every minute.
+1. A plan passes only if every neighbor is within that date's limit in every minute.
 2. A barrier counts only where it crosses the line between machine and neighbor.
 3. Adding a machine never lowers a predicted level.
 4. Plans that are shown as booked are within the permit when they all run together, whenever they
@@ -10,9 +10,12 @@
 6. Only a site's own people see it, and only its compliance officer changes its permit.
 7. Under `path_difference`, a barrier never takes off more than the shortest way over or around it
    allows.
+8. A start from `from` to `to` is offered exactly when the plan, moved there, is valid and could be
+   booked.
 
 ## Other rules
-- Every day has the same limits, including Sundays and public holidays.
+- A neighbor's first calendar entry that matches a date gives its limits from midnight to midnight,
+  whether stricter or looser. A holiday changes nothing unless an entry lists `holiday`.
 - A limit applies to each minute, with every planned machine at its full loudness, and without
   background noise.
 - A level that equals its limit passes. Each loss is rounded down to 0.01 dB and each total up, so
@@ -22,9 +25,11 @@
   a machine. Other plans' noise in its idle minutes doesn't fail it.
 - When a permit changes, its booked plans need a recheck until they're booked again. Plans that need
   a recheck keep their share of the budget.
+- Changing `holidays` or a `calendar` is a change of permit, even if only their order changes, or
+  only dates on which nothing is booked.
 - A line that only touches a barrier's end or top, or runs along it, isn't screened. So overlap two
   barriers where they meet at a corner.
-- A period ends when a machine starts or stops, or the neighbor's limit changes.
+- A period ends when a machine starts or stops, or the neighbor's limit or calendar entry changes.
 - A substitute is a quieter machine of the same `kind`, though a trial may name any machine.
 - An activity's `alternatives` are the five loudest substitutes that would pass, and the most of its
   own machines that may stay on.
@@ -32,6 +37,11 @@
   about fewer machines to see those.
 - The combined fix swaps machines before it switches any off. None of its changes is needless, but
   another fix might have fewer.
+- Fixes never move work.
+- A trial's activities that are left on have to be within 31 days, and to end by 9999-12-31T23:59, as
+  a plan's do. It doesn't matter where one that's switched off is moved to.
+- If the activities that stay put fail by themselves, no start is offered for the others.
+- A start is offered even if it's in the past, since a plan may be booked there too.
 - A plan that was booked before the ways around barriers' ends counted needs a recheck, once, if its
   site then had `path_difference` and a barrier.
 - A booked plan can't be edited until its booking is canceled.
