@@ -215,7 +215,13 @@ fn set_up_customer(name: Str) -> Customer {
   by_detour = permit_json.replace(`"fixed"`, `"path_difference", "frequency_hz": 500`)
   expect officer.post("/sites", site_json("{name}'s tower", by_steps)).status() == 201
   by_both = by_steps.replace(`"fixed"`, `"path_difference", "frequency_hz": 500`)
-  for permit in [by_both[..], by_steps[..], by_detour[..], permit_json] {
+  exams = `"calendar": [{"name": "NAME's exams", "days": ["holiday"], "first": "2027-03-16",`
+    + `"last": "2027-03-26", "limits": [{"from": "00:00", "limit_db": 70}]}], "limits"`
+  dated = permit_json
+    .replace(`"limits"`, exams.replace("NAME", name))
+    .replace(`"machines"`, `"holidays": ["2027-03-26"], "machines"`)
+  expect officer.post("/sites", site_json("{name}'s school", dated)).status() == 201
+  for permit in [dated[..], by_both[..], by_steps[..], by_detour[..], permit_json] {
     expect officer.put(site, site_json("{name}'s pier", permit)).status() == 200
   }
 

@@ -1,5 +1,6 @@
 // All that a compliance officer stores about a site's noise.
 import json { Json }
+import ./calendar { Calendar, Holidays }
 import ./clock { MinuteOfDay, TimeOfDay }
 import ./formulas { Barrier, Formulas, SoundPower }
 import ./geometry { Point }
@@ -11,6 +12,7 @@ pub data Permit is Json {
   barriers: Barriers = [],
   machines: Machines,
   formulas: Formulas,
+  holidays: Holidays = [],
 }
 
 // With no neighbor, every plan would pass.
@@ -29,7 +31,8 @@ pub type Machines = List<Machine>
 // Machines of the same `kind` do the same job, so one can stand in for another.
 pub data Machine is Json { name: Name, kind: Name, sound_power_db: SoundPower }
 
-pub data Neighbor is Json { name: Name, at: Point, limits: Limits }
+// `limits` are for the dates that no entry of its calendar matches.
+pub data Neighbor is Json { name: Name, at: Point, limits: Limits, calendar: Calendar = [] }
 
 // Each limit lasts until the next begins, and the last goes on past midnight until the first. So
 // every minute has exactly one.

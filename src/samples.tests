@@ -45,6 +45,37 @@ pub const permit_json: Str = """
 
 pub fn sample_permit() -> Permit { json.decode<Permit>(permit_json) }
 
+// A site whose limits go by the date. 1 March 2027 is a Monday. From the origin, the flat hears a
+// saw at 72.03 dB, two at 75.05 dB, and a quiet saw at 62.03 dB.
+pub const dated_json: Str = """
+  \{
+    "holidays": ["2027-03-26"],
+    "neighbors": [\{
+      "name": "Flat", "at": \{"x": 50, "y": 0, "z": 1},
+      "limits": [\{"from": "07:00", "limit_db": 75}, \{"from": "19:00", "limit_db": 60}],
+      "calendar": [
+        \{"name": "Sunday pour", "first": "2027-03-14", "last": "2027-03-14",
+          "limits": [\{"from": "09:00", "limit_db": 75}, \{"from": "13:00", "limit_db": 60}]},
+        \{"name": "Rest days", "days": ["sun", "holiday"],
+          "limits": [\{"from": "07:00", "limit_db": 65}, \{"from": "19:00", "limit_db": 55}]},
+        \{"name": "Exams", "days": ["tue", "fri"], "first": "2027-03-16", "last": "2027-03-26",
+          "limits": [\{"from": "00:00", "limit_db": 70}]}
+      ]
+    }],
+    "machines": [
+      \{"name": "saw", "kind": "saw", "sound_power_db": 111},
+      \{"name": "quiet saw", "kind": "saw", "sound_power_db": 101}
+    ],
+    "formulas": \{
+      "distance": \{"type": "logarithmic", "db_at_1_m": 8, "db_per_tenfold": 20},
+      "screening": \{"type": "fixed"},
+      "facade_db": 3
+    }
+  }
+  """
+
+pub fn dated_permit() -> Permit { json.decode<Permit>(dated_json) }
+
 // A time such as "09:00" on 1 March 2027, or such as "02T09:00" on another day of that month.
 pub fn march(time: Str) -> SiteTime {
   day = if time.contains("T") { "" } else { "01T" }
