@@ -1,6 +1,6 @@
 // A job's forecast, as it's reported: the periods that fail, and who contributes most to each.
 import json { Json }
-import ./clock { Minute, SiteTime, minutes_per_day }
+import ./clock { Minute, SiteTime }
 import ./forecast { Forecast, Job }
 import ./noise
 import ./permit { Neighbor }
@@ -24,11 +24,13 @@ pub data NeighborReport {
   failures: List<PeriodReport>,
 }
 
+// `calendar` names the entry that gives the limit, if one does.
 pub data PeriodReport is Json {
   start: SiteTime,
   end: SiteTime,
   level_db: Decibels,
   limit_db: Decibels,
+  calendar: Text?,
   margin_db: Decibels,
   contributors: List<Contributor>,
 }
@@ -45,15 +47,21 @@ pub data Contributor {
   screened_by: Text?,
 }
 
-// Its level and its limit are those of each of its minutes.
+// Its level, its limit and its entry are those of each of its minutes.
 pub spec fn PeriodReport.is_true(self, job: Job, neighbor: Neighbor) -> Bool {
   @start.minute < @end.minute
     and @margin_db.units == @limit_db.units - @level_db.units
     and every minute in @start.minute..@end.minute {
       job.is_working(minute)
         and noise.is_level_of(@level_db, job.noise(neighbor, minute))
-        and @limit_db == neighbor.limit_at(minute % minutes_per_day)
+        and @limit_db == noise.limit(job.permit, neighbor, minute)
+        and @names(neighbor, noise.entry(job.permit, neighbor, minute))
     }
+}
+
+spec fn PeriodReport.names(self, neighbor: Neighbor, entry: Int?) -> Bool {
+  at = entry else return @calendar is none
+  neighbor.calendar.get(at) is some(listed) and @calendar == listed.name
 }
 
 // Whether this is the level of the noisiest minute in which the job works, or none if it never
@@ -155,7 +163,7 @@ fn report_periods(
   periods: [Period],
 ) -> List<PeriodReport> {
   claim result.size == periods.size
-  claim every at, report in result { report.shows(periods[at]) }
+  claim every at, report in result { report.shows(neighbor, periods[at]) }
 
   if periods.is_empty() { return [] }
   var loudest_first =
@@ -163,28 +171,38 @@ fn report_periods(
   loudest_first.sort_by(((_, source)) => -source.energy)
 
   periods.map(
-    period => report_period(period, main_contributors(job, neighbor, loudest_first, period))
+    period => report_period(
+      neighbor,
+      period,
+      main_contributors(job, neighbor, loudest_first, period),
+    )
   )
 }
 
-fn report_period(period: Period, take contributors: List<Contributor>) -> PeriodReport {
-  claim result.shows(period)
+fn report_period(
+  neighbor: Neighbor,
+  period: Period,
+  take contributors: List<Contributor>,
+) -> PeriodReport {
+  claim result.shows(neighbor, period)
 
   PeriodReport {
     start: SiteTime { minute: period.span.start },
     end: SiteTime { minute: period.span.end },
     level_db: sound.level_of(period.energy),
     limit_db: period.limit,
+    calendar: period.entry.map(at => neighbor.calendar[at].name),
     margin_db: margin(period),
     contributors,
   }
 }
 
-spec fn PeriodReport.shows(self, period: Period) -> Bool {
+spec fn PeriodReport.shows(self, neighbor: Neighbor, period: Period) -> Bool {
   @start.minute == period.span.start
     and @end.minute == period.span.end
     and noise.is_level_of(@level_db, period.energy)
     and @limit_db == period.limit
+    and @names(neighbor, period.entry)
     and @margin_db.units == @limit_db.units - @level_db.units
     and (@margin_db >= 0) == period.is_within_limit()
 }

@@ -139,7 +139,8 @@ test "under any permit, a report is the model's in every minute" (seed: u64) {
       expect covering.size == (if is_working { 1 } else { 0 })
       [period] = covering else continue
       expect model.is_rounded(permit, period.level_db, model.level(heard, minute))
-      expect period.limit_db == model.limit(neighbor, minute)
+      expect period.limit_db == model.limit(permit, neighbor, minute)
+      expect period.calendar == model.entry(permit, neighbor, minute)?.name
       expect period.margin_db == period.limit_db - period.level_db
       if period.level_db > period.limit_db { failing_minutes += 1 }
     }

@@ -151,7 +151,7 @@ test "bookings agree with a plain list, and those shown as booked fit together" 
       for neighbor in permit.neighbors {
         heard = model.hear(permit, neighbor, work_of(listed, it => it.status is :booked))
         for minute in drawn.night().start..drawn.night().end {
-          expect model.level(heard, minute) <= F64(model.limit(neighbor, minute)) + 1e-6
+          expect model.level(heard, minute) <= F64(model.limit(permit, neighbor, minute)) + 1e-6
         }
       }
     }

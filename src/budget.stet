@@ -1,6 +1,7 @@
 // How much more noise each neighbor can take. Searches use it to try many sets of machines without
 // going through every minute again.
-import ./clock { Minute, Span, minutes_per_day }
+import ./calendar
+import ./clock { Minute, Span }
 import ./forecast { Run, noise_of }
 import ./formulas { SoundPath, SoundPower }
 import ./geometry { Point }
@@ -71,7 +72,7 @@ pub fn fits(load: [Energy], room: [Energy]) -> Bool {
 
 // The energy that booked work leaves for a plan in this minute.
 pub spec fn spare(permit: Permit, neighbor: Neighbor, booked: [Run], minute: Minute) -> Int {
-  max(noise.allowed(neighbor, minute) - noise_of(permit, neighbor, booked, minute), 0)
+  max(noise.allowed(permit, neighbor, minute) - noise_of(permit, neighbor, booked, minute), 0)
 }
 
 // Time is cut into stretches, and `left[i]` is what's left in the tightest minute from `cuts[i]` up
@@ -177,6 +178,7 @@ fn tightest(permit: Permit, neighbor: Neighbor, booked: [Run], cuts: [Minute]) -
 
   whole = Span { start: cuts[0], end: cuts[cuts.size - 1] }
   taken = timeline.energy_by_minute(forecast.sources(permit, neighbor, booked), whole)
+  limits = calendar.limits_during(permit, neighbor, whole)
   var found = List<Energy>()
   for at in 0..cuts.size - 1 {
     var least = sound.energy_of(sound.loudest)
@@ -185,7 +187,7 @@ fn tightest(permit: Permit, neighbor: Neighbor, booked: [Run], cuts: [Minute]) -
         least <= spare(permit, neighbor, booked, earlier)
       }
 
-      limit = sound.energy_of(neighbor.limit_at(minute % minutes_per_day))
+      limit = sound.energy_of(limits[minute - whole.start].limit)
       least = min(least, limit - taken[minute - whole.start])
     }
 

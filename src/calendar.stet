@@ -1,8 +1,10 @@
-// Which dates an entry of a neighbor's calendar is for.
+// Which of a neighbor's limits are in force on which dates.
 import json { Json }
 import time { Date }
+import ./clock { Span, minutes_per_day }
 import ./names { Name, are_distinct }
-import ./permit { Limits }
+import ./noise
+import ./permit { Limits, Neighbor, Permit, Permitted, limit_at }
 
 pub type Holidays = List<Date>
   where it.size <= 400 and Set.of(it).size == it.size, "must have up to 400 different dates"
@@ -54,7 +56,34 @@ fn Entry.matches(self, date: Date, is_holiday: Bool) -> Bool {
 }
 
 // The index of the first entry that matches this date.
-pub fn entry_on(calendar: [Entry], holidays: [Date], date: Date) -> Size? {
+fn entry_on(calendar: [Entry], holidays: [Date], date: Date) -> Size? {
+  claim result == noise.entry_on(calendar, holidays, date.day_number())
+
   is_holiday = holidays.has(date)
   calendar.find_where(entry => entry.matches(date, is_holiday))
+}
+
+// `entry` is the index of the calendar's entry that gives the limit, if one does.
+pub data InForce { limit: Permitted, entry: Size? }
+
+// What's in force in each minute of `span`.
+pub fn limits_during(permit: Permit, neighbor: Neighbor, span: Span) -> List<InForce> {
+  claim result.size == span.end - span.start
+  claim every at, it in result {
+    it.limit == noise.limit(permit, neighbor, span.start + at)
+      and it.entry == noise.entry(permit, neighbor, span.start + at)
+  }
+
+  var found = List<InForce>()
+  found.reserve(span.minutes())
+  for day in span.start / minutes_per_day..span.end.ceil_div(minutes_per_day) {
+    entry = entry_on(neighbor.calendar, permit.holidays, Date.from_day_number(day))
+    limits = if entry is some(at) { neighbor.calendar[at].limits } else { neighbor.limits }
+    midnight = day * minutes_per_day
+    for minute in max(span.start, midnight)..min(span.end, midnight + minutes_per_day) {
+      found.push(InForce { limit: limit_at(limits, minute - midnight), entry })
+    }
+  }
+
+  found
 }

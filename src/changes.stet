@@ -40,7 +40,7 @@ pub spec fn would_pass(job: Job, changes: [Change]) -> Bool {
       own = job.own.sum(run => noise_after(job.permit, neighbor, run, changes, minute))
       own == 0
         or own + noise_of(job.permit, neighbor, job.booked, minute)
-          <= noise.allowed(neighbor, minute)
+          <= noise.allowed(job.permit, neighbor, minute)
     }
   }
 }

@@ -1,12 +1,15 @@
-// Small sites that are drawn from a seed: formulas, neighbors, limits, barriers, machines and work.
-// They're crowded, so that barriers are often in the way and limits often matter.
+// Small sites that are drawn from a seed: formulas, neighbors, limits, calendars, barriers,
+// machines and work. They're crowded, so that barriers are often in the way and limits often
+// matter.
 import random { Rng }
+import time { Date }
+import ./calendar { Day, Entry }
 import ./clock { SiteTime, Span, TimeOfDay }
 import ./forecast { Job, runs_of }
 import ./formulas { Barrier, Formulas, Logarithmic, PathDifference, Step, Steps }
 import ./geometry { Meters, Point, Spot, Wall }
 import ./model
-import ./permit { Limit, Machine, Neighbor, Permit }
+import ./permit { Limit, Limits, Machine, Neighbor, Permit }
 import ./plan { Activity }
 import ./samples { march }
 import ./sound { Decibels }
@@ -19,7 +22,7 @@ fn decibels(edit rng: Rng, low: Int, high: Int) -> Decibels {
   Decibels.units(from_to(edit rng, low * 100, high * 100))
 }
 
-// All that's drawn happens in these minutes, which go across midnight.
+// All that's drawn happens in these minutes, which go across midnight from Monday to Tuesday.
 pub fn night() -> Span {
   Span { start: march("23:40").minute, end: march("02T00:23").minute }
 }
@@ -83,15 +86,33 @@ fn any_formulas(edit rng: Rng) -> Formulas {
   }
 }
 
-fn neighbor(edit rng: Rng, name: Str) -> Neighbor {
+fn any_limits(edit rng: Rng) -> Limits {
   var starts = List.filled_by(from_to(edit rng, 1, 4), _ => minute(edit rng) % 1440).sorted()
   starts.dedup()
-  limits = starts.map(start => Limit {
+  starts.map(start => Limit {
     from: TimeOfDay { minute: start },
     limit_db: decibels(edit rng, 62, 80),
   })
+}
 
-  Neighbor { name, at: point(edit rng), limits }
+// The night's two dates, and one on either side.
+fn dates() -> List<Date> {
+  List.filled_by(4, at => Date.from_day_number(night().start / 1440 - 1 + at))
+}
+
+fn entry(edit rng: Rng, name: Str) -> Entry {
+  days = Day.all.filter(_ => rng.below(3) == 0)
+  limits = any_limits(edit rng)
+  if not days.is_empty() and rng.below(2) == 0 { return Entry { name, days, limits } }
+  (one, other) = (dates()[rng.below(4)], dates()[rng.below(4)])
+  var ranged = Entry { name, first: min(one, other), last: max(one, other), limits }
+  if not days.is_empty() and rng.below(2) == 0 { ranged.days = days }
+  ranged
+}
+
+fn neighbor(edit rng: Rng, name: Str) -> Neighbor {
+  calendar = List.filled_by(rng.below(4), at => entry(edit rng, "entry {at}"))
+  Neighbor { name, at: point(edit rng), limits: any_limits(edit rng), calendar }
 }
 
 // Most machines are of one kind, and some are equally loud.
@@ -109,6 +130,7 @@ pub fn any_permit(edit rng: Rng) -> Permit {
       sound_power_db: Decibels(from_to(edit rng, 80, 102)),
     }),
     formulas: any_formulas(edit rng),
+    holidays: dates().filter(_ => rng.below(2) == 0),
   }
 }
 
@@ -158,6 +180,20 @@ test "each case that matters is drawn often" {
 
   // There are two verdicts, and three kinds of line for each of the four pairs of formulas.
   expect seen.size == 2 + 3 * 4 and seen.all((_, times) => times >= 10)
+}
+
+test "an entry often begins, ends, goes on or gives way to another at midnight" {
+  var seen = Map<Text, Int>()
+  for seed in 0..200 {
+    permit = site(u64(seed)).permit
+    for it in permit.neighbors {
+      (before, after) =
+        (model.entry(permit, it, night().start), model.entry(permit, it, night().end))
+      seen.increment("{before is none}, {after is none}, {before == after}")
+    }
+  }
+
+  expect seen.size == 5 and seen.all((_, times) => times >= 10)
 }
 
 test "each way past a wall is often the shortest" {

@@ -130,7 +130,9 @@ pub fn Job.span(self) -> Span? {
 // energy of all that's running is no more than that of the limit in force.
 pub spec fn Job.is_within_limits(self, neighbor: Neighbor) -> Bool {
   every minute: Minute {
-    if @is_working(minute) { @noise(neighbor, minute) <= noise.allowed(neighbor, minute) }
+    if @is_working(minute) {
+      @noise(neighbor, minute) <= noise.allowed(@permit, neighbor, minute)
+    }
   }
 }
 
@@ -192,12 +194,13 @@ proof fn more_runs_make_more_noise(
   }
 }
 
-// Whether the job works throughout this period, with the period's energy and limit.
+// Whether the job works throughout this period, with the period's energy, limit and entry.
 pub spec fn Job.has_period(self, neighbor: Neighbor, period: Period) -> Bool {
   every minute in period.span.start..period.span.end {
     @is_working(minute)
       and period.energy == @noise(neighbor, minute)
-      and period.limit == neighbor.limit_at(minute % clock.minutes_per_day)
+      and period.limit == noise.limit(@permit, neighbor, minute)
+      and period.entry == noise.entry(@permit, neighbor, minute)
   }
 }
 
@@ -221,7 +224,7 @@ pub fn Job.forecast(self, neighbor: Neighbor) -> Forecast {
 
   (own, booked) = (sources(@permit, neighbor, @own), sources(@permit, neighbor, @booked))
   periods = match @span() {
-    some(span) => timeline.periods(neighbor, own, booked, span)
+    some(span) => timeline.periods(@permit, neighbor, own, booked, span)
     none => List<Period>()
   }
 

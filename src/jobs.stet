@@ -54,7 +54,7 @@ pub spec fn plan_passes(state: State, site_id: Id, id: Id) -> Bool {
     every minute: Minute {
       own = noise.of_work(site.permit, neighbor, row.work(), minute)
       others = booked_noise(state.plans.entries(), site_id, id, site.permit, neighbor, minute)
-      own == 0 or own + others <= noise.allowed(neighbor, minute)
+      own == 0 or own + others <= noise.allowed(site.permit, neighbor, minute)
     }
   }
 }

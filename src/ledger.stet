@@ -17,7 +17,7 @@ pub spec fn site_fits(state: State, site_id: Str, site: Site) -> Bool {
   every neighbor in site.permit.neighbors {
     every minute: Minute {
       state.plans.entries().sum(entry => shown_noise(entry, site_id, site, neighbor, minute))
-        <= noise.allowed(neighbor, minute)
+        <= noise.allowed(site.permit, neighbor, minute)
     }
   }
 }
@@ -111,7 +111,7 @@ proof fn site_still_fits(before: State, after: State, site_id: Text, site: Site)
   prove every neighbor in site.permit.neighbors {
     every minute: Minute {
       entries.sum(it => shown_noise(it, site_id, site, neighbor, minute))
-        <= noise.allowed(neighbor, minute)
+        <= noise.allowed(site.permit, neighbor, minute)
     }
   } by {
     if newly_booked is some(new) and shown_noise(new, site_id, site, neighbor, minute) > 0 {
@@ -139,7 +139,7 @@ proof fn old_bookings_fit(
   }
 
   claim after.plans.entries().sum(it => shown_noise(it, site_id, site, neighbor, minute))
-    <= noise.allowed(neighbor, minute)
+    <= noise.allowed(site.permit, neighbor, minute)
 
   earlier = before.plans.entries()
   if had_permit(before, site_id, site) and before.site(site_id) is some(was) {
@@ -170,7 +170,7 @@ proof fn new_booking_fits(
   require shown_noise(new, new.0.0, site, neighbor, minute) > 0
 
   claim after.plans.entries().sum(it => shown_noise(it, new.0.0, site, neighbor, minute))
-    <= noise.allowed(neighbor, minute)
+    <= noise.allowed(site.permit, neighbor, minute)
 
   (site_id, id) = new.0
   earlier = before.plans.entries()

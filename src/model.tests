@@ -1,5 +1,7 @@
 // A slow model of any permit, in floats, written from README.md. It calls none of the code that it
 // checks. Its tests of sides and heights are exact for places in whole meters.
+import ./calendar { Entry }
+import ./clock { SiteTime }
 import ./formulas { Barrier }
 import ./geometry { Point, Wall }
 import ./permit { Neighbor, Permit }
@@ -139,9 +141,28 @@ pub fn level(heard: [Heard], minute: Int) -> F64 {
   10.0 * energy.log10()
 }
 
-// The limit that began most recently, which may have been yesterday.
-pub fn limit(neighbor: Neighbor, minute: Int) -> Decibels {
-  latest = neighbor.limits.min_by(it => (minute - it.from.minute).floor_mod(1440))
+// The first entry that matches the minute's date. Dates are compared as they're written.
+pub fn entry(permit: Permit, neighbor: Neighbor, minute: Int) -> Entry? {
+  if neighbor.calendar.is_empty() { return none }
+  date = "{SiteTime { minute }}"[..10]
+  weekday = ["thu", "fri", "sat", "sun", "mon", "tue", "wed"][minute / 1440 % 7]
+  is_holiday = permit.holidays.any(holiday => "{holiday}" == date)
+  for it in neighbor.calendar {
+    if (it.first, it.last) is (some(first), some(last)) and not ("{first}" <= date <= "{last}") {
+      continue
+    }
+
+    days = it.days else return it
+    if days.any(day => day.name == weekday or (day.name == "holiday" and is_holiday)) { return it }
+  }
+
+  none
+}
+
+// Of the date's own limits, the one that began most recently, as if every day had those.
+pub fn limit(permit: Permit, neighbor: Neighbor, minute: Int) -> Decibels {
+  limits = entry(permit, neighbor, minute)?.limits else neighbor.limits
+  latest = limits.min_by(it => (minute - it.from.minute).floor_mod(1440))
   latest?.limit_db else panic("a neighbor has a limit")
 }
 

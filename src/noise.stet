@@ -1,8 +1,10 @@
 // What the claims mean by the noise of some work. None of this runs, and the code doesn't call it.
+import time { Date }
+import ./calendar { Day, Entry }
 import ./clock { Minute, minutes_per_day }
 import ./formulas { SoundPower }
 import ./geometry { Point }
-import ./permit { Neighbor, Permit }
+import ./permit { Neighbor, Permit, Permitted, limit_at }
 import ./plan { Activity }
 import ./sound { Decibels, Level }
 
@@ -56,11 +58,55 @@ pub spec fn of_work(permit: Permit, neighbor: Neighbor, work: [Activity], minute
   work.sum(it => of_activity(permit, neighbor, it, power_of(permit, it.machine), minute))
 }
 
-// The energy of the limit that's in force.
-pub spec fn allowed(neighbor: Neighbor, minute: Minute) -> Int {
+// Whether this name is for the day with this number. Day 0, 1 January 1970, was a Thursday.
+spec fn names_day(name: Day, holidays: [Date], day: Int) -> Bool {
+  match name {
+    :thu => day % 7 == 0
+    :fri => day % 7 == 1
+    :sat => day % 7 == 2
+    :sun => day % 7 == 3
+    :mon => day % 7 == 4
+    :tue => day % 7 == 5
+    :wed => day % 7 == 6
+    :holiday => any holiday in holidays { holiday.day_number() == day }
+  }
+}
+
+pub spec fn is_for(listed: Entry, holidays: [Date], day: Int) -> Bool {
+  (if listed.first is some(first) { first.day_number() <= day })
+    and (if listed.last is some(last) { day <= last.day_number() })
+    and if listed.days is some(days) {
+      any name in days { names_day(name, holidays, day) }
+    }
+}
+
+pub spec fn entry_on(entries: [Entry], holidays: [Date], day: Int) -> Int? {
+  entries.find_where(it => is_for(it, holidays, day))
+}
+
+// The index of the calendar's entry that's in force, if one is.
+pub spec fn entry(permit: Permit, neighbor: Neighbor, minute: Minute) -> Int? {
+  opaque
+
+  claim if result is some(at) { 0 <= at < neighbor.calendar.size }
+
+  entry_on(neighbor.calendar, permit.holidays, minute / minutes_per_day)
+}
+
+// The limit that's in force.
+pub spec fn limit(permit: Permit, neighbor: Neighbor, minute: Minute) -> Permitted {
+  opaque
+  match entry(permit, neighbor, minute) {
+    some(at) => limit_at(neighbor.calendar[at].limits, minute % minutes_per_day)
+    none => limit_at(neighbor.limits, minute % minutes_per_day)
+  }
+}
+
+// The energy of that limit.
+pub spec fn allowed(permit: Permit, neighbor: Neighbor, minute: Minute) -> Int {
   claim result > 0
 
-  sound.energy_of(neighbor.limit_at(minute % minutes_per_day))
+  sound.energy_of(limit(permit, neighbor, minute))
 }
 
 // Whether this is the lowest level on the scale that has at least this energy.

@@ -43,19 +43,19 @@ pub type Limits = List<Limit>
 pub data Limit is Json { from: TimeOfDay, limit_db: Permitted }
 pub type Permitted = Decibels where 0 <= it <= 150
 
-pub fn Neighbor.limit_at(self, minute: MinuteOfDay) -> Permitted {
-  claim every i in 1..@limits.size {
-    if @limits[i - 1].from.minute <= minute < @limits[i].from.minute {
-      result == @limits[i - 1].limit_db
+pub fn limit_at(limits: Limits, minute: MinuteOfDay) -> Permitted {
+  claim every i in 1..limits.size {
+    if limits[i - 1].from.minute <= minute < limits[i].from.minute {
+      result == limits[i - 1].limit_db
     }
   }
 
-  claim if minute < @limits[0].from.minute or minute >= @limits[@limits.size - 1].from.minute {
-    result == @limits[@limits.size - 1].limit_db
+  claim if minute < limits[0].from.minute or minute >= limits[limits.size - 1].from.minute {
+    result == limits[limits.size - 1].limit_db
   }
 
-  begun = @limits.partition_point(limit => limit.from.minute <= minute)
-  @limits[if begun == 0 { @limits.size - 1 } else { begun - 1 }].limit_db
+  begun = limits.partition_point(limit => limit.from.minute <= minute)
+  limits[if begun == 0 { limits.size - 1 } else { begun - 1 }].limit_db
 }
 
 pub fn Permit.machine(self, name: Str) -> read Machine? {

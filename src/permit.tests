@@ -1,10 +1,10 @@
 import ./samples { permit_json, sample_permit }
 
 test "a limit begins on its minute, and the last one runs past midnight" {
-  flats = sample_permit().neighbors[0]
-  expect flats.limit_at(each(7 * 60, 19 * 60 - 1)) == 75
-  expect flats.limit_at(19 * 60) == 65
-  expect flats.limit_at(each(23 * 60, 0, 7 * 60 - 1)) == 50
+  flats = sample_permit().neighbors[0].limits
+  expect limit_at(flats, each(7 * 60, 19 * 60 - 1)) == 75
+  expect limit_at(flats, 19 * 60) == 65
+  expect limit_at(flats, each(23 * 60, 0, 7 * 60 - 1)) == 50
 }
 
 test "a permit that's ambiguous or out of range is refused" {

@@ -1,8 +1,9 @@
 // Steps that the server's tests share.
 import json
 import server/scenarios { TestClient, anonymous, as_user }
+import ./main
 import ./plan { Activity, Plan }
-import ./samples { permit_json }
+import ./samples { dated_json, permit_json }
 
 pub fn sign_up(name: Str) -> TestClient {
   as_user(name).with_login(anonymous().post("/join", "name={name}&password={name}+password", :form))
@@ -15,6 +16,14 @@ pub fn site_json(name: Str, permit: Str = permit_json) -> Text {
 // Returns the new site's path.
 pub fn add_site(officer: TestClient, name: Str = "Pier") -> Text {
   "/sites/{officer.post("/sites", site_json(name)).text_at("id")}"
+}
+
+// Runs a scene that's given the officer and the path of a site whose limits go by the date.
+pub fn with_dated_site(scene: fn(TestClient, Str)) {
+  scenarios.run(main.main, () => {
+    ann = sign_up("ann")
+    scene(ann, "/sites/{ann.post("/sites", site_json("Pier", dated_json)).text_at("id")}")
+  })
 }
 
 pub fn hire(officer: TestClient, site: Str, name: Str) -> TestClient {

@@ -1,6 +1,8 @@
 // What one neighbor hears over time, once it's known how loud each activity is there.
-import ./clock { Span, minutes_per_day }
-import ./permit { Neighbor, Permitted }
+import ./calendar
+import ./clock { Span }
+import ./noise
+import ./permit { Neighbor, Permit, Permitted }
 import ./sound { Energy }
 
 // One activity, as it's heard at the neighbor.
@@ -52,20 +54,27 @@ pub fn energy_by_minute(sources: [Source], span: Span) -> List<Energy> {
   energies
 }
 
-// Some minutes in which the same machines run, under the same limit.
-pub data Period { span: Span, energy: Energy, limit: Permitted }
+// Some minutes in which the same machines run, under the same limit and calendar entry.
+pub data Period { span: Span, energy: Energy, limit: Permitted, entry: Size? }
 
 pub fn Period.is_within_limit(self) -> Bool { @energy <= sound.energy_of(@limit) }
 
 // Divides the minutes of `span` in which any of `own` is on into periods. `others` add to the noise
 // in those minutes.
-pub fn periods(neighbor: Neighbor, own: [Source], others: [Source], span: Span) -> List<Period> {
+pub fn periods(
+  permit: Permit,
+  neighbor: Neighbor,
+  own: [Source],
+  others: [Source],
+  span: Span,
+) -> List<Period> {
   claim every period in result {
     every minute in period.span.start..period.span.end {
       is_on(span, minute)
         and any_is_on(own, minute)
         and period.energy == energy_at(own, minute) + energy_at(others, minute)
-        and period.limit == neighbor.limit_at(minute % minutes_per_day)
+        and period.limit == noise.limit(permit, neighbor, minute)
+        and period.entry == noise.entry(permit, neighbor, minute)
     }
   }
 
@@ -76,6 +85,7 @@ pub fn periods(neighbor: Neighbor, own: [Source], others: [Source], span: Span) 
   }
 
   (own_energy, other_energy) = (energy_by_minute(own, span), energy_by_minute(others, span))
+  limits = calendar.limits_during(permit, neighbor, span)
   is_switch = switches(own + others, span)
   var found = List<Period>()
   for minute in span.start..span.end {
@@ -84,7 +94,8 @@ pub fn periods(neighbor: Neighbor, own: [Source], others: [Source], span: Span) 
     now = Period {
       span: Span { start: minute, end: minute + 1 },
       energy: own_energy[at] + other_energy[at],
-      limit: neighbor.limit_at(minute % minutes_per_day),
+      limit: limits[at].limit,
+      entry: limits[at].entry,
     }
 
     if is_switch[at] or found.is_empty() or not found[found.size - 1].goes_on_as(now) {
@@ -98,7 +109,10 @@ pub fn periods(neighbor: Neighbor, own: [Source], others: [Source], span: Span) 
 }
 
 fn Period.goes_on_as(self, next: Period) -> Bool {
-  @span.end == next.span.start and @energy == next.energy and @limit == next.limit
+  @span.end == next.span.start
+    and @energy == next.energy
+    and @limit == next.limit
+    and @entry == next.entry
 }
 
 // For each minute of `span`, whether a source starts or stops. The energy alone wouldn't show one

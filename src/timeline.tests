@@ -1,4 +1,4 @@
-import ./samples { sample_permit }
+import ./samples { dated_permit, march, sample_permit }
 
 fn source(start: Int, end: Int, energy: Int) -> Source {
   Source { span: Span { start, end }, energy }
@@ -12,7 +12,7 @@ test "a source counts from its first minute, and not in the minute that it ends"
 test "a period ends when the limit or the machines change, and idle minutes have none" {
   flats = sample_permit().neighbors[0]
   own = [source(400, 430, 5), source(430, 440, 5), source(450, 460, 7)]
-  found = periods(flats, own, [source(435, 455, 1)], Span { start: 400, end: 460 })
+  found = periods(sample_permit(), flats, own, [source(435, 455, 1)], Span { start: 400, end: 460 })
   expect found.map(period => (period.span.start, period.span.end, Int(period.energy), period.limit))
     == [
       (400, 420, 5, 50),
@@ -22,4 +22,12 @@ test "a period ends when the limit or the machines change, and idle minutes have
       (450, 455, 8, 75),
       (455, 460, 7, 75),
     ]
+}
+
+test "a period goes on past midnight if its entry and its limit do" {
+  var permit = dated_permit()
+  permit.neighbors[0].calendar[1].days = [:sat, :sun]
+  night = Span { start: march("06T23:00").minute, end: march("07T01:00").minute }
+  expect periods(permit, permit.neighbors[0], [Source { span: night, energy: 5 }], [], night)
+    == [Period { span: night, energy: 5, limit: 55, entry: 1 }]
 }
