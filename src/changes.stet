@@ -1,6 +1,6 @@
-// Trying a plan with other machines, or with some switched off.
+// Trying a plan with other machines or times, or with some switched off.
 import json { Json }
-import ./clock { Minute }
+import ./clock { Minute, SiteTime }
 import ./forecast { Job, Run, noise_of }
 import ./names { Name, are_distinct }
 import ./noise
@@ -8,15 +8,21 @@ import ./permit { Neighbor, Permit }
 
 pub type LeftOn = Int where 0 <= it <= 100
 
-// Gives an activity another machine, another count or both. A count of 0 switches it off.
-pub data Change is Json { activity: Name, machine: Name? = none, count: LeftOn? = none }
-  where machine is not none or count is not none, "must have a machine or a count"
+// Gives an activity another machine, count or start, or several. A count of 0 switches it off.
+pub data Change is Json {
+  activity: Name,
+  machine: Name? = none,
+  count: LeftOn? = none,
+  start: SiteTime? = none,
+}
+  where machine is not none or count is not none or start is not none,
+    "must have a machine, a count or a start"
 
 pub type Changes = List<Change>
   where it.size <= 500 and are_distinct(it.map(change => change.activity)),
     "must have up to 500 changes, each to a different activity"
 
-// The energy of a run in one minute, with the machine and the count that these changes give it.
+// The energy of a run in one minute, with the machine, count and start that these changes give it.
 pub spec fn noise_after(
   permit: Permit,
   neighbor: Neighbor,
@@ -27,8 +33,9 @@ pub spec fn noise_after(
   claim result >= 0
 
   activity = run.activity
-  if minute < activity.start.minute or minute >= activity.end.minute { return 0 }
   change = changes.first_where(it => it.activity == activity.name)
+  start = (change?.start else activity.start).minute
+  if minute < start or minute - start >= activity.end.minute - activity.start.minute { return 0 }
   power = noise.power_of(permit, change?.machine else activity.machine)
   noise.of_machine(permit, neighbor, activity.at, power) * (change?.count else activity.count)
 }
@@ -45,7 +52,8 @@ pub spec fn would_pass(job: Job, changes: [Change]) -> Bool {
   }
 }
 
-// The caller has made sure that the permit has each of the new machines.
+// The caller has made sure that the permit has each of the new machines, and that each move is
+// possible. The booked work stays as it is, so after a move it has to be gathered again.
 pub fn applied(job: Job, changes: [Change]) -> Job {
   claim result.permit == job.permit and result.booked == job.booked
   claim every neighbor: Neighbor {
@@ -77,6 +85,10 @@ fn changed(permit: Permit, run: Run, changes: [Change]) -> Run? {
     if change.count is some(count) {
       if count == 0 { return none }
       activity.count = count
+    }
+
+    if change.start is some(start) {
+      activity = activity.moved_to(start) else panic("it ends by the year 9999")
     }
   }
 

@@ -85,6 +85,9 @@ pub fn find(job: Job) -> Fixes {
 
   claim every change in result.alternatives { changes.would_pass(job, [change]) }
 
+  // The job only has the bookings at its own times, so a move couldn't be judged.
+  claim every change in result.alternatives + result.combined.changes { change.start is none }
+
   // These two hold because of the check below.
   claim assessment.assess(changes.applied(job, result.combined.changes)).passes
   claim changes.would_pass(job, result.combined.changes)
@@ -138,7 +141,7 @@ fn spend_all(job: Job, candidates: [Candidate], take left: Budget) -> Budget {
 fn alternatives(job: Job, candidates: [Candidate], left: Budget) -> List<Change> {
   proved require job.is_of_a_plan() and are_for(candidates, job) and is_left_by(left, job, job.own)
 
-  claim every change in result { changes.would_pass(job, [change]) }
+  claim every change in result { change.start is none and changes.would_pass(job, [change]) }
 
   overspent = left.overspent() else return []
   var found = List<Change>()
@@ -189,10 +192,11 @@ fn Candidate.room_if_off(self, job: Job, left: Budget, overspent: Span) -> Load?
   room
 }
 
-// Whether this change is to `run`, and leaves it no louder than `room`.
+// Whether this change is to `run`, and leaves it where it is and no louder than `room`.
 spec fn fits_after(permit: Permit, run: Run, change: Change, room: [Energy]) -> Bool {
   power = noise.power_of(permit, change.machine else run.activity.machine)
   change.activity == run.activity.name
+    and change.start is none
     and room.size == permit.neighbors.size
     and every at, neighbor in permit.neighbors {
       noise.of_machine(permit, neighbor, run.activity.at, power)
@@ -258,6 +262,8 @@ proof fn one_change_is_enough(job: Job, at: Size, change: Change, room: [Energy]
 // Keeps as much running as it can, and then swaps as little as it can. None of the changes could be
 // left out, but another set might have fewer.
 fn combined(candidates: [Candidate], take budget: Budget) -> List<Change> {
+  claim every change in result { change.start is none }
+
   var quietest_first = List.filled_by(candidates.size, at => (candidates[at].least_load(), at))
   quietest_first.sort()
 

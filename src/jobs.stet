@@ -59,6 +59,34 @@ pub spec fn plan_passes(state: State, site_id: Id, id: Id) -> Bool {
   }
 }
 
+// Whether this much of a plan's own energy is allowed, on top of the site's other bookings.
+pub spec fn fits_beside_bookings(
+  state: State,
+  site_id: Str,
+  id: Str,
+  permit: Permit,
+  neighbor: Neighbor,
+  minute: Minute,
+  own: Int,
+) -> Bool {
+  others = booked_noise(state.plans.entries(), site_id, id, permit, neighbor, minute)
+  own == 0 or own + others <= noise.allowed(permit, neighbor, minute)
+}
+
+// A plan's job with no booked work yet, for when the plan may be moved.
+pub fn alone(state: State, viewer: Viewer, id: Str) -> Job {
+  claim if succeeds {
+    result.is_of_a_plan()
+      and state.site(viewer.site_id()) is some(site)
+      and result.permit == site.permit
+      and state.plans.row(viewer.key(id)) is some(row)
+      and result.own.map(run => run.activity) == row.work()
+  }
+
+  (permit, row) = (viewer.site(state).permit, viewer.plan_row(state, id))
+  Job { own: forecast.runs_of(permit, id, viewer.plan(row).activities), booked: [], permit }
+}
+
 pub fn for_plan(state: State, viewer: Viewer, id: Str) -> Job {
   claim if succeeds { result.is_of_a_plan() }
 

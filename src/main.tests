@@ -232,7 +232,8 @@ fn set_up_customer(name: Str) -> Customer {
   expect foreman.put(plan, plan_json(work, "{name}'s digging")).status() == 200
   expect foreman.get("{plan}/timeline?neighbor=Flats&from=2027-03-01T09:30").status() == 200
 
-  trial = `{"changes": [{"activity": "generator", "machine": "quiet generator", "count": 2}]}`
+  trial = `{"changes": [{"activity": "generator", "machine": "quiet generator", "count": 2,`
+    + `"start": "2027-03-01T09:30"}]}`
   expect foreman.post("{plan}/trial", trial).status() == 200
   expect foreman.post("{site}/groups", two_machines.replace("cutting", name)).status() == 200
   quiet = submit(foreman, site, [running("generator", "09:00", "12:00")], "{name}'s power")
@@ -277,6 +278,8 @@ test "nobody else can tell that Ann has a site, with a booked plan" with scenari
     plan = submit(bo, "/sites/{site}", work)
     expect bo.put(plan, plan_json(work)).status() == 200
     expect bo.get("{plan}/timeline?neighbor=saw&from=2027-03-01T09:00").status() == 200
+    move = `{"changes": [{"activity": "saw", "start": "2027-03-01T09:00"}]}`
+    expect bo.post("{plan}/trial", move).status() == 200
     expect bo.put("/sites/{site}", site_json("Tower", small_permit)).status() == 200
     booking = worlds.secretly(owner: ann, outsiders: [bo, anonymous()], () => {
       pier = ann.post("/sites", site_json("Pier", small_permit)).text_at("id")

@@ -1,6 +1,6 @@
 // What a foreman submits: which machines will run where and when.
 import json { Json }
-import ./clock { SiteTime, Span }
+import ./clock { Minute, SiteTime, Span }
 import ./geometry { Point }
 import ./names { Name, are_distinct }
 
@@ -19,6 +19,12 @@ pub data Activity is Json {
 } where start.minute < end.minute, "must end after it starts"
 
 pub fn Activity.span(self) -> Span { Span { start: @start.minute, end: @end.minute } }
+
+// Keeps its length. Returns none if it would then end after the last time that can be written.
+pub fn Activity.moved_to(self, start: SiteTime) -> Activity? {
+  end = try Minute.of(start.minute + @span().minutes())
+  Activity { ..self, start, end: SiteTime { minute: end } }
+}
 
 pub type Activities = List<Activity>
   where 1 <= it.size <= 500

@@ -16,6 +16,7 @@ import ./names { Name, are_distinct }
 import ./plan { Activity, Count }
 import ./plans
 import ./state { database }
+import ./trials
 import ./forecast
 
 // The largest site's fixes take about 30 s, if every barrier is in the way of every machine.
@@ -67,16 +68,8 @@ fn try_changes(
   trial: Trial,
 ) -> Response {
   database.read(request, state => {
-    job = jobs.for_plan(state, access.viewer_for(state, caller, site), id)
-    for index, change in trial.changes {
-      run = job.own.find_where(run => run.activity.name == change.activity)
-      _ = error.check_field("changes[{index}].activity", run, "isn't one of the plan's activities")
-      if change.machine is some(machine) {
-        plans.check_machine(job.permit, machine, "changes[{index}].machine")
-      }
-    }
-
-    http.json_of(200, assessment.assess(changes.applied(job, trial.changes)))
+    job = trials.job_for(state, access.viewer_for(state, caller, site), id, trial.changes)
+    http.json_of(200, assessment.assess(job))
   })
 }
 

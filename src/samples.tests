@@ -93,6 +93,10 @@ pub fn running(machine: Str, start: Str, end: Str) -> Activity {
   }
 }
 
+pub fn saw(name: Str, start: Str, end: Str) -> Activity {
+  Activity { ..running("saw", start, end), name }
+}
+
 pub fn sample_job(own: [Activity], booked: [Activity] = []) -> Job {
   permit = sample_permit()
   Job { own: runs_of(permit, "own", own), booked: runs_of(permit, "other", booked), permit }

@@ -40,3 +40,10 @@ pub fn plan_json(activities: [Activity], name: Str = "Works") -> Text {
 pub fn submit(foreman: TestClient, site: Str, activities: [Activity], name: Str = "Works") -> Text {
   "{site}/plans/{foreman.post("{site}/plans", plan_json(activities, name)).text_at("id")}"
 }
+
+// Submits a plan and books it. Returns its path.
+pub fn book(foreman: TestClient, site: Str, activities: [Activity]) -> Text {
+  plan = submit(foreman, site, activities)
+  expect foreman.post("{plan}/booking", "").status() == 200
+  plan
+}
