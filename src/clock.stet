@@ -9,6 +9,8 @@ pub type MinuteOfDay = Int where 0 <= it < minutes_per_day
 // Minutes since the start of 1970, up to the end of 9999.
 pub type Minute = Int where 0 <= it < 2_932_897 * minutes_per_day
 
+pub const last_minute: Minute = 2_932_897 * minutes_per_day - 1
+
 // Written as 19:30.
 pub data TimeOfDay { minute: MinuteOfDay }
 
