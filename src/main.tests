@@ -235,6 +235,8 @@ fn set_up_customer(name: Str) -> Customer {
   trial = `{"changes": [{"activity": "generator", "machine": "quiet generator", "count": 2,`
     + `"start": "2027-03-01T09:30"}]}`
   expect foreman.post("{plan}/trial", trial).status() == 200
+  search = `{"from": "2027-03-01T09:00", "to": "2027-03-01T10:00", "activities": ["generator"]}`
+  expect foreman.post("{plan}/starts", search).status() == 200
   expect foreman.post("{site}/groups", two_machines.replace("cutting", name)).status() == 200
   quiet = submit(foreman, site, [running("generator", "09:00", "12:00")], "{name}'s power")
   expect foreman.post("{quiet}/booking", "").status() == 200
@@ -280,6 +282,8 @@ test "nobody else can tell that Ann has a site, with a booked plan" with scenari
     expect bo.get("{plan}/timeline?neighbor=saw&from=2027-03-01T09:00").status() == 200
     move = `{"changes": [{"activity": "saw", "start": "2027-03-01T09:00"}]}`
     expect bo.post("{plan}/trial", move).status() == 200
+    search = `{"from": "2027-03-01T09:00", "to": "2027-03-01T09:00"}`
+    expect bo.post("{plan}/starts", search).status() == 200
     expect bo.put("/sites/{site}", site_json("Tower", small_permit)).status() == 200
     booking = worlds.secretly(owner: ann, outsiders: [bo, anonymous()], () => {
       pier = ann.post("/sites", site_json("Pier", small_permit)).text_at("id")

@@ -15,6 +15,7 @@ import ./jobs
 import ./names { Name, are_distinct }
 import ./plan { Activity, Count }
 import ./plans
+import ./starts { Moving }
 import ./state { database }
 import ./trials
 import ./forecast
@@ -28,6 +29,7 @@ pub fn add_routes(edit router: http.Router<Text>) {
     group.read("GET /sites/:site/plans/:id/timeline", show_timeline)
     group.read("GET /sites/:site/plans/:id/fixes", find_fixes)
     group.read("POST /sites/:site/plans/:id/trial", try_changes)
+    group.read("POST /sites/:site/plans/:id/starts", find_starts)
     group.read("POST /sites/:site/groups", find_groups)
   })
 }
@@ -76,6 +78,28 @@ fn try_changes(
 fn find_fixes(caller: SignedIn<Text>, request: Request, site: Str, id: Str) -> Response {
   database.read(request, state => {
     http.json_of(200, fixes.find(jobs.for_plan(state, access.viewer_for(state, caller, site), id)))
+  })
+}
+
+const max_search_minutes = 14 * clock.minutes_per_day
+
+data StartsWanted is Json { from: SiteTime, to: SiteTime, activities: Moving? = none }
+
+fn find_starts(
+  caller: SignedIn<Text>,
+  request: Request,
+  site: Str,
+  id: Str,
+  wanted: StartsWanted,
+) -> Response {
+  (from, to) = (wanted.from.minute, wanted.to.minute)
+  database.read(request, state => {
+    viewer = access.viewer_for(state, caller, site)
+    if not (0 <= to - from <= max_search_minutes) {
+      fail error.with_field(error.bad_request("must be 0 to 14 days after from"), "to")
+    }
+
+    http.json_of(200, starts.for_plan(state, viewer, id, wanted.activities, from, to))
   })
 }
 

@@ -9,7 +9,7 @@ fn at_time(time: Str) -> Minute { SiteTime.read(time)?.minute else panic("it isn
 fn text_of(found: Starts) -> List<Text> { found.windows.map(it => "{it.earliest} {it.latest}") }
 
 // The windows on 1 March, for the activities with these names.
-fn on_monday(own: [Activity], booked: [Activity], names: [Text]) -> List<Text> {
+fn on_monday(own: [Activity], booked: [Activity], names: [Name]) -> List<Text> {
   job = Site { permit: dated_permit(), own, booked }.job()
   text_of(find(job, names, march("00:00").minute, march("23:59").minute))
     .map(window => window.replace("2027-03-01T", ""))
@@ -48,14 +48,14 @@ fn delayed(activity: Activity, minutes: Int) -> Activity {
   }
 }
 
-data Search { site: Site, names: List<Text>, from: Minute, to: Minute }
+data Search { site: Site, names: List<Name>, from: Minute, to: Minute }
 
 // The moved work is sometimes days from where it's wanted. A faint activity that stays put is
 // sometimes about 31 days before or after that.
 fn drawn_search(seed: u64) -> Search {
   var site = drawn.site(seed), rng = random.new(~seed)
   site.own.truncate(1 + rng.below(4))
-  names = ["0"] + site.own[1..].filter(_ => rng.below(2) == 0).map(it => "{it.name}")
+  names = site.own.filter(it => it.name == "0" or rng.below(2) == 0).map(it => it.name)
   away = [0, 0, -2000, 3000][rng.below(4)]
   site.own = site.own.map(it => if names.has(it.name) { delayed(it, away) } else { it })
   if away == 0 and rng.below(4) == 0 {
