@@ -14,7 +14,9 @@ pub fn add_routes(edit router: http.Router<Text>) {
   router.read("GET /sites/:site", show)
   router.write("DELETE /sites/:site", delete)
 
-  router.with(http.Options { max_body: 2_000_000 }, group => {
+  // With every calendar full, a permit is about 16 MB of JSON, or twice that if it's indented.
+  // Reading that takes nearly all of a request's usual CPU time.
+  router.with(http.Options { max_body: 35_000_000, cpu: 2s }, group => {
     group.write("POST /sites", create)
     group.write("PUT /sites/:site", update)
   })
@@ -40,11 +42,11 @@ fn list(caller: SignedIn<Text>, request: Request) -> SiteList {
   })
 }
 
-fn show(caller: SignedIn<Text>, request: Request, site: Str) -> SiteReply {
-  database.read(
-    request,
-    state => reply_for(site, access.viewer_for(state, caller, site).site(state)),
-  )
+// It writes its JSON inside `database.read`, so that a large permit holds up no other request.
+fn show(caller: SignedIn<Text>, request: Request, site: Str) -> Response {
+  database.read(request, state => {
+    http.json_of(200, reply_for(site, access.viewer_for(state, caller, site).site(state)))
+  })
 }
 
 // Whoever creates a site is its compliance officer.

@@ -26,11 +26,11 @@ def start():
     return server
 
 
-def call(method, path, body=None, expect=200):
+def call(method, path, body=None, expect=200, indent=None):
     headers = {"content-type": "application/json"}
     if token:
         headers["authorization"] = "Bearer " + token
-    data = None if body is None else json.dumps(body).encode()
+    data = None if body is None else json.dumps(body, indent=indent).encode()
     began = time.monotonic()
     try:
         reply = urllib.request.urlopen(urllib.request.Request(os.environ["URL"] + path, data, headers, method=method))
@@ -58,13 +58,25 @@ def at_minute(minute):
 
 
 def site(neighbors, barriers, limit):
-    limits = [{"from": f"{i // 2:02}:{i % 2 * 30:02}", "limit_db": limit + i % 2} for i in range(48)]
+    limits = [{"from": f"{i // 2:02}:{i % 2 * 30:02}", "limit_db": limit + i % 2 - 0.25} for i in range(48)]
+
+    # Each date that can be reached has its own entry, near the end of the list.
+    days = ["holiday", "mon", "tue", "wed", "thu", "fri", "sat", "sun"]
+    dates = [at_minute(day * 1440)[:10] for day in reversed(range(400))]
+    calendar = [
+        {"name": name("c", i), "days": days, "first": date, "last": date, "limits": limits}
+        for i, date in enumerate(dates[-50:])
+    ]
     walls = [
         {"from": {"x": 50 + i, "y": -900 if i < IN_THE_WAY else 800}, "to": {"x": 50 + i, "y": 900}, "top": 96 + i}
         for i in range(barriers)
     ]
     return {"name": "Largest", "permit": {
-        "neighbors": [{"name": name("n", i), "at": {"x": 200, "y": i, "z": 2}, "limits": limits} for i in range(neighbors)],
+        "holidays": dates,
+        "neighbors": [
+            {"name": name("n", i), "at": {"x": 200, "y": i, "z": 2}, "limits": limits, "calendar": calendar}
+            for i in range(neighbors)
+        ],
         "barriers": [{"name": name("b", i), "wall": wall, "loss_db": 150} for i, wall in enumerate(walls)],
         "machines": [{"name": name("m", i), "kind": "one", "sound_power_db": (1200 - i) / 10} for i in range(500)],
         "formulas": {
@@ -97,16 +109,18 @@ try:
         call("POST", f"{path}/plans/{call('POST', path + '/plans', plan(row, 499, 1), 201)['id']}/booking")
     loud = f"{path}/plans/{call('POST', path + '/plans', plan(0, 0, 100), 201)['id']}"
     assert call("POST", path + "/plans", plan(40, 0, 1), 409)["error"] == "site_full"
-    call("PUT", path, site(100, 100, 35))
+    call("PUT", path, site(100, 100, 35), indent=2)
 
     server.kill()
     server.wait()
     server = start()
 
+    assert call("GET", path)["permit"] == site(100, 100, 35)["permit"]
     report = call("GET", loud + "/assessment")
     assert not report["passes"] and report["neighbors"][99]["failing_minutes"] == MINUTES
     timeline = call("GET", f"{loud}/timeline?neighbor={urllib.parse.quote(name('n', 99))}")
     assert timeline["periods"][:100] == report["neighbors"][99]["failures"] and "next" in timeline
+    assert timeline["periods"][0]["calendar"] == name("c", 49)
     call("POST", loud + "/booking", expect=409)
 
     changes = call("GET", loud + "/fixes")["combined"]["changes"]
@@ -116,7 +130,14 @@ try:
     groups = call("POST", path + "/groups", {"start": at_minute(0), "end": at_minute(MINUTES), "machines": machines})
     assert groups["groups"] and not groups["is_complete"]
 
+    # Every start works, so no neighbor is skipped, and the noise changes 1,000 times in each.
     call("PUT", loud, plan(0, 499, 1))
+    first, last = at_minute(0), at_minute(14 * 1440)
+    names = [name("a", i) for i in range(500)]
+    starts = call("POST", loud + "/starts", {"from": first, "to": last, "activities": names})
+    assert starts == {"windows": [{"earliest": first, "latest": last}], "nearest": first}
+    assert call("POST", loud + "/trial", {"changes": [{"activity": it, "start": last} for it in names]})["passes"]
+
     judging = seconds_for("POST", loud + "/booking")
     assert call("GET", loud)["status"] == "booked"
 
