@@ -1,6 +1,6 @@
 // How much more noise each neighbor can take. Searches use it to try many sets of machines without
 // going through every minute again.
-import ./calendar
+import ./calendar { Schedule }
 import ./clock { Minute, Span }
 import ./forecast { Run, noise_of }
 import ./formulas { SoundPath, SoundPower }
@@ -178,7 +178,7 @@ fn tightest(permit: Permit, neighbor: Neighbor, booked: [Run], cuts: [Minute]) -
 
   whole = Span { start: cuts[0], end: cuts[cuts.size - 1] }
   taken = timeline.energy_by_minute(forecast.sources(permit, neighbor, booked), whole)
-  limits = calendar.limits_during(permit, neighbor, whole)
+  schedule = Schedule(permit, neighbor, whole)
   var found = List<Energy>()
   for at in 0..cuts.size - 1 {
     var least = sound.energy_of(sound.loudest)
@@ -187,7 +187,7 @@ fn tightest(permit: Permit, neighbor: Neighbor, booked: [Run], cuts: [Minute]) -
         least <= spare(permit, neighbor, booked, earlier)
       }
 
-      limit = sound.energy_of(limits[minute - whole.start].limit)
+      limit = sound.energy_of(schedule.at(neighbor, minute).limit)
       least = min(least, limit - taken[minute - whole.start])
     }
 

@@ -1,7 +1,7 @@
 // Which of a neighbor's limits are in force on which dates.
 import json { Json }
 import time { Date }
-import ./clock { Span, minutes_per_day }
+import ./clock { Minute, Span, minutes_per_day }
 import ./names { Name, are_distinct }
 import ./noise
 import ./permit { Limits, Neighbor, Permit, Permitted, limit_at }
@@ -63,27 +63,42 @@ fn entry_on(calendar: [Entry], holidays: [Date], date: Date) -> Size? {
   calendar.find_where(entry => entry.matches(date, is_holiday))
 }
 
+// Which of a neighbor's entries each of some days has, so that it's found once for all its minutes.
+pub type Schedule { first_day: Int, entries: List<Size?> }
+
+pub spec fn Schedule.is_right(self, permit: Permit, neighbor: Neighbor, span: Span) -> Bool {
+  @first_day == span.start / minutes_per_day
+    and @entries.size == (span.end - 1) / minutes_per_day + 1 - @first_day
+    and every at, entry in @entries {
+      entry == noise.entry_on(neighbor.calendar, permit.holidays, @first_day + at)
+    }
+}
+
+pub fn Schedule.new(permit: Permit, neighbor: Neighbor, span: Span) -> Schedule {
+  claim result.is_right(permit, neighbor, span)
+
+  (first_day, last_day) = (span.start / minutes_per_day, (span.end - 1) / minutes_per_day)
+  entries = List.filled_by(last_day + 1 - first_day, at => {
+    entry_on(neighbor.calendar, permit.holidays, Date.from_day_number(first_day + at))
+  })
+
+  Schedule { first_day, entries }
+}
+
 // `entry` is the index of the calendar's entry that gives the limit, if one does.
 pub data InForce { limit: Permitted, entry: Size? }
 
-// What's in force in each minute of `span`.
-pub fn limits_during(permit: Permit, neighbor: Neighbor, span: Span) -> List<InForce> {
-  claim result.size == span.end - span.start
-  claim every at, it in result {
-    it.limit == noise.limit(permit, neighbor, span.start + at)
-      and it.entry == noise.entry(permit, neighbor, span.start + at)
-  }
-
-  var found = List<InForce>()
-  found.reserve(span.minutes())
-  for day in span.start / minutes_per_day..span.end.ceil_div(minutes_per_day) {
-    entry = entry_on(neighbor.calendar, permit.holidays, Date.from_day_number(day))
-    limits = if entry is some(at) { neighbor.calendar[at].limits } else { neighbor.limits }
-    midnight = day * minutes_per_day
-    for minute in max(span.start, midnight)..min(span.end, midnight + minutes_per_day) {
-      found.push(InForce { limit: limit_at(limits, minute - midnight), entry })
+pub fn Schedule.at(self, neighbor: Neighbor, minute: Minute) -> InForce {
+  claim every permit: Permit {
+    every span: Span {
+      if @is_right(permit, neighbor, span) and span.has(minute) {
+        result.limit == noise.limit(permit, neighbor, minute)
+          and result.entry == noise.entry(permit, neighbor, minute)
+      }
     }
   }
 
-  found
+  entry = @entries[minute / minutes_per_day - @first_day]
+  limits = if entry is some(at) { neighbor.calendar[at].limits } else { neighbor.limits }
+  InForce { limit: limit_at(limits, minute % minutes_per_day), entry }
 }

@@ -1,7 +1,7 @@
 // Finds when some of a plan's activities may start, if they move together and the rest stay put.
 import error
 import ./access { Viewer }
-import ./calendar
+import ./calendar { Schedule }
 import ./clock { Minute, Span, last_minute }
 import ./forecast { Job, Run, noise_of }
 import ./jobs
@@ -91,9 +91,12 @@ fn passing_starts(
     return List.filled(reach.minutes() - present.minutes() + 1, false)
   }
 
-  limits = calendar.limits_during(staying.permit, neighbor, reach)
+  schedule = Schedule(staying.permit, neighbor, reach)
   taken = timeline.energy_by_minute(heard.own + heard.booked, reach)
-  room = List.filled_by(taken.size, at => sound.energy_of(limits[at].limit) - taken[at])
+  room = List.filled_by(taken.size, at => {
+    sound.energy_of(schedule.at(neighbor, reach.start + at).limit) - taken[at]
+  })
+
   needed = timeline.energy_by_minute(forecast.sources(staying.permit, neighbor, moving), present)
   sliding.places_that_fit(needed, room)
 }

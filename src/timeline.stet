@@ -1,5 +1,5 @@
 // What one neighbor hears over time, once it's known how loud each activity is there.
-import ./calendar
+import ./calendar { Schedule }
 import ./clock { Span }
 import ./noise
 import ./permit { Neighbor, Permit, Permitted }
@@ -85,17 +85,18 @@ pub fn periods(
   }
 
   (own_energy, other_energy) = (energy_by_minute(own, span), energy_by_minute(others, span))
-  limits = calendar.limits_during(permit, neighbor, span)
+  schedule = Schedule(permit, neighbor, span)
   is_switch = switches(own + others, span)
   var found = List<Period>()
   for minute in span.start..span.end {
     at = minute - span.start
     if own_energy[at] == 0 { continue }
+    in_force = schedule.at(neighbor, minute)
     now = Period {
       span: Span { start: minute, end: minute + 1 },
       energy: own_energy[at] + other_energy[at],
-      limit: limits[at].limit,
-      entry: limits[at].entry,
+      limit: in_force.limit,
+      entry: in_force.entry,
     }
 
     if is_switch[at] or found.is_empty() or not found[found.size - 1].goes_on_as(now) {
