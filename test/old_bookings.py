@@ -1,5 +1,5 @@
 #!/usr/bin/env python3
-"""Opens data that the first release wrote, when sound only went over a barrier.
+"""Opens data that earlier releases wrote. In the first, sound only went over a barrier.
 
 first_release/ is that build's data folder, so no later build can make it again. Ann has the four
 sites below. Each has the flat and the breaker of src/screens.tests, a plan "Booked", and a plan
@@ -9,6 +9,9 @@ sites below. Each has the flat and the breaker of src/screens.tests, a plan "Boo
     Hoarding   path_difference, and a hoarding 80 m long
     Fixed      fixed, and the same screen
     Open       path_difference, no barrier, and a limit of 80 dB
+
+second_release/ is the same data, after the last build without calendars had booked Hoarding's plan
+again and saved each site.
 """
 import json
 import os
@@ -87,5 +90,26 @@ try:
     call("PUT", sites["Hoarding"], {"name": "Renamed", "permit": permit})
     restart()
     expect_rechecks("Screen", "Hoarding")
+
+    server.kill()
+    server.wait()
+    shutil.rmtree("data")
+    shutil.copytree(os.path.join(os.path.dirname(__file__), "second_release"), "data")
+    server, token = start(), ""
+    token = call("POST", "/login", {"name": "ann", "password": "ann password"})["token"]
+    expect_rechecks("Screen")
+
+    # They have no holidays or calendars, so a client that knows of neither changes nothing.
+    for path in sites.values():
+        permit = call("GET", path)["permit"]
+        assert permit.pop("holidays") == [] and permit["neighbors"][0].pop("calendar") == []
+        call("PUT", path, {"name": "Renamed", "permit": permit})
+    restart()
+    expect_rechecks("Screen")
+
+    permit = {**call("GET", sites["Open"])["permit"], "holidays": ["2027-03-26"]}
+    call("PUT", sites["Open"], {"name": "Renamed", "permit": permit})
+    restart()
+    expect_rechecks("Screen", "Open")
 finally:
     server.kill()

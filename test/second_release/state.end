@@ -1,0 +1,3 @@
+
+516839757 12364 30 2 4227
+
