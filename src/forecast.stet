@@ -214,6 +214,10 @@ pub fn Forecast.source(self, at: Size) -> Source {
 
 pub fn Job.forecast(self, neighbor: Neighbor) -> Forecast {
   claim result.passes == @is_within_limits(neighbor)
+  claim every minute: Int {
+    energy_at(result.own, minute) + energy_at(result.booked, minute) == @noise(neighbor, minute)
+  }
+
   claim result.passes == every period in result.periods { period.is_within_limit() }
   claim every period in result.periods { @has_period(neighbor, period) }
   claim every minute: Minute {

@@ -182,4 +182,7 @@ proof fn new_booking_fits(
   )
   prove others.sum(it => shown_noise(it, site_id, site, neighbor, minute))
     <= jobs.booked_noise(earlier, site_id, id, site.permit, neighbor, minute)
+  prove noise.of_work(site.permit, neighbor, new.1.work(), minute)
+      + jobs.booked_noise(earlier, site_id, id, site.permit, neighbor, minute)
+    <= noise.allowed(site.permit, neighbor, minute)
 }

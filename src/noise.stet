@@ -61,13 +61,13 @@ pub spec fn of_work(permit: Permit, neighbor: Neighbor, work: [Activity], minute
 // Whether this name is for the day with this number. Day 0, 1 January 1970, was a Thursday.
 spec fn names_day(name: Day, holidays: [Date], day: Int) -> Bool {
   match name {
-    :thu => day % 7 == 0
-    :fri => day % 7 == 1
-    :sat => day % 7 == 2
-    :sun => day % 7 == 3
-    :mon => day % 7 == 4
-    :tue => day % 7 == 5
-    :wed => day % 7 == 6
+    :thu => day.floor_mod(7) == 0
+    :fri => day.floor_mod(7) == 1
+    :sat => day.floor_mod(7) == 2
+    :sun => day.floor_mod(7) == 3
+    :mon => day.floor_mod(7) == 4
+    :tue => day.floor_mod(7) == 5
+    :wed => day.floor_mod(7) == 6
     :holiday => any holiday in holidays { holiday.day_number() == day }
   }
 }

@@ -42,6 +42,9 @@ pub fn span_of(activities: [Activity]) -> Span {
     result.start <= activity.start.minute and activity.end.minute <= result.end
   }
 
+  claim any activity in activities { activity.start.minute == result.start }
+  claim any activity in activities { activity.end.minute == result.end }
+
   var span = activities[0].span()
   for activity in activities {
     span = Span {

@@ -5,6 +5,7 @@ import ./calendar { Schedule }
 import ./clock { Minute, Span, last_minute }
 import ./forecast { Job, Run, noise_of }
 import ./jobs
+import ./moves { is_valid_after, noise_after, passes_after, present_start, suits }
 import ./names { Name, are_distinct }
 import ./noise
 import ./permit { Neighbor, Permit }
@@ -27,6 +28,31 @@ pub fn for_plan(
   from: Minute,
   to: Minute,
 ) -> Starts {
+  // Rule 8, in terms of the stored rows.
+  claim if succeeds and state.spans_are_right() and jobs.alone(state, viewer, id) returns planned {
+    moving: [Name] = names else planned.own.map(run => run.activity.name)
+    present = present_start(planned.own, moving)
+    windows.are_apart(result.windows) and result.has_nearest_to(present) and every start: Minute {
+      windows.offers(result.windows, start)
+        == (from <= start <= to
+          and is_valid_after(planned.own, moving, start - present)
+          and every neighbor in planned.permit.neighbors {
+            every minute: Minute {
+              own = noise_after(planned, neighbor, moving, start - present, minute)
+              jobs.fits_beside_bookings(
+                state,
+                viewer.site_id(),
+                id,
+                planned.permit,
+                neighbor,
+                minute,
+                own,
+              )
+            }
+          })
+    }
+  }
+
   var job = jobs.alone(state, viewer, id)
   all = job.own.map(run => run.activity.name)
   moving: List<Name> = names else all
@@ -45,35 +71,98 @@ pub fn for_plan(
   }
 
   job.booked = jobs.booked_during(state, viewer, job.permit, reach, id)
+
+  // Wherever the work may go, the job has all the bookings.
+  spec present = present_start(job.own, moving)
+  prove moving.has(moving[0]) and any run in job.own { run.activity.name == moving[0] }
+  prove every start in from..=to {
+    every neighbor: Neighbor {
+      every minute: Minute {
+        if is_valid_after(job.own, moving, start - present)
+            and noise_after(job, neighbor, moving, start - present, minute) != 0 {
+          reach.has(minute)
+        }
+      }
+    }
+  } by {
+    moves.where_work_may_be(job, neighbor, moving, planned, start, minute)
+  }
+
   find(job, moving, from, to)
 }
 
 // At least one of the job's activities has to be named. The job needs the booked work of its own
 // times, and of those that it could move to.
 fn find(job: Job, names: [Name], from: Minute, to: Minute) -> Starts {
+  claim windows.are_apart(result.windows) and result.has_nearest_to(present_start(job.own, names))
+  claim every start: Minute {
+    delay = start - present_start(job.own, names)
+    windows.offers(result.windows, start)
+      == (from <= start <= to
+        and is_valid_after(job.own, names, delay)
+        and every neighbor in job.permit.neighbors { passes_after(job, neighbor, names, delay) })
+  }
+
   moving = job.own.filter(run => names.has(run.activity.name))
   staying = Job { ..job, own: job.own.filter(run => not names.has(run.activity.name)) }
   (present, fixed) = (plan.span_of(moving.map(run => run.activity)), staying.span())
 
+  prove present.start == present_start(job.own, names)
+  prove every start: Minute {
+    stays_valid(start, start + present.minutes(), fixed)
+      == is_valid_after(job.own, names, start - present.start)
+  }
+
   var offered = List<Minute>()
-  for start in from..=to {
+  for start in from..to + 1 {
+    invariant offered.is_sorted()
+    invariant every it: Minute {
+      offered.has(it) == (from <= it < start and is_valid_after(job.own, names, it - present.start))
+    }
+
     if stays_valid(start, start + present.minutes(), fixed) { offered.push(start) }
   }
 
-  for neighbor in job.permit.neighbors {
+  for done, neighbor in job.permit.neighbors {
+    invariant offered.is_sorted()
+    invariant every start: Minute {
+      offered.has(start)
+        == (from <= start <= to
+          and is_valid_after(job.own, names, start - present.start)
+          and every earlier in job.permit.neighbors[..done] {
+            passes_after(job, earlier, names, start - present.start)
+          })
+    }
+
     if offered.is_empty() { break }
     reach = Span { start: from, end: min(to + present.minutes(), last_minute) }
     passes = passing_starts(staying, moving, present, reach, neighbor)
-    offered.retain(start => passes[start - from])
+    prove every delay: Int {
+      suits(staying, moving, neighbor, delay) == passes_after(job, neighbor, names, delay)
+    } by {
+      moves.splitting_keeps_the_verdict(job, names, staying, moving, neighbor, delay)
+    }
+
+    keep_passing(edit offered, passes, from)
   }
 
   windows.report(offered, present.start)
 }
 
+// `passes` has a verdict for each minute from `from` on.
+fn keep_passing(edit offered: List<Minute>, passes: [Bool], from: Minute) {
+  claim if (old offered).is_sorted() { offered.is_sorted() }
+  claim every start: Minute {
+    offered.has(start) == ((old offered).has(start) and passes.get(start - from) == true)
+  }
+
+  offered.retain(start => passes[start - from])
+}
+
 // Whether it's still a plan, with the moved work from `start` up to `end` and the rest in `fixed`.
 fn stays_valid(start: Minute, end: Int, fixed: Span?) -> Bool {
   if end > last_minute { return false }
-  rest = fixed else return true
+  rest = fixed else return end - start <= plan.max_minutes
   max(end, rest.end) - min(start, rest.start) <= plan.max_minutes
 }
 
@@ -85,6 +174,15 @@ fn passing_starts(
   reach: Span,
   neighbor: Neighbor,
 ) -> List<Bool> {
+  proved require every run in moving {
+    present.start <= run.activity.start.minute and run.activity.end.minute <= present.end
+  }
+
+  claim result.size == reach.minutes() - present.minutes() + 1
+  claim every place, passes in result {
+    passes == suits(staying, moving, neighbor, reach.start + place - present.start)
+  }
+
   // The moved work only adds noise, so no start can help what fails without it.
   heard = staying.forecast(neighbor)
   if not heard.passes {
@@ -98,5 +196,12 @@ fn passing_starts(
   })
 
   needed = timeline.energy_by_minute(forecast.sources(staying.permit, neighbor, moving), present)
+  prove every place in 0..=room.size - needed.size {
+    sliding.fits_at(needed, room, place)
+      == suits(staying, moving, neighbor, reach.start + place - present.start)
+  } by {
+    moves.sliding_gives_the_verdict(staying, moving, neighbor, present, reach, needed, room, place)
+  }
+
   sliding.places_that_fit(needed, room)
 }

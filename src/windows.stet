@@ -30,15 +30,26 @@ pub spec fn Starts.has_nearest_to(self, present: Int) -> Bool {
   }
 }
 
-// `offered` goes from earliest to latest.
 pub fn report(offered: [Minute], present: Minute) -> Starts {
+  proved require offered.is_sorted()
+
+  claim are_apart(result.windows)
   claim every start: Minute { offers(result.windows, start) == offered.has(start) }
   claim result.has_nearest_to(present)
 
   var windows = List<Window>()
-  for minute in offered {
+  for done, minute in offered {
+    invariant are_apart(windows)
+    invariant if done > 0 {
+      windows.size > 0 and windows[windows.size - 1].latest.minute == offered[done - 1]
+    } else {
+      windows.size == 0
+    }
+
+    invariant every start: Minute { offers(windows, start) == offered[..done].has(start) }
+
     start = SiteTime { minute }
-    if windows.is_empty() or windows[windows.size - 1].latest.minute + 1 != minute {
+    if windows.is_empty() or windows[windows.size - 1].latest.minute + 1 < minute {
       windows.push(Window { earliest: start, latest: start })
     } else {
       windows[windows.size - 1].latest = start

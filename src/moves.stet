@@ -1,0 +1,185 @@
+// What the claims mean by moving some of a plan's activities together. None of this runs.
+import ./clock { Minute, Span, last_minute }
+import ./forecast { Job, Run, noise_of }
+import ./names { Name }
+import ./noise
+import ./permit { Neighbor }
+import ./plan
+import ./sliding
+import ./sound { Energy }
+
+// When the earliest of the named runs begins.
+pub spec fn present_start(runs: [Run], names: [Name]) -> Int {
+  runs.filter(run => names.has(run.activity.name)).map(run => run.activity.start.minute).min()
+    else 0
+}
+
+// How much later this run is, if the named ones are `delay` minutes later.
+pub spec fn delay_of(run: Run, names: [Name], delay: Int) -> Int {
+  if names.has(run.activity.name) { delay } else { 0 }
+}
+
+// Whether the runs could still be saved as a plan after that move.
+pub spec fn is_valid_after(runs: [Run], names: [Name], delay: Int) -> Bool {
+  every one in runs {
+    every other in runs {
+      start = one.activity.start.minute + delay_of(one, names, delay)
+      end = other.activity.end.minute + delay_of(other, names, delay)
+      0 <= start and end <= last_minute and end - start <= plan.max_minutes
+    }
+  }
+}
+
+// The energy of the job's own work in one minute, after that move.
+pub spec fn noise_after(
+  job: Job,
+  neighbor: Neighbor,
+  names: [Name],
+  delay: Int,
+  minute: Int,
+) -> Int {
+  job.own.sum(run => {
+    noise.of_activity(
+      job.permit,
+      neighbor,
+      run.activity,
+      run.power,
+      minute - delay_of(run, names, delay),
+    )
+  })
+}
+
+pub spec fn passes_after(job: Job, neighbor: Neighbor, names: [Name], delay: Int) -> Bool {
+  every minute: Minute {
+    own = noise_after(job, neighbor, names, delay, minute)
+    own == 0
+      or own + noise_of(job.permit, neighbor, job.booked, minute)
+        <= noise.allowed(job.permit, neighbor, minute)
+  }
+}
+
+// The same, once the work has been split into what stays and what moves.
+pub spec fn suits(staying: Job, moving: [Run], neighbor: Neighbor, delay: Int) -> Bool {
+  every minute: Minute { suits_in(staying, moving, neighbor, delay, minute) }
+}
+
+spec fn suits_in(
+  staying: Job,
+  moving: [Run],
+  neighbor: Neighbor,
+  delay: Int,
+  minute: Minute,
+) -> Bool {
+  moved = noise_of(staying.permit, neighbor, moving, minute - delay)
+  (moved == 0 and not staying.is_working(minute))
+    or moved + staying.noise(neighbor, minute) <= noise.allowed(staying.permit, neighbor, minute)
+}
+
+pub proof fn splitting_keeps_the_verdict(
+  job: Job,
+  names: [Name],
+  staying: Job,
+  moving: [Run],
+  neighbor: Neighbor,
+  delay: Int,
+) {
+  require staying.permit == job.permit, staying.booked == job.booked
+  require staying.own == job.own.filter(run => not names.has(run.activity.name))
+  require moving == job.own.filter(run => names.has(run.activity.name))
+
+  claim suits(staying, moving, neighbor, delay) == passes_after(job, neighbor, names, delay)
+
+  permit = job.permit
+  prove every minute: Minute {
+    noise_after(job, neighbor, names, delay, minute)
+      == noise_of(permit, neighbor, staying.own, minute)
+        + noise_of(permit, neighbor, moving, minute - delay)
+  } by {
+    filter_sum(
+      job.own,
+      run => names.has(run.activity.name),
+      run => noise.of_activity(permit, neighbor, run.activity, run.power, minute - delay),
+    )
+    filter_sum(
+      job.own,
+      run => not names.has(run.activity.name),
+      run => noise.of_activity(permit, neighbor, run.activity, run.power, minute),
+    )
+  }
+}
+
+// If what stays passes by itself, only the minutes of the moved work need looking at.
+pub proof fn sliding_gives_the_verdict(
+  staying: Job,
+  moving: [Run],
+  neighbor: Neighbor,
+  present: Span,
+  reach: Span,
+  needed: [Energy],
+  room: [Energy],
+  place: Size,
+) {
+  require staying.is_within_limits(neighbor), place + needed.size <= room.size
+  require needed.size == present.minutes(), room.size == reach.minutes()
+  require every run in moving {
+    present.start <= run.activity.start.minute and run.activity.end.minute <= present.end
+  }
+
+  require every at, energy in needed {
+    energy == noise_of(staying.permit, neighbor, moving, present.start + at)
+  }
+
+  require every at, energy in room {
+    energy
+      == noise.allowed(staying.permit, neighbor, reach.start + at)
+        - staying.noise(neighbor, reach.start + at)
+  }
+
+  claim sliding.fits_at(needed, room, place)
+    == suits(staying, moving, neighbor, reach.start + place - present.start)
+
+  delay = reach.start + place - present.start
+  if sliding.fits_at(needed, room, place) {
+    prove every minute: Minute { suits_in(staying, moving, neighbor, delay, minute) } by {
+      at = minute - delay - present.start
+      if 0 <= at < needed.size {
+        prove needed[at] == noise_of(staying.permit, neighbor, moving, minute - delay)
+        prove needed[at] == 0 or needed[at] <= room[place + at]
+      } else {
+        prove noise_of(staying.permit, neighbor, moving, minute - delay) == 0
+      }
+    }
+  }
+
+  if suits(staying, moving, neighbor, delay) {
+    prove every at, energy in needed { energy <= 0 or energy <= room[place + at] } by {
+      prove suits_in(staying, moving, neighbor, delay, reach.start + place + at)
+    }
+  }
+}
+
+// After a move, the work is where it was, or within the plan's length of the new start.
+pub proof fn where_work_may_be(
+  job: Job,
+  neighbor: Neighbor,
+  names: [Name],
+  planned: Span,
+  start: Int,
+  minute: Int,
+) {
+  require any run in job.own { names.has(run.activity.name) }
+  require every run in job.own {
+    planned.start <= run.activity.start.minute and run.activity.end.minute <= planned.end
+  }
+
+  spec delay = start - present_start(job.own, names)
+  claim if is_valid_after(job.own, names, delay)
+      and noise_after(job, neighbor, names, delay, minute) != 0 {
+    planned.has(minute) or start <= minute < min(start + planned.minutes(), last_minute)
+  }
+
+  prove present_start(job.own, names) >= planned.start
+  prove every run in job.own {
+    if names.has(run.activity.name) { present_start(job.own, names) <= run.activity.start.minute }
+  }
+}
