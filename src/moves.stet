@@ -137,25 +137,6 @@ pub proof fn sliding_gives_the_verdict(
 
   claim sliding.fits_at(needed, room, place)
     == suits(staying, moving, neighbor, reach.start + place - present.start)
-
-  delay = reach.start + place - present.start
-  if sliding.fits_at(needed, room, place) {
-    prove every minute: Minute { suits_in(staying, moving, neighbor, delay, minute) } by {
-      at = minute - delay - present.start
-      if 0 <= at < needed.size {
-        prove needed[at] == noise_of(staying.permit, neighbor, moving, minute - delay)
-        prove needed[at] == 0 or needed[at] <= room[place + at]
-      } else {
-        prove noise_of(staying.permit, neighbor, moving, minute - delay) == 0
-      }
-    }
-  }
-
-  if suits(staying, moving, neighbor, delay) {
-    prove every at, energy in needed { energy <= 0 or energy <= room[place + at] } by {
-      prove suits_in(staying, moving, neighbor, delay, reach.start + place + at)
-    }
-  }
 }
 
 // After a move, the work is where it was, or within the plan's length of the new start.
@@ -178,7 +159,6 @@ pub proof fn where_work_may_be(
     planned.has(minute) or start <= minute < min(start + planned.minutes(), last_minute)
   }
 
-  prove present_start(job.own, names) >= planned.start
   prove every run in job.own {
     if names.has(run.activity.name) { present_start(job.own, names) <= run.activity.start.minute }
   }

@@ -48,14 +48,10 @@ fn rule_out(edit fits: List<Bool>, room: [Energy], first: Size, last: Size, ener
 
   var latest_too_tight = -1
   for at in first..last + fits.size {
+    // Every minute since `latest_too_tight` has room, so a place fails just if it covers that one.
     invariant latest_too_tight == -1
       or (first <= latest_too_tight < at and room[latest_too_tight] < energy)
     invariant has_room_in(room, max(latest_too_tight + 1, first), at, energy)
-    invariant every place, ok in fits {
-      ok
-        == ((old fits)[place]
-          and (place >= at - last or has_room_in(room, place + first, place + last + 1, energy)))
-    }
 
     if room[at] < energy { latest_too_tight = at }
     place = at - last

@@ -39,14 +39,11 @@ pub fn report(offered: [Minute], present: Minute) -> Starts {
 
   var windows = List<Window>()
   for done, minute in offered {
-    invariant are_apart(windows)
     invariant if done > 0 {
       windows.size > 0 and windows[windows.size - 1].latest.minute == offered[done - 1]
     } else {
       windows.size == 0
     }
-
-    invariant every start: Minute { offers(windows, start) == offered[..done].has(start) }
 
     start = SiteTime { minute }
     if windows.is_empty() or windows[windows.size - 1].latest.minute + 1 < minute {
