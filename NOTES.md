@@ -14,8 +14,9 @@
    booked.
 
 ## Other rules
-- A neighbor's first calendar entry that matches a date gives its limits from midnight to midnight,
-  whether stricter or looser. A holiday changes nothing unless an entry lists `holiday`.
+- A holiday changes nothing for a neighbor unless an entry of its calendar lists `holiday`.
+- A permit is shown with empty `holidays` and `calendar` lists where it has none. Putting a permit
+  without them removes any that it had.
 - A limit applies to each minute, with every planned machine at its full loudness, and without
   background noise.
 - A level that equals its limit passes. Each loss is rounded down to 0.01 dB and each total up, so
@@ -38,8 +39,10 @@
 - The combined fix swaps machines before it switches any off. None of its changes is needless, but
   another fix might have fewer.
 - Fixes never move work.
-- A trial's activities that are left on have to be within 31 days, and to end by 9999-12-31T23:59, as
-  a plan's do. It doesn't matter where one that's switched off is moved to.
+- Moved work has to end by 9999-12-31T23:59, as a plan does. It doesn't matter where a trial moves an
+  activity that it switches off.
+- A trial that's spread over more than 31 days blames the change's `start` if it moves one activity,
+  and `changes` if it moves several.
 - If the activities that stay put fail by themselves, no start is offered for the others.
 - A start is offered even if it's in the past, since a plan may be booked there too.
 - A plan that was booked before the ways around barriers' ends counted needs a recheck, once, if its

@@ -3,7 +3,8 @@
 An HTTP service that predicts the noise of a building site's planned work at its neighbors. A
 compliance officer stores the site's permit, and foremen submit plans. The service says which
 periods fail and why, finds substitutes and switch-offs that would pass, lists the machines that
-may run together, and books a plan only if it fits beside those already booked.
+may run together, finds the times at which work may start, and books a plan only if it fits beside
+those already booked.
 
 ## Running it
 
@@ -13,9 +14,9 @@ may run together, and books a plan only if it fits beside those already booked.
 HOST, PORT and DATA change those, and HOSTS lists the names that it answers to.
 
 **It's meant for a firm's own network.** Anyone who can reach it may sign up, and one account can
-store about 300 MB of sites and plans, which are held in memory as well as on disk. The reply to a
+store about 450 MB of sites and plans, which are held in memory as well as on disk. The reply to a
 write that has an `idempotency-key` is kept for a day on top of that: 0.4 MB for the largest plan,
-and up to 100,000 replies. So a hostile account could fill the server.
+11 MB for the largest permit, and up to 100,000 replies. So a hostile account could fill the server.
 
 This session uses the files in [demo/](demo), and needs curl and Python:
 
@@ -29,15 +30,17 @@ plan=$site/plans/$(api $site/plans --json @demo/plan.json | field id)
 api $plan/assessment        # fails at the school from 10:00 to 12:00, mostly from the breaker
 api $plan/fixes             # the muffled breaker would do
 api $plan/trial --json '{"changes": [{"activity": "Break slab", "machine": "Muffled breaker"}]}'
+api $plan/starts --json '{"from": "2027-03-05T00:00", "to": "2027-03-06T23:59", "activities": ["Break slab"]}'
 api $site/groups --json @demo/groups.json
 sed 's/"Breaker"/"Muffled breaker"/' demo/plan.json | api $plan -X PUT --json @-
 api $plan/booking -X POST   # "status":"booked"
 ```
 
-It opens data from the first release, which ignored the ways around barriers. On a site with
-`path_difference` and a barrier, that release's bookings show `needs_recheck` until they're booked
-again. To go back to that release, restore a backup from before the upgrade, since it may misread
-later bookings even if it starts.
+It opens data from earlier releases, whose sites have no holidays or calendars. The first release
+also ignored the ways around barriers. On a site with `path_difference` and a barrier, that
+release's bookings show `needs_recheck` until they're booked again. To go back to an earlier release,
+restore a backup from before the upgrade. None can read a calendar, and the first may misread later
+bookings even if it starts.
 
 ## Routes
 `POST /join` and `POST /login` take a `name` and a `password`, and return a bearer `token`, which
@@ -57,11 +60,12 @@ the routes below need. There's also `POST /logout`, `DELETE /me` and `GET /healt
 | `POST`, `DELETE …/plans/:id/booking` | author, officer | Books the plan (409 `over_limit` if it fails), or cancels that |
 | `GET …/plans/:id/assessment` | its people | The verdict, and each neighbor's first 100 failing periods, with their five loudest contributors |
 | `GET …/plans/:id/timeline?neighbor=NAME` | its people | All of one neighbor's periods, 1,000 at a time (`from` = the last `next`) |
-| `POST …/plans/:id/trial` | its people | The assessment with `changes` made, saving nothing. Each names an `activity`, and a new `machine`, `count` or both. A count of 0 switches it off |
+| `POST …/plans/:id/trial` | its people | The assessment with `changes` made, saving nothing. Each names an `activity`, and one or more of a new `machine`, `count` and `start`. A count of 0 switches it off. A move keeps its length, and gets 400 if the activities left on would spread over more than 31 days or beyond the year 9999 |
+| `POST …/plans/:id/starts` | its people | The `windows` of starts from `from` to `to` at which the plan could be booked, and the `nearest` of them. See [When may it run?](#when-may-it-run) |
 | `GET …/plans/:id/fixes` | its people | `alternatives`, each enough by itself, and a `combined` set of changes that passes |
 | `POST …/groups` | its people | The `groups` of these `machines` that may run together from `start` to `end`, with no room for another. It stops at 1,000 groups or after a long search, and then `is_complete` is false |
 
-Assessments, trials, fixes and groups all count the site's booked plans too.
+Assessments, trials, starts, fixes and groups all count the site's booked plans too.
 
 ## The permit and the formulas
 Positions are in meters and levels in dB(A), both with up to two decimal places. `z` is a height,
@@ -90,23 +94,64 @@ behind a joint may come out too high. **Enter a straight hoarding as one barrier
 `fixed` ignores a barrier's width, and gives a post the same `loss_db` as a hoarding. So the officer
 answers for that figure.
 
-A permit has up to 100 neighbors, 100 barriers and 500 machines, and a plan up to 500 activities
-within 31 days. A site holds 2,000 plans with 20,000 activities between them, and 100 foremen. An
-officer has up to 20 sites. With all those activities in one month, an assessment takes about 2 s,
-or 15 s if every barrier is in every line of sight, and fixes take twice as long.
+A permit has up to 100 neighbors, 100 barriers, 500 machines and 400 holidays, a calendar up to 50
+entries, and a plan up to 500 activities within 31 days. A site holds 2,000 plans with 20,000
+activities between them, and 100 foremen. An officer has up to 20 sites. With all those activities
+in one month, an assessment takes about 2 s, or 15 to 20 s if every barrier is in every line of
+sight. Fixes take twice as long, and a search for starts about 3 s longer.
+
+## Limits by date
+A permit may list `holidays`, such as `["2027-03-26", "2027-03-29"]`, and a neighbor may have a
+`calendar` beside its ordinary `limits`. This is the demo's school:
+
+```json
+"calendar": [
+  {"name": "Closed", "days": ["sat", "sun", "holiday"], "limits": [{"from": "00:00", "limit_db": 85}]},
+  {"name": "Exams", "first": "2027-03-22", "last": "2027-03-31", "limits": [
+    {"from": "08:00", "limit_db": 65}, {"from": "16:00", "limit_db": 85}
+  ]}
+]
+```
+
+An entry has `days`, a range from `first` to `last` with both included, or both, and then a date has
+to match both. The days are `mon` to `sun` and `holiday`, and a holiday is also its day of the week.
+
+**The first entry that matches a date gives its limits,** from midnight to midnight, whether they're
+stricter or looser. So the school's exams leave out the weekend and the two holidays. Before a
+list's first `from`, that same list's last limit applies, and not the previous day's. A period under
+an entry gives its name as `calendar`. Changing `holidays` or a `calendar` is a change of permit, so
+booked plans then need a recheck.
+
+## When may it run?
+A search moves the named `activities` together, or the whole plan if there's no such list. They keep
+their lengths and the gaps between them, and the others stay put. A start is when the earliest of
+them would begin. Every minute from `from` to `to` is tried, and `to` may be 0 to 14 days after
+`from`. It works if the whole plan would then pass beside the site's other bookings, and still be
+within 31 days. Nothing is saved. The session above asks when the breaker may start on Friday or
+Saturday, and gets:
+
+```json
+{"windows": [{"earliest": "2027-03-05T16:00", "latest": "2027-03-05T17:00"},
+             {"earliest": "2027-03-06T07:00", "latest": "2027-03-06T17:00"}],
+ "nearest": "2027-03-05T16:00"}
+```
+
+A window includes both of its ends. `nearest` is the start that's closest to the present one, or the
+later of two, and it's left out if there's no window.
 
 ## What's proved, and what isn't
 The proofs cover every call that returns an answer, and take the store's word for what it holds.
 The numbers are those of the rules in NOTES.md.
 
 1. **The verdict.** A stored plan passes exactly when, in every minute that it runs a machine, every
-   neighbor is within the limit then in force. That counts each of its activities and each of the
+   neighbor is within that date's limit, by its calendar and the permit's holidays. That counts each of its activities and each of the
    site's other booked ones, once, with its count and the loudness that the permit gives its
-   machine. A trial is judged in the same way, with just the changes that it names.
+   machine. A trial is judged in the same way, with just the changes that it names, and with the
+   bookings at its new times.
 2. **Barriers.** One takes nothing off unless the line from machine to neighbor goes through it,
    between its ends and below its top. Of those in the way, the best is credited, and never with
    more than its `loss_db`.
-3. **Levels.** A period's `level_db` and `limit_db` are those of each of its minutes, and
+3. **Levels.** A period's `level_db`, `limit_db` and `calendar` are those of each of its minutes, and
    `loudest_db` is that of the noisiest minute in which the plan works. Adding an activity or
    raising a count, in the plan or in booked work, lowers neither `level_db` nor `loudest_db`. Each
    failure that's listed is over its limit, and a neighbor that fails has at least one.
@@ -117,11 +162,15 @@ The numbers are those of the rules in NOTES.md.
    a site from the first release is loaded, its permit is kept, and its booked plans stay booked
    just if it has `fixed` screening or no barrier.
 5. **Offers.** Each of the `alternatives` makes the plan pass. Each of the `groups` would pass as a
-   plan, even if the search gave up. That they're all found is only tested.
+   plan, even if the search gave up. No fix moves work. That they're all found is only tested.
 6. **Access.** A site's stored permit and plans can only be opened for its officer or one of its
    foremen, and that check refuses anyone else in the same way whether or not the site exists. On
    every route, only the officer changes a site or its foremen, though one may leave. Only its
    author or the officer changes a plan, and a booked plan's contents don't change.
+
+For rule 8, it's proved that a start is offered exactly when it's from `from` to `to`, and the plan,
+moved there, would be within 31 days, end by the year 9999 and pass as in 1. The windows are in
+order, no two could be joined, and `nearest` is as described above.
 
 The proofs about noise stop at two places. They start from the losses that the formulas work out and
 from the table of each level's energy, and they end at the value that a route turns into JSON.
@@ -132,7 +181,7 @@ foremen and sites, and who changes what, although that's proved too.
 Only tested:
 - The formulas' arithmetic, the detour past a barrier and the table of energies. Reports are
   compared with a plain model in every minute, to within their rounding and a millionth of a
-  decibel, on drawn permits with every formula, and with any heights, barriers and limits.
+  decibel, on drawn permits with every formula, and with any heights, barriers, limits and calendars.
 - Rule 7. On drawn barriers from 2 cm to tens of meters wide, the detour is compared with a search
   along each edge, and the credit with ways through open places all around the barrier.
 - The rest of a report: its contributors and their levels, where periods are cut, the counts of
@@ -140,10 +189,11 @@ Only tested:
 - That no alternative or group is missed, that each group is full, `too_loud` and `is_complete`, and
   that the combined fix has no needless change. These are compared with trying every choice on
   small drawn sites, where searches for groups are also stopped early.
-- Reading times and JSON, that each route passes on what it was asked and sends what was worked
+- Which trials and searches get 400.
+- Reading times, dates and JSON, that each route passes on what it was asked and sends what was worked
   out, and that it lets the site's people do what they may.
 - That a plan is judged again, and not refused, if its site changes while it's being booked.
 - That no reply tells an outsider of a site, a plan or a booking.
-- That the first release's data opens, that the plans which stay booked have lost no credit, and
-  that the others need a recheck only once.
+- That earlier releases' data opens, that the first one's plans which stay booked have lost no
+  credit, that its others need a recheck only once, and that the second one's keep their status.
 - That a machine in use stays in the permit, and that a booking outlasts a crash.

@@ -10,8 +10,14 @@
       ]},
       {"name": "Primary school", "at": {"x": 0, "y": 120, "z": 8}, "limits": [
         {"from": "08:00", "limit_db": 70}, {"from": "16:00", "limit_db": 85}
+      ], "calendar": [
+        {"name": "Closed", "days": ["sat", "sun", "holiday"], "limits": [{"from": "00:00", "limit_db": 85}]},
+        {"name": "Exams", "first": "2027-03-22", "last": "2027-03-31", "limits": [
+          {"from": "08:00", "limit_db": 65}, {"from": "16:00", "limit_db": 85}
+        ]}
       ]}
     ],
+    "holidays": ["2027-03-26", "2027-03-29"],
     "barriers": [
       {"name": "East hoarding", "loss_db": 10,
         "wall": {"from": {"x": 15, "y": -40}, "to": {"x": 15, "y": 40}, "top": 5}}

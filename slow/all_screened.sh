@@ -1,5 +1,5 @@
 #!/bin/sh
-# The largest site, with every barrier in the way of every line. It takes about 90 seconds.
+# The largest site, with every barrier in the way of every line. It takes about three minutes.
 # Run it with the built program's absolute path, and optionally a free port.
 set -e
 script="$(cd "$(dirname "$0")/../test" && pwd)/largest.py"
