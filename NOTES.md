@@ -12,6 +12,9 @@
    allows.
 8. A start from `from` to `to` is offered exactly when the plan, moved there, is valid and could be
    booked.
+9. A move changes only the times of the activities that it moves, all by the same amount, and
+   touches no other plan.
+10. A move that's refused leaves the plan and its booking exactly as they were.
 
 ## Other rules
 - A holiday changes nothing for a neighbor unless an entry of its calendar lists `holiday`.
@@ -47,10 +50,14 @@
 - A start is offered even if it's in the past, since a plan may be booked there too.
 - A plan that was booked before the ways around barriers' ends counted needs a recheck, once, if its
   site then had `path_difference` and a barrier.
-- A booked plan can't be edited until its booking is canceled.
+- A plan that has a booking may be moved, but can't be replaced until its booking is canceled.
+- A move takes a booking along only if the whole moved plan passes, with the activities that stay
+  put, since rule 4 comes first. Otherwise it gets 409 `over_limit`, even at the present start. A
+  draft may be moved to where it fails.
+- Moving a plan that needs a recheck books it again, even if it's moved to its present start.
 - A machine can't be taken out of the permit while any plan uses it.
-- If a site changes while a plan is being booked, the plan is judged again, for up to two minutes in
-  all. Other sites' saves don't wait for that.
+- If a site changes while a plan is being booked, or moved with its booking, the plan is judged
+  again, for up to two minutes in all. Other sites' saves don't wait for that.
 - Anyone who can reach the service may sign up.
 - An officer takes on a foreman without asking them, and the foreman may leave.
 - A new account's name can't be an email address, or have an @ after its first character, since
