@@ -26,6 +26,11 @@ pub fn Activity.moved_to(self, start: SiteTime) -> Activity? {
   Activity { ..self, start, end: SiteTime { minute: end } }
 }
 
+// The same, by a number of minutes, which is negative for an earlier time.
+pub fn Activity.delayed(self, minutes: Int) -> Activity? {
+  @moved_to(SiteTime { minute: try Minute.of(@start.minute + minutes) })
+}
+
 pub type Activities = List<Activity>
   where 1 <= it.size <= 500
       and are_distinct(it.map(activity => activity.name))
@@ -33,6 +38,18 @@ pub type Activities = List<Activity>
     "must have 1 to 500 activities, with different names, within 31 days"
 
 pub data Plan is Json { name: Name, activities: Activities }
+
+// Moves the named activities together, so that the earliest begins at `start`. At least one has to
+// be named. Returns none if the plan would spread over more than 31 days, or beyond the year 9999.
+pub fn Plan.moved(self, names: [Name], start: SiteTime) -> Plan? {
+  delay = start.minute - span_of(@activities.filter(it => names.has(it.name))).start
+  var activities = List<Activity>()
+  for activity in @activities {
+    activities.push(if names.has(activity.name) { try activity.delayed(delay) } else { activity })
+  }
+
+  Plan { name: @name, activities: try Activities.of(activities) }
+}
 
 // From the first start to the last end.
 pub fn span_of(activities: [Activity]) -> Span {
