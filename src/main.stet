@@ -16,6 +16,7 @@ import ./bookings
 import ./foremen
 import ./plans
 import ./predictions
+import ./rescheduling
 import ./sites
 import ./state { database }
 import ./timeline
@@ -34,6 +35,7 @@ fn add_routes(edit router: http.Router<Text>) {
   plans.add_routes(edit router)
   predictions.add_routes(edit router)
   bookings.add_routes(edit router)
+  rescheduling.add_routes(edit router)
   router.health("/healthz", () => true)
 }
 

@@ -237,6 +237,8 @@ fn set_up_customer(name: Str) -> Customer {
   expect foreman.post("{plan}/trial", trial).status() == 200
   search = `{"from": "2027-03-01T09:00", "to": "2027-03-01T10:00", "activities": ["generator"]}`
   expect foreman.post("{plan}/starts", search).status() == 200
+  move = `{"start": "2027-03-01T09:30", "activities": ["generator"]}`
+  expect foreman.post("{plan}/move", move).status() == 200
   expect foreman.post("{site}/groups", two_machines.replace("cutting", name)).status() == 200
   quiet = submit(foreman, site, [running("generator", "09:00", "12:00")], "{name}'s power")
   expect foreman.post("{quiet}/booking", "").status() == 200
@@ -284,6 +286,7 @@ test "nobody else can tell that Ann has a site, with a booked plan" with scenari
     expect bo.post("{plan}/trial", move).status() == 200
     search = `{"from": "2027-03-01T09:00", "to": "2027-03-01T09:00"}`
     expect bo.post("{plan}/starts", search).status() == 200
+    expect bo.post("{plan}/move", `{"start": "2027-03-01T09:00"}`).status() == 200
     expect bo.put("/sites/{site}", site_json("Tower", small_permit)).status() == 200
     booking = worlds.secretly(owner: ann, outsiders: [bo, anonymous()], () => {
       pier = ann.post("/sites", site_json("Pier", small_permit)).text_at("id")

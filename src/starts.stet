@@ -19,7 +19,21 @@ import ./windows { Starts }
 pub type Moving = List<Name>
   where 1 <= it.size and are_distinct(it), "must have one or more different names"
 
-// With no `names`, the whole plan moves. Fails with 400 if one of them isn't in the plan.
+// With no `names`, `all` of the plan's activities move. Fails with 400 if one isn't in the plan.
+pub fn names_to_move(names: Moving?, all: List<Name>) -> List<Name> {
+  moving: List<Name> = names else all
+  for index, name in moving {
+    _ = error.check_field(
+      "activities[{index}]",
+      all.find(name),
+      "isn't one of the plan's activities",
+    )
+  }
+
+  moving
+}
+
+// The starts for the activities that `names_to_move` picks.
 pub fn for_plan(
   state: State,
   viewer: Viewer,
@@ -54,16 +68,7 @@ pub fn for_plan(
   }
 
   var job = jobs.alone(state, viewer, id)
-  all = job.own.map(run => run.activity.name)
-  moving: List<Name> = names else all
-  for index, name in moving {
-    _ = error.check_field(
-      "activities[{index}]",
-      all.find(name),
-      "isn't one of the plan's activities",
-    )
-  }
-
+  moving = names_to_move(names, job.own.map(run => run.activity.name))
   planned = job.span() else panic("a plan has an activity")
   reach = Span {
     start: min(planned.start, from),
