@@ -51,6 +51,21 @@ pub fn Plan.moved(self, names: [Name], start: SiteTime) -> Plan? {
   Plan { name: @name, activities: try Activities.of(activities) }
 }
 
+// Whether this is `was` with nothing changed but some activities' times, all by the same amount.
+pub fn Plan.is_a_move_of(self, was: Plan) -> Bool {
+  if @name != was.name or @activities.size != was.activities.size { return false }
+  var shared_delay: Int? = none
+  for at, before in was.activities {
+    after = @activities[at]
+    if after == before { continue }
+    delay = shared_delay else after.start.minute - before.start.minute
+    if before.delayed(delay) != after { return false }
+    shared_delay = delay
+  }
+
+  true
+}
+
 // From the first start to the last end.
 pub fn span_of(activities: [Activity]) -> Span {
   require not activities.is_empty()

@@ -56,5 +56,6 @@ test "a move changes only the named activities' times, and moving back undoes it
     expect Activity { ..after, start: before.start, end: before.end } == before
   }
 
+  expect now.is_a_move_of(was)
   expect now.moved(names, SiteTime { minute: present }) == was
 }

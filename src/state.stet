@@ -2,6 +2,7 @@
 import server/private_rows { Private }
 import server/saved_state { Tx }
 import server/store
+import ./access
 import ./clock { Span }
 import ./ledger
 import ./permit { Permit }
@@ -158,6 +159,13 @@ pub fn State.remove_member(edit self, edit tx: Tx, _member_id: Str) {
   for key in @foremen.all_with_key(it => it.member, tx.user_id).keys() { @foremen.remove(key) }
 }
 
+// Whether the plan had a booking already, and has only been moved.
+fn is_moved_booking(before: State, tx: Tx, site_id: Str, was: PlanRow?, now: PlanRow?) -> Bool {
+  (some(earlier), some(later)) = (was, now) else return false
+  viewer = access.writer_for(before, tx, site_id) catch _ { return false }
+  earlier.booked_under is not none and viewer.plan(later).is_a_move_of(viewer.plan(earlier))
+}
+
 pub State is saved_state.Stored {
   keeps_members = true
 
@@ -189,12 +197,14 @@ pub State is saved_state.Stored {
     kept_by_author = tx.keeps_rule("only its author or the officer changes a plan", by_author)
     proved require kept_by_author
 
-    booked_as_stored = plans.all_changes(before.plans, (_, was, now) => {
-      now?.booked_under is none or now?.plan == was?.plan
+    booked_as_stored = plans.all_changes(before.plans, ((site_id, _), was, now) => {
+      now?.booked_under is none
+        or now?.plan == was?.plan
+        or is_moved_booking(before, tx, site_id, was, now)
     })
 
     kept_booked_as_stored =
-      tx.keeps_rule("a booked plan is the one that was checked", booked_as_stored)
+      tx.keeps_rule("a booked plan is the one that was checked, or a move of it", booked_as_stored)
     proved require kept_booked_as_stored
 
     few_foremen = foremen.all_changes(

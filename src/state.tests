@@ -3,15 +3,20 @@
 import bytes
 import ./drawn
 import ./model
-import ./samples { running, sample_permit }
+import ./samples { running, sample_permit, saw }
 
 // Whether the rules let `user_id` make this edit, when Ann is the officer of the site "pier", and
 // Fai is its foreman. Each of them has a plan, whose id is their name.
 fn is_allowed(user_id: Str, make_edit: fn(edit State)) -> Bool {
+  is_allowed_after(_ => {}, user_id, make_edit)
+}
+
+fn is_allowed_after(set_up: fn(edit State), user_id: Str, make_edit: fn(edit State)) -> Bool {
   var before = State {}
   put_site(edit before, "pier", "ann")
   before.foremen.put(("pier", "fai"), Foreman {})
   for author in ["ann", "fai"] { put_plan(edit before, author, author) }
+  set_up(edit before)
   var after = copy before, tx = saved_state.fake_tx(user_id, Moment.epoch())
   make_edit(edit after)
   saved_state.run_rules(before, after, edit tx)
@@ -49,6 +54,38 @@ test "a booked plan is the one that was checked" {
     row.booked_under = 1
     row.plan = Private("pier", louder)
   }))
+}
+
+fn put_work(edit state: State, name: Str, activities: [Activity], booked_under: Int?) {
+  contents = Private("pier", Frozen.of(Plan { name, activities }))
+  state.plans.put(("pier", "fai"), PlanRow { ..plan_row("fai", booked_under), plan: contents })
+}
+
+test "a plan that keeps its booking may be moved, and not changed in any other way" {
+  (a, b) = (saw("A", "10:00", "12:00"), saw("B", "15:00", "16:00"))
+  (later_a, later_b) = (saw("A", "11:00", "13:00"), saw("B", "16:00", "17:00"))
+  cases: List<(Str, List<Activity>, Bool)> = [
+    ("Works", [later_a, later_b], true),
+    ("Works", [a, later_b], true),
+    ("Renamed", [later_a, later_b], false),
+    ("Works", [later_a], false),
+    ("Works", [later_b, later_a], false),
+    ("Works", [later_a, saw("B", "17:00", "18:00")], false),
+    ("Works", [saw("A", "11:00", "14:00"), b], false),
+    ("Works", [Activity { ..later_a, count: 2 }, b], false),
+    ("Works", [later_a, Activity { ..b, machine: "breaker" }], false),
+  ]
+
+  booked_under: Int? = each(none, 1)
+  for (name, work, is_a_move) in cases {
+    allowed = is_allowed_after(
+      state => put_work(edit state, "Works", [a, b], booked_under),
+      "fai",
+      state => put_work(edit state, name, work, 1),
+    )
+
+    expect allowed == (is_a_move and booked_under is not none)
+  }
 }
 
 test "only its officer changes a site" {
