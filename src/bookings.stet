@@ -16,10 +16,10 @@ pub fn add_routes(edit router: http.Router<Text>) {
 }
 
 // A verdict that was worked out ahead of a change, so that other writers needn't wait for it.
-type Verdict { job: Job, passes: Bool }
+pub type Verdict { pub readonly job: Job, pub readonly passes: Bool }
   claim @passes == @job.is_within_permit()
 
-fn Verdict.new(take job: Job) -> Verdict { Verdict { passes: job.passes(), job } }
+pub fn Verdict.new(take job: Job) -> Verdict { Verdict { passes: job.passes(), job } }
 
 // If the site changes while the plan is being judged, it's judged again. That goes on until the
 // request's time is up.

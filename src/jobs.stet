@@ -122,7 +122,12 @@ pub fn for_plan(state: State, viewer: Viewer, id: Str) -> Job {
     result.is_within_permit() == plan_passes(state, viewer.site_id(), id)
   }
 
-  (permit, row) = (viewer.site(state).permit, viewer.plan_row(state, id))
+  for_row(state, viewer, id, viewer.plan_row(state, id))
+}
+
+// The job that the plan `id` would have if it were stored as `row`, without its present booking.
+pub fn for_row(state: State, viewer: Viewer, id: Str, row: PlanRow) -> Job {
+  permit = viewer.site(state).permit
   own = forecast.runs_of(permit, id, viewer.plan(row).activities)
   Job { own, booked: booked_during(state, viewer, permit, row.span, id), permit }
 }

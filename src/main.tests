@@ -242,6 +242,7 @@ fn set_up_customer(name: Str) -> Customer {
   expect foreman.post("{site}/groups", two_machines.replace("cutting", name)).status() == 200
   quiet = submit(foreman, site, [running("generator", "09:00", "12:00")], "{name}'s power")
   expect foreman.post("{quiet}/booking", "").status() == 200
+  expect foreman.post("{quiet}/move", move).status() == 200
 
   Customer {
     people: [officer, foreman],

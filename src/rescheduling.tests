@@ -1,8 +1,8 @@
 // Moving plans, as the server's route does it.
-import server/scenarios { Reply, TestClient }
+import server/scenarios { Reply, TestClient, kill, start }
 import ./plan { Activity }
-import ./samples { saw }
-import ./scenes { hire, sign_up, submit, with_dated_site }
+import ./samples { dated_json, saw }
+import ./scenes { book, hire, plan_json, sign_up, site_json, submit, with_dated_site }
 
 with scenarios
 
@@ -10,8 +10,8 @@ fn a() -> Activity { saw("A", "10:00", "12:00") }
 
 fn b() -> Activity { saw("B", "15:00", "16:00") }
 
-fn move_to(client: TestClient, plan: Str, start: Str, names: [Text] = []) -> Reply {
-  var body = json.object().put("start", start)
+fn move_to(client: TestClient, plan: Str, time: Str, names: [Text] = []) -> Reply {
+  var body = json.object().put("start", time)
   if not names.is_empty() { body = body.put("activities", names) }
   client.post("{plan}/move", body.finish())
 }
@@ -107,5 +107,112 @@ test "a move needs a start, and different names from the plan" {
     }
 
     expect has_work(ann.get(plan), [a()])
+  })
+}
+
+fn failing_level(client: TestClient, plan: Str) -> Text {
+  client.get("{plan}/assessment").json_at("neighbors.0.failures.0.level_db")
+}
+
+test "a booking goes with its plan, and frees the times that it left" {
+  with_dated_site((ann, site) => {
+    (first, second) = (book(ann, site, [a()]), submit(ann, site, [a()]))
+    expect failing_level(ann, second) == "75.05"
+    reply = move_to(ann, first, "2027-03-01T13:00")
+    expect summary(reply) == "booked from 13:00 to 15:00" and reply.body == ann.get(first).body
+
+    expect summary(ann.get(second)) == "draft from 10:00 to 12:00"
+    expect ann.get("{second}/assessment").json_at("passes") == "true"
+    expect ann.post("{second}/booking", "").status() == 200
+    expect failing_level(ann, submit(ann, site, [saw("A", "14:00", "15:00")])) == "75.05"
+
+    kill()
+    start([])
+    expect summary(ann.get(first)) == "booked from 13:00 to 15:00"
+    replaced = ann.put(first, plan_json([a()]))
+    expect replaced.status() == 409 and replaced.text_at("error") == "plan_booked"
+  })
+}
+
+test "a booking doesn't clash with its own old times, and may be moved to where it is" {
+  with_dated_site((ann, site) => {
+    plan = book(ann, site, [a()])
+    reply = move_to(ann, plan, "2027-03-01T11:00")
+    expect summary(reply) == "booked from 11:00 to 13:00"
+    again = move_to(ann, plan, "2027-03-01T11:00")
+    expect again.status() == 200 and again.body == reply.body and ann.get(plan).body == reply.body
+  })
+}
+
+// Gives the flat a limit of 70 dB for all of 1 March, which a saw is over.
+fn quiet_monday() -> Text {
+  entry = `"calendar": [{"name": "Quiet", "first": "2027-03-01", "last": "2027-03-01",`
+    + `"limits": [{"from": "00:00", "limit_db": 70}]},`
+  site_json("Pier", dated_json.replace(`"calendar": [`, entry))
+}
+
+test "a plan that needs a recheck is booked again at a start that a search found" {
+  with_dated_site((ann, site) => {
+    plan = book(ann, site, [a()])
+    expect ann.put(site, quiet_monday()).status() == 200
+    expect ann.get(plan).text_at("status") == "needs_recheck"
+    search = `{"from": "2027-03-01T00:00", "to": "2027-03-02T23:59"}`
+    nearest = ann.post("{plan}/starts", search).text_at("nearest")
+    expect nearest == "2027-03-02T07:00"
+    expect summary(move_to(ann, plan, nearest)) == "booked from 03-02T07:00 to 03-02T09:00"
+  })
+}
+
+// Expects 409 `over_limit`, and that the plan is then shown as it was.
+fn expect_over_limit(client: TestClient, plan: Str, time: Str, names: [Text] = []) {
+  before = client.get(plan).body
+  refused = move_to(client, plan, time, names)
+  expect refused.status() == 409 and refused.text_at("error") == "over_limit"
+  expect client.get(plan).body == before
+}
+
+test "a booking isn't moved to where it would fail, and keeps its old times" {
+  with_dated_site((ann, site) => {
+    plan = book(ann, site, [a(), b()])
+    _ = book(ann, site, [saw("C", "09T10:00", "09T12:00")])
+    expect_over_limit(ann, plan, "2027-03-01T13:01")         // B would end after 19:00.
+    expect_over_limit(ann, plan, "2027-03-07T10:00")         // It's a Sunday.
+    expect_over_limit(ann, plan, "2027-03-09T11:59")         // A would meet the other booking.
+    expect_over_limit(ann, plan, "2027-03-01T11:59", ["B"])  // B would meet A.
+    expect move_to(ann, plan, "9999-12-31T18:00").status() == 400
+
+    expect summary(ann.get(plan)) == "booked from 10:00 to 16:00"
+    expect ann.post("{submit(ann, site, [b()])}/booking", "").status() == 409
+  })
+}
+
+test "a plan that needs a recheck moves only if all of it then passes" {
+  with_dated_site((ann, site) => {
+    (plan, other) =
+      (book(ann, site, [a(), b()]), book(ann, site, [saw("C", "02T07:00", "02T08:00")]))
+    expect ann.put(site, quiet_monday()).status() == 200
+    expect_over_limit(ann, plan, "2027-03-01T10:00")
+    expect_over_limit(ann, plan, "2027-03-02T10:00", ["B"])  // A would still fail.
+    expect_over_limit(ann, plan, "2027-03-02T07:59")         // The other plan keeps its share.
+    expect ann.get(plan).text_at("status") == "needs_recheck"
+
+    expect summary(move_to(ann, plan, "2027-03-02T08:00"))
+      == "booked from 03-02T08:00 to 03-02T14:00"
+    expect ann.get(other).text_at("status") == "needs_recheck"
+    expect move_to(ann, other, "2027-03-02T07:00").text_at("status") == "booked"
+  })
+}
+
+test "a repeat under the same idempotency key gets the first reply, and moves nothing" {
+  with_dated_site((ann, site) => {
+    plan = book(ann, site, [a(), b()])
+    keyed = ann.with_header("idempotency-key", "k")
+    first = move_to(keyed, plan, "2027-03-01T17:00", ["B"])
+    expect summary(first) == "booked from 10:00 to 18:00"
+
+    // The same move would now spread the plan over more than 31 days.
+    later = move_to(ann, plan, "2027-05-03T10:00")
+    expect move_to(keyed, plan, "2027-03-01T17:00", ["B"]).body == first.body
+    expect ann.get(plan).body == later.body
   })
 }
