@@ -2,12 +2,14 @@ import json
 import random
 import tasks
 import server/scenarios { TestClient, kill, start }
+import ./clock { SiteTime }
 import ./drawn
 import ./main
 import ./model
+import ./permit { Permit }
 import ./plan { Activity }
 import ./samples { permit_json, running }
-import ./scenes { add_site, hire, plan_json, sign_up, site_json, submit }
+import ./scenes { add_site, hire, move_to, plan_json, sign_up, site_json, submit }
 import ./state { Status }
 
 with scenarios
@@ -99,13 +101,33 @@ fn work_of(listed: [ModelPlan], counts: fn(ModelPlan) -> Bool) -> List<Activity>
   listed.filter(it => counts(it)).flat_map(it => it.work)
 }
 
+fn would_pass(permit: Permit, listed: [ModelPlan], path: Str, own: [Activity]) -> Bool {
+  booked = work_of(listed, it => it.status is not :draft and it.path != path)
+  drawn.Site { permit, own, booked }.job().passes()
+}
+
+fn moved_by_hand(work: [Activity], names: [Text], time: SiteTime) -> List<Activity> {
+  present = work.filter(it => names.has(it.name)).map(it => it.start.minute).min() else panic("one")
+  var moved = copy work
+  for edit it in moved {
+    if not names.has(it.name) { continue }
+    it = Activity {
+      ..it,
+      start: SiteTime { minute: it.start.minute - present + time.minute },
+      end: SiteTime { minute: it.end.minute - present + time.minute },
+    }
+  }
+
+  moved
+}
+
 test "bookings agree with a plain list, and those shown as booked fit together" (seed: u64) {
   set_time_limit(120s)
   scenarios.run(main.main, () => {
     var rng = random.new(seed), permit = drawn.any_permit(edit rng), listed = List<ModelPlan>()
     ann = sign_up("ann")
     site = "/sites/{ann.post("/sites", site_json("Pier", json.encode(permit))).text_at("id")}"
-    for _ in 0..16 {
+    for _ in 0..21 {
       while listed.size < 4 {
         work = drawn.work(edit rng, permit, 1, 3)
         listed.push(ModelPlan { path: submit(ann, site, work), work })
@@ -113,7 +135,7 @@ test "bookings agree with a plain list, and those shown as booked fit together" 
 
       at = rng.below(listed.size)
       chosen = listed[at]
-      match rng.below(12) {
+      match rng.below(16) {
         0 => {
           expect ann.delete(chosen.path).status() == 204
           _ = listed.remove(at)
@@ -135,9 +157,21 @@ test "bookings agree with a plain list, and those shown as booked fit together" 
             if it.status is :booked { it.status = :needs_recheck }
           }
         }
+        4..=7 => {
+          names = chosen.work.filter(it => it.name == "0" or rng.below(2) == 0).map(it => it.name)
+          time = SiteTime { minute: drawn.span(edit rng).start }
+          work = moved_by_hand(chosen.work, names, time)
+          moves = chosen.status is :draft or would_pass(permit, listed, chosen.path, work)
+          expect move_to(ann, chosen.path, "{time}", names).status()
+            == if moves { 200 } else { 409 }
+          if moves { listed[at].work = work }
+          if moves and chosen.status is :needs_recheck { listed[at].status = :booked }
+          for it in listed {
+            expect ann.get(it.path).json_at("activities") == json.encode(it.work)
+          }
+        }
         else => {
-          booked = work_of(listed, it => it.status is not :draft and it.path != chosen.path)
-          passes = drawn.Site { permit, own: chosen.work, booked }.job().passes()
+          passes = would_pass(permit, listed, chosen.path, chosen.work)
           expect ann.post("{chosen.path}/booking", "").status() == if passes { 200 } else { 409 }
           if passes { listed[at].status = :booked }
         }
@@ -148,9 +182,10 @@ test "bookings agree with a plain list, and those shown as booked fit together" 
         expect shown.text_at("plans.{index}.status") == it.status.name
       }
 
+      last_end = work_of(listed, _ => true).map(it => it.end.minute).max() else panic("one")
       for neighbor in permit.neighbors {
         heard = model.hear(permit, neighbor, work_of(listed, it => it.status is :booked))
-        for minute in drawn.night().start..drawn.night().end {
+        for minute in drawn.night().start..max(drawn.night().end, last_end) {
           expect model.level(heard, minute) <= F64(model.limit(permit, neighbor, minute)) + 1e-6
         }
       }

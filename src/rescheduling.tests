@@ -1,20 +1,15 @@
 // Moving plans, as the server's route does it.
+import tasks
 import server/scenarios { Reply, TestClient, kill, start }
 import ./plan { Activity }
 import ./samples { dated_json, saw }
-import ./scenes { book, hire, plan_json, sign_up, site_json, submit, with_dated_site }
+import ./scenes { book, hire, move_to, plan_json, sign_up, site_json, submit, with_dated_site }
 
 with scenarios
 
 fn a() -> Activity { saw("A", "10:00", "12:00") }
 
 fn b() -> Activity { saw("B", "15:00", "16:00") }
-
-fn move_to(client: TestClient, plan: Str, time: Str, names: [Text] = []) -> Reply {
-  var body = json.object().put("start", time)
-  if not names.is_empty() { body = body.put("activities", names) }
-  client.post("{plan}/move", body.finish())
-}
 
 // A plan's status, start and end, with 1 March and the year left out. `at` is its place in a list.
 fn summary(reply: Reply, at: Str = "") -> Text {
@@ -214,5 +209,80 @@ test "a repeat under the same idempotency key gets the first reply, and moves no
     later = move_to(ann, plan, "2027-05-03T10:00")
     expect move_to(keyed, plan, "2027-03-01T17:00", ["B"]).body == first.body
     expect ann.get(plan).body == later.body
+  })
+}
+
+test "when moves and a booking race for the same time, one of them gets it" {
+  with_dated_site((ann, site) => {
+    plans = [book(ann, site, [a()]), book(ann, site, [b()])]
+    draft = submit(ann, site, [saw("C", "07:00", "08:00")])
+    statuses = simulate(only: [], () => tasks.map_index(3, i => {
+      if i == 2 { return ann.post("{draft}/booking", "").status() }
+      move_to(ann, plans[i], "2027-03-01T07:00").status()
+    }))
+
+    expect statuses.sorted() == [200, 409, 409]
+    for i, present in ["2027-03-01T10:00", "2027-03-01T15:00"] {
+      shown = ann.get(plans[i])
+      expect shown.text_at("status") == "booked"
+      expect shown.text_at("start") == if statuses[i] == 200 { "2027-03-01T07:00" } else { present }
+    }
+  })
+}
+
+test "two moves of one plan's different activities at once both take effect" {
+  with_dated_site((ann, site) => {
+    plan = book(ann, site, [a(), b()])
+    wanted = [("2027-03-01T07:00", "A"), ("2027-03-01T17:00", "B")]
+    statuses = simulate(only: [], () => tasks.map_index(2, i => {
+      keyed = ann.with_header("idempotency-key", "{i}")
+      move_to(keyed, plan, wanted[i].0, [wanted[i].1]).status()
+    }))
+
+    expect statuses == [200, 200]
+    expect has_work(ann.get(plan), [saw("A", "07:00", "09:00"), saw("B", "17:00", "18:00")])
+    expect ann.get(plan).text_at("status") == "booked"
+  })
+}
+
+// Moves the plan while `other` runs. Returns the two statuses, and then how the plan is shown.
+fn race(client: TestClient, plan: Str, time: Str, other: fn() -> Reply) -> Text {
+  statuses = simulate(only: [], () => tasks.map_index(2, i => {
+    if i == 0 { move_to(client, plan, time).status() } else { other().status() }
+  }))
+
+  "{statuses[0]} {statuses[1]} {summary(client.get(plan))}"
+}
+
+test "a move that races with a booking, a canceling or a new permit comes before it or after it" {
+  rival = each("booking", "canceling", "permit")
+  with_dated_site((ann, site) => {
+    plan = if rival == "booking" { submit(ann, site, [a()]) } else { book(ann, site, [a()]) }
+    match rival {
+      "booking" => expect race(
+        ann,
+        plan,
+        "2027-03-01T20:00",
+        () => ann.post("{plan}/booking", ""),
+      ) is "200 409 draft from 20:00 to 22:00" | "409 200 booked from 10:00 to 12:00"
+      "canceling" => expect race(ann, plan, "2027-03-01T13:00", () => ann.delete("{plan}/booking"))
+        == "200 204 draft from 13:00 to 15:00"
+      else => expect race(
+        ann,
+        plan,
+        "2027-03-01T13:00",
+        () => ann.put(site, quiet_monday()),
+      ) is "200 200 needs_recheck from 13:00 to 15:00" | "409 200 needs_recheck from 10:00 to 12:00"
+    }
+  })
+}
+
+test "whatever fails, a plan is booked at its old times or its new ones, and an answer is kept" {
+  with_dated_site((ann, site) => {
+    plan = book(ann, site, [a()])
+    reply = simulate(() => move_to(ann, plan, "2027-03-01T13:00"))
+    shown = summary(ann.get(plan))
+    expect shown is "booked from 10:00 to 12:00" | "booked from 13:00 to 15:00"
+    if reply.end is :status(200) { expect shown == "booked from 13:00 to 15:00" }
   })
 }

@@ -1,6 +1,6 @@
 // Steps that the server's tests share.
 import json
-import server/scenarios { TestClient, anonymous, as_user }
+import server/scenarios { Reply, TestClient, anonymous, as_user }
 import ./main
 import ./plan { Activity, Plan }
 import ./samples { dated_json, permit_json }
@@ -46,4 +46,11 @@ pub fn book(foreman: TestClient, site: Str, activities: [Activity]) -> Text {
   plan = submit(foreman, site, activities)
   expect foreman.post("{plan}/booking", "").status() == 200
   plan
+}
+
+// With no `names`, it moves the whole plan.
+pub fn move_to(client: TestClient, plan: Str, time: Str, names: [Text] = []) -> Reply {
+  var body = json.object().put("start", time)
+  if not names.is_empty() { body = body.put("activities", names) }
+  client.post("{plan}/move", body.finish())
 }
