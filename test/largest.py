@@ -138,6 +138,8 @@ try:
     assert starts == {"windows": [{"earliest": first, "latest": last}], "nearest": first}
     assert call("POST", loud + "/trial", {"changes": [{"activity": it, "start": last} for it in names]})["passes"]
 
+    assert call("POST", loud + "/move", {"start": at_minute(1)})["start"] == at_minute(1)
+
     judging = seconds_for("POST", loud + "/booking")
     assert call("GET", loud)["status"] == "booked"
 
@@ -151,6 +153,9 @@ try:
             assert seconds_for("PUT", other, site(1, 0, 149)) < judging / 2, "another site had to wait"
             time.sleep(judging / 20)
     assert booking.result()["status"] == "booked"
+
+    moved = call("POST", loud + "/move", {"start": last, "activities": names})
+    assert (moved["status"], moved["start"], moved["end"]) == ("booked", last, at_minute(14 * 1440 + MINUTES))
 
     call("DELETE", path, expect=204)
 
