@@ -47,12 +47,16 @@ pub spec fn share(
 // Rule 1, in terms of the stored rows: whenever the plan runs a machine, every neighbor is within
 // its limit, with all of the plan's activities and all of the site's other bookings.
 pub spec fn plan_passes(state: State, site_id: Id, id: Id) -> Bool {
+  state.plans.row((site_id, id)) is some(row) and work_passes(state, site_id, id, row.work())
+}
+
+// The same, if the plan had this work in place of its own.
+pub spec fn work_passes(state: State, site_id: Id, id: Id, work: [Activity]) -> Bool {
   opaque
   site = state.site(site_id) else return false
-  row = state.plans.row((site_id, id)) else return false
   every neighbor in site.permit.neighbors {
     every minute: Minute {
-      own = noise.of_work(site.permit, neighbor, row.work(), minute)
+      own = noise.of_work(site.permit, neighbor, work, minute)
       others = booked_noise(state.plans.entries(), site_id, id, site.permit, neighbor, minute)
       own == 0 or own + others <= noise.allowed(site.permit, neighbor, minute)
     }
@@ -127,6 +131,35 @@ pub fn for_plan(state: State, viewer: Viewer, id: Str) -> Job {
 
 // The job that the plan `id` would have if it were stored as `row`, without its present booking.
 pub fn for_row(state: State, viewer: Viewer, id: Str, row: PlanRow) -> Job {
+  claim if succeeds {
+    result.is_of_a_plan()
+      and state.site(viewer.site_id()) is some(site)
+      and result.permit == site.permit
+      and result.own.map(run => run.activity) == row.work()
+  }
+
+  claim if succeeds and state.spans_are_right() and row.spans_its_work() {
+    every neighbor: Neighbor {
+      every minute: Minute {
+        if result.is_working(minute) {
+          result.noise(neighbor, minute)
+            == noise.of_work(result.permit, neighbor, row.work(), minute) + booked_noise(
+              state.plans.entries(),
+              viewer.site_id(),
+              id,
+              result.permit,
+              neighbor,
+              minute,
+            )
+        }
+      }
+    }
+  }
+
+  claim if succeeds and state.spans_are_right() and row.spans_its_work() {
+    result.is_within_permit() == work_passes(state, viewer.site_id(), id, row.work())
+  }
+
   permit = viewer.site(state).permit
   own = forecast.runs_of(permit, id, viewer.plan(row).activities)
   Job { own, booked: booked_during(state, viewer, permit, row.span, id), permit }

@@ -70,13 +70,12 @@ pub spec fn had_permit(before: State, site_id: Id, site: Site) -> Bool {
   before.site(site_id) is some(was) and was.permit == site.permit and was.revision == site.revision
 }
 
-// Two plans that each pass may be too loud together, so no other plan may have changed.
+// It passed with the work that it has now. Two plans that each pass may be too loud together, so no
+// other plan may have changed.
 pub spec fn has_just_passed(before: State, after: State, key: (Id, Id)) -> Bool {
   opaque
-  jobs.plan_passes(before, key.0, key.1)
-    and before.plans.row(key) is some(was)
-    and after.plans.row(key) is some(now)
-    and was.work() == now.work()
+  after.plans.row(key) is some(now)
+    and jobs.work_passes(before, key.0, key.1, now.work())
     and every other: (Text, Text) {
       other == key or identical(before.plans.row(other), after.plans.row(other))
     }

@@ -4,9 +4,36 @@ import ./forecast { Job, Run, noise_of }
 import ./names { Name }
 import ./noise
 import ./permit { Neighbor }
-import ./plan
+import ./plan { Activity }
 import ./sliding
 import ./sound { Energy }
+
+// When the earliest of the named activities begins.
+pub spec fn earliest_start(work: [Activity], names: [Name]) -> Int {
+  work.filter(it => names.has(it.name)).map(it => it.start.minute).min() else 0
+}
+
+// Whether `now` is `was`, in the same order, with just the named activities `delay` minutes later.
+pub spec fn is_moved(now: [Activity], was: [Activity], names: [Name], delay: Int) -> Bool {
+  now.size == was.size and every at in 0..was.size {
+    is_later(now[at], was[at], if names.has(was[at].name) { delay } else { 0 })
+  }
+}
+
+// Whether there's any such move from `was` to `now`.
+pub spec fn is_some_move(now: [Activity], was: [Activity]) -> Bool {
+  now.size == was.size and any delay: Int {
+    every at in 0..was.size {
+      is_later(now[at], was[at], 0) or is_later(now[at], was[at], delay)
+    }
+  }
+}
+
+pub spec fn is_later(now: Activity, was: Activity, minutes: Int) -> Bool {
+  now.start.minute == was.start.minute + minutes
+    and now.end.minute == was.end.minute + minutes
+    and (now.name, now.machine, now.count, now.at) == (was.name, was.machine, was.count, was.at)
+}
 
 // When the earliest of the named runs begins.
 pub spec fn present_start(runs: [Run], names: [Name]) -> Int {

@@ -2,6 +2,7 @@
 import json { Json }
 import ./clock { Minute, SiteTime, Span }
 import ./geometry { Point }
+import ./moves
 import ./names { Name, are_distinct }
 
 pub const max_minutes = 31 * clock.minutes_per_day
@@ -28,6 +29,8 @@ pub fn Activity.moved_to(self, start: SiteTime) -> Activity? {
 
 // The same, by a number of minutes, which is negative for an earlier time.
 pub fn Activity.delayed(self, minutes: Int) -> Activity? {
+  claim every other: Activity { (result == other) == moves.is_later(other, self, minutes) }
+
   @moved_to(SiteTime { minute: try Minute.of(@start.minute + minutes) })
 }
 
@@ -42,28 +45,47 @@ pub data Plan is Json { name: Name, activities: Activities }
 // Moves the named activities together, so that the earliest begins at `start`. At least one has to
 // be named. Returns none if the plan would spread over more than 31 days, or beyond the year 9999.
 pub fn Plan.moved(self, names: [Name], start: SiteTime) -> Plan? {
+  claim if result is some(now) {
+    now.name == @name
+      and moves.is_moved(
+        now.activities,
+        @activities,
+        names,
+        start.minute - moves.earliest_start(@activities, names),
+      )
+  }
+
+  claim if result is some(now) { moves.is_some_move(now.activities, @activities) }
+
   delay = start.minute - span_of(@activities.filter(it => names.has(it.name))).start
+  prove delay == start.minute - moves.earliest_start(@activities, names)
   var activities = List<Activity>()
-  for activity in @activities {
+  for done, activity in @activities {
+    invariant moves.is_moved(activities, @activities[..done], names, delay)
+
     activities.push(if names.has(activity.name) { try activity.delayed(delay) } else { activity })
   }
 
+  prove every at in 0..activities.size {
+    moves.is_later(activities[at], @activities[at], 0)
+      or moves.is_later(activities[at], @activities[at], delay)
+  }
+
+  prove moves.is_some_move(activities, @activities)
   Plan { name: @name, activities: try Activities.of(activities) }
 }
 
 // Whether this is `was` with nothing changed but some activities' times, all by the same amount.
 pub fn Plan.is_a_move_of(self, was: Plan) -> Bool {
-  if @name != was.name or @activities.size != was.activities.size { return false }
-  var shared_delay: Int? = none
-  for at, before in was.activities {
-    after = @activities[at]
-    if after == before { continue }
-    delay = shared_delay else after.start.minute - before.start.minute
-    if before.delayed(delay) != after { return false }
-    shared_delay = delay
-  }
+  claim result == (@name == was.name and moves.is_some_move(@activities, was.activities))
 
-  true
+  (now, before) = (@activities, was.activities)
+  if @name != was.name or now.size != before.size { return false }
+  delays = List.filled_by(now.size, at => now[at].start.minute - before[at].start.minute)
+  delay = delays.first_where(it => it != 0) else 0
+  every at in 0..now.size {
+    now[at] == before[at] or before[at].delayed(delay) == now[at]
+  }
 }
 
 // From the first start to the last end.

@@ -8,7 +8,9 @@ import ./access { Viewer }
 import ./bookings { Verdict }
 import ./clock { SiteTime }
 import ./jobs
-import ./plan
+import ./moves
+import ./names { Name }
+import ./plan { Plan }
 import ./plans
 import ./predictions
 import ./starts { Moving }
@@ -19,6 +21,14 @@ pub fn add_routes(edit router: http.Router<Text>) {
 }
 
 data Move is Json { start: SiteTime, activities: Moving? = none }
+
+// Whether `now` is `was` with just the times changed, as the move asks.
+spec fn is_moved_row(now: PlanRow, was: PlanRow, wanted: Move) -> Bool {
+  names: [Name] = wanted.activities else was.work().map(it => it.name)
+  delay = wanted.start.minute - moves.earliest_start(was.work(), names)
+  moves.is_moved(now.work(), was.work(), names, delay)
+    and (now.name(), now.author, now.size) == (was.name(), was.author, was.size)
+}
 
 // The first try has no verdict, since a draft or a repeated request needs none. A plan that has a
 // booking is then judged at its new times, and again whenever the site has changed meanwhile. That
@@ -62,6 +72,34 @@ fn try_move(
 
 // Returns false if the plan has a booking, and the verdict is missing or out of date.
 fn save_move(edit state: State, viewer: Viewer, id: Str, wanted: Move, verdict: Verdict?) -> Bool {
+  spec key = viewer.key(id)
+
+  // Rule 10.
+  claim if fails or not result { identical(state, old state) }
+
+  // Rule 9.
+  claim identical(state.sites, (old state).sites) and identical(state.foremen, (old state).foremen)
+  claim state.plans.differs_only_at((old state).plans, key)
+  claim if succeeds and result {
+    (old state).plans.row(key) is some(was)
+      and state.plans.row(key) is some(now)
+      and is_moved_row(now, was, wanted)
+      and (now.booked_under is none) == (was.booked_under is none)
+      and if state.site(key.0) is some(site) { now.status(site) is not :needs_recheck }
+  }
+
+  // A valid move is refused just if the plan has a booking, and would fail at its new times.
+  claim if (old state).spans_are_right()
+      and moved_row(old state, viewer, id, wanted) returns moved {
+    if moved.booked_under is none {
+      succeeds and result
+    } else if jobs.for_row(old state, viewer, id, moved) returns job and verdict?.job == job {
+      (succeeds and result) == jobs.work_passes(old state, viewer.site_id(), id, moved.work())
+    } else {
+      fails or not result
+    }
+  }
+
   var row = moved_row(state, viewer, id, wanted)
   if row.booked_under is not none {
     judged = verdict else return false
@@ -79,6 +117,13 @@ fn save_move(edit state: State, viewer: Viewer, id: Str, wanted: Move, verdict: 
 
 // The plan's row with its new times, for someone who may change it.
 fn moved_row(state: State, viewer: Viewer, id: Str, wanted: Move) -> PlanRow {
+  claim if succeeds {
+    state.plans.row(viewer.key(id)) is some(was)
+      and is_moved_row(result, was, wanted)
+      and result.booked_under == was.booked_under
+      and result.spans_its_work()
+  }
+
   row = viewer.plan_row_to_change(state, id)
   stored = viewer.plan(row)
   names = starts.names_to_move(wanted.activities, stored.activities.map(it => it.name))
@@ -88,9 +133,23 @@ fn moved_row(state: State, viewer: Viewer, id: Str, wanted: Move) -> PlanRow {
     "takes the plan over more than 31 days, or beyond the year 9999",
   )
 
+  prove row.work() == stored.activities
+  prove moves.is_moved(
+    moved.activities,
+    row.work(),
+    names,
+    wanted.start.minute - moves.earliest_start(row.work(), names),
+  )
+  with_plan(row, viewer.site_id(), moved)
+}
+
+fn with_plan(row: PlanRow, site_id: Str, contents: Plan) -> PlanRow {
+  claim result.work() == contents.activities and result.name() == contents.name
+  claim result.spans_its_work()
+
   PlanRow {
     ..row,
-    span: plan.span_of(moved.activities),
-    plan: Private(viewer.site_id(), Frozen.of(moved)),
+    span: plan.span_of(contents.activities),
+    plan: Private(site_id, Frozen.of(contents)),
   }
 }

@@ -84,6 +84,11 @@ pub spec fn PlanRow.work(self) -> [Activity] {
   stored.activities
 }
 
+pub spec fn PlanRow.name(self) -> Str {
+  stored = @plan.read(private_rows.read_as(@plan.owner)) else return ""
+  stored.name
+}
+
 pub spec fn PlanRow.spans_its_work(self) -> Bool {
   every it in @work() {
     @span.start <= it.start.minute and it.end.minute <= @span.end
