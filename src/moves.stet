@@ -35,6 +35,17 @@ pub spec fn is_later(now: Activity, was: Activity, minutes: Int) -> Bool {
     and (now.name, now.machine, now.count, now.at) == (was.name, was.machine, was.count, was.at)
 }
 
+// Whether the work would end by the year 9999, and be within 31 days, after that move.
+pub spec fn is_a_plan_after(work: [Activity], names: [Name], delay: Int) -> Bool {
+  every one in work {
+    every other in work {
+      start = one.start.minute + if names.has(one.name) { delay } else { 0 }
+      end = other.end.minute + if names.has(other.name) { delay } else { 0 }
+      0 <= start and end <= last_minute and end - start <= plan.max_minutes
+    }
+  }
+}
+
 // When the earliest of the named runs begins.
 pub spec fn present_start(runs: [Run], names: [Name]) -> Int {
   runs.filter(run => names.has(run.activity.name)).map(run => run.activity.start.minute).min()
@@ -82,6 +93,25 @@ pub spec fn passes_after(job: Job, neighbor: Neighbor, names: [Name], delay: Int
     own == 0
       or own + noise_of(job.permit, neighbor, job.booked, minute)
         <= noise.allowed(job.permit, neighbor, minute)
+  }
+}
+
+// A search speaks of a job's runs, and a move of the stored activities. They mean the same.
+pub proof fn runs_move_as_their_work(job: Job, was: [Activity], names: [Name], delay: Int) {
+  require job.own.map(run => run.activity) == was
+
+  claim present_start(job.own, names) == earliest_start(was, names)
+  claim is_valid_after(job.own, names, delay) == is_a_plan_after(was, names, delay)
+}
+
+pub proof fn moved_work_is_as_loud(job: Job, now: [Activity], names: [Name], delay: Int) {
+  require job.is_of_a_plan(), is_moved(now, job.own.map(run => run.activity), names, delay)
+
+  claim every neighbor: Neighbor {
+    every minute: Minute {
+      noise.of_work(job.permit, neighbor, now, minute)
+        == noise_after(job, neighbor, names, delay, minute)
+    }
   }
 }
 

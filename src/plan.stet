@@ -56,6 +56,11 @@ pub fn Plan.moved(self, names: [Name], start: SiteTime) -> Plan? {
   }
 
   claim if result is some(now) { moves.is_some_move(now.activities, @activities) }
+  claim (result is not none) == moves.is_a_plan_after(
+    @activities,
+    names,
+    start.minute - moves.earliest_start(@activities, names),
+  )
 
   delay = start.minute - span_of(@activities.filter(it => names.has(it.name))).start
   prove delay == start.minute - moves.earliest_start(@activities, names)
@@ -72,6 +77,7 @@ pub fn Plan.moved(self, names: [Name], start: SiteTime) -> Plan? {
   }
 
   prove moves.is_some_move(activities, @activities)
+  prove activities.map(it => it.name) == @activities.map(it => it.name)
   Plan { name: @name, activities: try Activities.of(activities) }
 }
 

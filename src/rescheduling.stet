@@ -6,7 +6,7 @@ import server/private_rows { Private }
 import server/verbs { Verbs }
 import ./access { Viewer }
 import ./bookings { Verdict }
-import ./clock { SiteTime }
+import ./clock { Minute, SiteTime }
 import ./jobs
 import ./moves
 import ./names { Name }
@@ -14,13 +14,14 @@ import ./plan { Plan }
 import ./plans
 import ./predictions
 import ./starts { Moving }
-import ./state { database, PlanRow, State }
+import ./state { database, Id, PlanRow, State }
+import ./windows
 
 pub fn add_routes(edit router: http.Router<Text>) {
   router.with(predictions.slow, group => group.write("POST /sites/:site/plans/:id/move", move))
 }
 
-data Move is Json { start: SiteTime, activities: Moving? = none }
+pub data Move is Json { start: SiteTime, activities: Moving? = none }
 
 // Whether `now` is `was` with just the times changed, as the move asks.
 spec fn is_moved_row(now: PlanRow, was: PlanRow, wanted: Move) -> Bool {
@@ -124,6 +125,19 @@ fn moved_row(state: State, viewer: Viewer, id: Str, wanted: Move) -> PlanRow {
       and result.spans_its_work()
   }
 
+  claim if viewer.plan_row_to_change(state, id) returns was {
+    named: [Name] = wanted.activities else was.work().map(it => it.name)
+    succeeds
+      == ((every name in named {
+        any it in was.work() { it.name == name }
+      })
+        and moves.is_a_plan_after(
+          was.work(),
+          named,
+          wanted.start.minute - moves.earliest_start(was.work(), named),
+        ))
+  }
+
   row = viewer.plan_row_to_change(state, id)
   stored = viewer.plan(row)
   names = starts.names_to_move(wanted.activities, stored.activities.map(it => it.name))
@@ -151,5 +165,55 @@ fn with_plan(row: PlanRow, site_id: Str, contents: Plan) -> PlanRow {
     ..row,
     span: plan.span_of(contents.activities),
     plan: Private(site_id, Frozen.of(contents)),
+  }
+}
+
+// A search offers just the starts that a booking can be moved to.
+pub proof fn moves_agree_with_searches(
+  state: State,
+  viewer: Viewer,
+  id: Id,
+  wanted: Move,
+  from: Minute,
+  to: Minute,
+) {
+  require state.spans_are_right(), from <= wanted.start.minute <= to
+
+  claim if viewer.plan_row_to_change(state, id) succeeds
+      and jobs.alone(state, viewer, id) succeeds
+      and starts.for_plan(state, viewer, id, wanted.activities, from, to) returns found {
+    is_offered = windows.offers(found.windows, wanted.start.minute)
+    (if moved_row(state, viewer, id, wanted) fails { not is_offered })
+      and if moved_row(state, viewer, id, wanted) returns moved {
+        is_offered == jobs.work_passes(state, viewer.site_id(), id, moved.work())
+      }
+  }
+
+  if jobs.alone(state, viewer, id) returns planned {
+    was = planned.own.map(run => run.activity)
+    named: [Name] = wanted.activities else planned.own.map(run => run.activity.name)
+    delay = wanted.start.minute - moves.present_start(planned.own, named)
+    prove planned.own.map(run => run.activity.name) == was.map(it => it.name)
+    moves.runs_move_as_their_work(planned, was, named, delay)
+    if moved_row(state, viewer, id, wanted) returns moved {
+      moves.moved_work_is_as_loud(planned, moved.work(), named, delay)
+      prove moves.is_a_plan_after(was, named, delay)
+      prove moves.is_valid_after(planned.own, named, delay)
+      prove jobs.work_passes(state, viewer.site_id(), id, moved.work())
+        == every neighbor in planned.permit.neighbors {
+          every minute: Minute {
+            own = moves.noise_after(planned, neighbor, named, delay, minute)
+            jobs.fits_beside_bookings(
+              state,
+              viewer.site_id(),
+              id,
+              planned.permit,
+              neighbor,
+              minute,
+              own,
+            )
+          }
+        }
+    }
   }
 }

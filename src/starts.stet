@@ -22,6 +22,7 @@ pub type Moving = List<Name>
 // With no `names`, `all` of the plan's activities move. Fails with 400 if one isn't in the plan.
 pub fn names_to_move(names: Moving?, all: List<Name>) -> List<Name> {
   claim if succeeds { result == (names else all) }
+  claim succeeds == every name in (names else all) { all.has(name) }
 
   moving: List<Name> = names else all
   for index, name in moving {
