@@ -3,8 +3,8 @@
 An HTTP service that predicts the noise of a building site's planned work at its neighbors. A
 compliance officer stores the site's permit, and foremen submit plans. The service says which
 periods fail and why, finds substitutes and switch-offs that would pass, lists the machines that
-may run together, finds the times at which work may start, and books a plan only if it fits beside
-those already booked.
+may run together, finds the times at which work may start, and books a plan, or moves its booking,
+only if it fits beside those already booked.
 
 ## Running it
 
@@ -34,6 +34,10 @@ api $plan/starts --json '{"from": "2027-03-05T00:00", "to": "2027-03-06T23:59", 
 api $site/groups --json @demo/groups.json
 sed 's/"Breaker"/"Muffled breaker"/' demo/plan.json | api $plan -X PUT --json @-
 api $plan/booking -X POST   # "status":"booked"
+
+# Rain puts the work back a day.
+start=$(api $plan/starts --json '{"from": "2027-03-02T00:00", "to": "2027-03-02T23:59"}' | field nearest)
+api $plan/move --json "{\"start\": \"$start\"}"   # "status":"booked", from 07:00 on 2 March
 ```
 
 It opens data from earlier releases, whose sites have no holidays or calendars. The first release
@@ -58,6 +62,7 @@ the routes below need. There's also `POST /logout`, `DELETE /me` and `GET /healt
 | `GET …/plans/:id` | its people | The plan, and its `status`: `draft`, `booked` or `needs_recheck` |
 | `PUT`, `DELETE …/plans/:id` | author, officer | Replaces a draft, or deletes a plan |
 | `POST`, `DELETE …/plans/:id/booking` | author, officer | Books the plan (409 `over_limit` if it fails), or cancels that |
+| `POST …/plans/:id/move` | author, officer | Moves the plan, or some of its `activities`, to `start`, along with any booking. See [Moving a plan](#moving-a-plan) |
 | `GET …/plans/:id/assessment` | its people | The verdict, and each neighbor's first 100 failing periods, with their five loudest contributors |
 | `GET …/plans/:id/timeline?neighbor=NAME` | its people | All of one neighbor's periods, 1,000 at a time (`from` = the last `next`) |
 | `POST …/plans/:id/trial` | its people | The assessment with `changes` made, saving nothing. Each names an `activity`, and one or more of a new `machine`, `count` and `start`. A count of 0 switches it off. A move keeps its length, and gets 400 if the activities left on would spread over more than 31 days or beyond the year 9999 |
@@ -98,7 +103,8 @@ A permit has up to 100 neighbors, 100 barriers, 500 machines and 400 holidays, a
 entries, and a plan up to 500 activities within 31 days. A site holds 2,000 plans with 20,000
 activities between them, and 100 foremen. An officer has up to 20 sites. With all those activities
 in one month, an assessment takes about 2 s, or 15 to 20 s if every barrier is in every line of
-sight. Fixes take twice as long, and a search for starts about 3 s longer.
+sight. Booking a plan or moving its booking takes as long, fixes twice as long, and a search for
+starts about 3 s longer.
 
 ## Limits by date
 A permit may list `holidays`, such as `["2027-03-26", "2027-03-29"]`, and a neighbor may have a
@@ -139,6 +145,20 @@ Saturday, and gets:
 A window includes both of its ends. `nearest` is the start that's closest to the present one, or the
 later of two, and it's left out if there's no window.
 
+## Moving a plan
+A move takes a `start`, and optionally `activities`, which move together as in a search. It saves
+the plan, and replies with it as `GET` shows it. This takes the first start above:
+
+```json
+{"start": "2027-03-05T16:00", "activities": ["Break slab"]}
+```
+
+A draft stays a draft, even if it fails at its new times. A plan that's `booked` or `needs_recheck`
+is judged there, beside the site's other bookings. If all of it passes, it's `booked` at the new
+times, and the old ones are free for others. Otherwise the move gets 409 `over_limit`. A move that
+would spread the plan over more than 31 days, or end it beyond the year 9999, gets 400 with `field`
+`start`. A refused move leaves the plan and its booking as they were.
+
 ## What's proved, and what isn't
 The proofs cover every call that returns an answer, and take the store's word for what it holds.
 The numbers are those of the rules in NOTES.md.
@@ -155,7 +175,7 @@ The numbers are those of the rules in NOTES.md.
    `loudest_db` is that of the noisiest minute in which the plan works. Adding an activity or
    raising a count, in the plan or in booked work, lowers neither `level_db` nor `loudest_db`. Each
    failure that's listed is over its limit, and a neighbor that fails has at least one.
-4. **Bookings.** After any sequence of requests, the plans whose status is `booked` are within the
+4. **Bookings.** After any sequence of requests, moves included, the plans whose status is `booked` are within the
    permit when they all run together. For someone who may book it, a plan is booked exactly when it
    passes, and it's never judged while other saves wait. This starts from an empty store, and
    plans aren't judged again when data is loaded. It says nothing of plans that need a recheck. When
@@ -166,17 +186,26 @@ The numbers are those of the rules in NOTES.md.
 6. **Access.** A site's stored permit and plans can only be opened for its officer or one of its
    foremen, and that check refuses anyone else in the same way whether or not the site exists. On
    every route, only the officer changes a site or its foremen, though one may leave. Only its
-   author or the officer changes a plan, and a booked plan's contents don't change.
+   author or the officer changes a plan, and a booked plan's contents change only by a move: some
+   activities' times, all by the same amount.
 
 For rule 8, it's proved that a start is offered exactly when it's from `from` to `to`, and the plan,
 moved there, would be within 31 days, end by the year 9999 and pass as in 1. The windows are in
 order, no two could be joined, and `nearest` is as described above.
 
+For rules 9 and 10, it's proved that a move changes just the times of the activities that it names,
+all by the amount that puts the earliest at `start`, and that it changes no other plan. The name,
+the author and the activities' order stay. A draft stays a draft, a booking ends up `booked`, and a
+refused move changes nothing. For someone who may move it, a draft moves exactly when it has the
+named activities and would still be within 31 days and end by the year 9999. A booking also has to
+pass as in 1, so it moves to just the starts that a search offers.
+
 The proofs about noise stop at two places. They start from the losses that the formulas work out and
 from the table of each level's energy, and they end at the value that a route turns into JSON.
 
 Checked as it runs: on every call, that the `combined` fix passes. On every save, the limits on
-foremen and sites, and who changes what, although that's proved too.
+foremen and sites, who changes what, and that a booked plan is only moved, although the last two are
+proved too.
 
 Only tested:
 - The formulas' arithmetic, the detour past a barrier and the table of energies. Reports are
@@ -189,11 +218,11 @@ Only tested:
 - That no alternative or group is missed, that each group is full, `too_loud` and `is_complete`, and
   that the combined fix has no needless change. These are compared with trying every choice on
   small drawn sites, where searches for groups are also stopped early.
-- Which trials and searches get 400.
+- Which trials and searches get 400, and which error a refused move gets.
 - Reading times, dates and JSON, that each route passes on what it was asked and sends what was worked
   out, and that it lets the site's people do what they may.
-- That a plan is judged again, and not refused, if its site changes while it's being booked.
+- That a plan is judged again, and not refused, if its site changes while it's being booked or moved.
 - That no reply tells an outsider of a site, a plan or a booking.
 - That earlier releases' data opens, that the first one's plans which stay booked have lost no
   credit, that its others need a recheck only once, and that the second one's keep their status.
-- That a machine in use stays in the permit, and that a booking outlasts a crash.
+- That a machine in use stays in the permit, and that a booking or a move outlasts a crash.
