@@ -160,52 +160,54 @@ would spread the plan over more than 31 days, or end it beyond the year 9999, ge
 `start`. A refused move leaves the plan and its booking as they were.
 
 ## What's proved, and what isn't
-The proofs cover every call that returns an answer, and take the store's word for what it holds.
 The numbers are those of the rules in NOTES.md.
 
 1. **The verdict.** A stored plan passes exactly when, in every minute that it runs a machine, every
-   neighbor is within that date's limit, by its calendar and the permit's holidays. That counts each of its activities and each of the
-   site's other booked ones, once, with its count and the loudness that the permit gives its
-   machine. A trial is judged in the same way, with just the changes that it names, and with the
-   bookings at its new times.
-2. **Barriers.** One takes nothing off unless the line from machine to neighbor goes through it,
-   between its ends and below its top. Of those in the way, the best is credited, and never with
+   neighbor is within that date's limit, by its calendar and the permit's holidays. Each activity of
+   the plan and of the site's other bookings counts once, with its `count` and the loudness that the
+   permit gives its machine. A trial is judged in the same way, with just the changes that it names,
+   and with the bookings at its new times.
+2. **Barriers.** A barrier takes nothing off unless the line from machine to neighbor goes through
+   it, between its ends and below its top. Of those in the way, the best is credited, and never with
    more than its `loss_db`.
 3. **Levels.** A period's `level_db`, `limit_db` and `calendar` are those of each of its minutes, and
    `loudest_db` is that of the noisiest minute in which the plan works. Adding an activity or
    raising a count, in the plan or in booked work, lowers neither `level_db` nor `loudest_db`. Each
    failure that's listed is over its limit, and a neighbor that fails has at least one.
-4. **Bookings.** After any sequence of requests, moves included, the plans whose status is `booked` are within the
-   permit when they all run together. For someone who may book it, a plan is booked exactly when it
-   passes, and it's never judged while other saves wait. This starts from an empty store, and
-   plans aren't judged again when data is loaded. It says nothing of plans that need a recheck. When
-   a site from the first release is loaded, its permit is kept, and its booked plans stay booked
+4. **Bookings.** After any sequence of requests, moves included, the plans whose status is `booked`
+   are within the permit when they all run together. That says nothing of plans that need a recheck.
+   For someone who may book it, a plan is booked exactly when it passes, and other saves never wait
+   while it's judged. A site from the first release keeps its permit, and its bookings stay `booked`
    just if it has `fixed` screening or no barrier.
-5. **Offers.** Each of the `alternatives` makes the plan pass. Each of the `groups` would pass as a
-   plan, even if the search gave up. No fix moves work. That they're all found is only tested.
-6. **Access.** A site's stored permit and plans can only be opened for its officer or one of its
-   foremen, and that check refuses anyone else in the same way whether or not the site exists. On
-   every route, only the officer changes a site or its foremen, though one may leave. Only its
-   author or the officer changes a plan, and a booked plan's contents change only by a move: some
-   activities' times, all by the same amount.
+5. **Offers.** Each of the `alternatives` makes the plan pass, and no fix moves work. Each of the
+   `groups` would pass as a plan, even if the search gave up.
+6. **Access.** Only a site's officer and foremen can open its permit, or its plans' names and
+   activities. That check refuses anyone else in the same way whether or not the site exists. Only
+   the officer changes a site or its foremen, though a foreman may leave. Only a plan's author or the
+   officer changes it. A plan can't be changed and keep its booking, except by a move.
+7. **The ways past a barrier.** This rule is only tested, as described below.
+8. **Starts.** A start is offered exactly when it's from `from` to `to`, and the plan, moved there,
+   would be within 31 days, end by the year 9999 and pass as in 1. The windows are in order, no two
+   could be joined, and `nearest` is as described above.
+9. **Moves.** A move changes just the times of the activities that it moves, all by the amount that
+   puts the earliest at `start`, and it changes no other plan. The plan keeps its name, its author
+   and its activities' order. A draft stays a draft, and a plan with a booking ends up `booked`.
+10. **Refused moves.** A refused move changes nothing. For someone who may move it, a draft moves
+    exactly when it has the named activities, and would still be within 31 days and end by the
+    year 9999. A booking also has to pass as in 1. So a booking can be moved to just the starts that
+    a search of those times offers, as long as the site hasn't changed since the search.
 
-For rule 8, it's proved that a start is offered exactly when it's from `from` to `to`, and the plan,
-moved there, would be within 31 days, end by the year 9999 and pass as in 1. The windows are in
-order, no two could be joined, and `nearest` is as described above.
+Where the proofs stop:
+- They start from the losses that the formulas work out and from the table of each level's energy,
+  and they end at the value that a route turns into JSON.
+- They start from an empty store, and trust it to give back what was saved. Plans aren't judged
+  again when data is loaded.
+- They don't say that a request finishes. A booking or a move that would pass gets 503 after two
+  minutes, if other changes to its site keep making it start again.
 
-For rules 9 and 10, it's proved that a move changes just the times of the activities that it names,
-all by the amount that puts the earliest at `start`, and that it changes no other plan. The name,
-the author and the activities' order stay. A draft stays a draft, a booking ends up `booked`, and a
-refused move changes nothing. For someone who may move it, a draft moves exactly when it has the
-named activities and would still be within 31 days and end by the year 9999. A booking also has to
-pass as in 1, so it moves to just the starts that a search offers.
-
-The proofs about noise stop at two places. They start from the losses that the formulas work out and
-from the table of each level's energy, and they end at the value that a route turns into JSON.
-
-Checked as it runs: on every call, that the `combined` fix passes. On every save, the limits on
-foremen and sites, who changes what, and that a booked plan is only moved, although the last two are
-proved too.
+Checked as it runs: on every call, that the `combined` fix passes, and on every save, the limits on
+foremen and sites. Rule 6's limits on who changes what, and on changing a plan that keeps its
+booking, are checked on every save as well as proved.
 
 Only tested:
 - The formulas' arithmetic, the detour past a barrier and the table of energies. Reports are
@@ -219,10 +221,13 @@ Only tested:
   that the combined fix has no needless change. These are compared with trying every choice on
   small drawn sites, where searches for groups are also stopped early.
 - Which trials and searches get 400, and which error a refused move gets.
+- That a `PUT` of a plan that has a booking is refused. The proofs would also let it replace the plan
+  and cancel the booking.
 - Reading times, dates and JSON, that each route passes on what it was asked and sends what was worked
   out, and that it lets the site's people do what they may.
 - That a plan is judged again, and not refused, if its site changes while it's being booked or moved.
-- That no reply tells an outsider of a site, a plan or a booking.
-- That earlier releases' data opens, that the first one's plans which stay booked have lost no
-  credit, that its others need a recheck only once, and that the second one's keep their status.
+- That no reply tells an outsider of a site, a plan or a booking. Rule 6's proof doesn't cover
+  reading a plan's author, `start`, `end` or whether it has a booking, or the list of foremen.
+- That earlier releases' data opens. The first release's bookings stay `booked` only if their barriers
+  still take off as much, and the rest need a recheck only once. The second's keep their status.
 - That a machine in use stays in the permit, and that a booking or a move outlasts a crash.
