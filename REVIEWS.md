@@ -45,3 +45,56 @@ of 5 and a `loss_db` of 20.
 8. **A stranger can take anyone on as a foreman.** The stranger's site then shows in that person's
    list. Dismissing them also affects their other sites: a retry of an earlier write there got 409
    `already_done` in place of the new plan's id. Should a foreman have to accept?
+
+## 2027-01-07, of 59a647c
+This looked where the review above didn't. **It found one minor bug, which loses no data.** It found
+no wrong level, verdict or booking. Everything below was tried on the built server.
+
+### The bug: a large permit's reply isn't kept for a retry, though README.md says that it is
+- **Input:** `POST /sites` twice, with the same body and `idempotency-key`. The permit has 100
+  neighbors, each with 50 calendar entries of six limits, and its reply is 1.4 MB.
+- **Right answer:** the first reply again, with the site's `id`. README.md says that such a reply "is
+  kept for a day", and counts "11 MB for the largest permit".
+- **What it did:** 201, and then 409 `already_done`, with no `id`. The largest permit does the same.
+  With 30 entries each, the reply is 0.8 MB and the retry gets it. No second site is made, so the
+  caller can find theirs in `GET /sites`. Either the program or that sentence could change.
+
+### What was tried
+- Five routes of upgrade, through builds of 27587ed, c238dc7 and 0190ef9 to this one, with 45 drawn
+  sites each and bookings at every stage. Each plan kept its contents, its status was as README.md
+  says, and the booked plans still passed together.
+- Files that can't grow: moves got 507, and the booking was unchanged, after a restart too. And 25
+  kills or stops during about 17,000 moves by six callers, which lost none that had been answered.
+- 40 assessments, fixes, bookings and reads at once on the largest site, with five barriers in the way
+  and names that differ only at their ends. All got 200 within 33 s, and the server peaked at 2.7 GB.
+  Another site's requests took at most about 3 s.
+- 1,500 drawn searches for groups among 13 to 100 machines. Each group that was sampled fit and was
+  full, and no search gave up before 1,000 groups.
+- 6,000 drawn distance steps, right on each and 1 cm short of it, at Hong Kong grid coordinates. The
+  grid's corners, extreme formulas, and the loudest possible site, at 223.02 dB.
+- Odd names of accounts and neighbors in paths and queries, another site's `next`, very long ids,
+  calendars in the years 0 and 9999, logging out across a kill, guessing a password, and HOSTS.
+- One move sent 16 times at once with one key, and a refused move retried with its key.
+- README.md's session, as it's written.
+
+### For the owner to decide
+The documents allow each of these, or don't mention it. The saw and the flat are TICKET.md's, with
+limits of 75 from 07:00 and 60 from 19:00.
+
+1. **A daytime limit that's entered alone also covers the night.** The saw is refused at 02:00 on a
+   Monday. After the officer adds an entry for `mon` with just 80 from 09:00, it's booked at 02:00.
+   Ordinary `limits` of just 75 from 07:00 do the same. Should a single limit have to be from 00:00?
+2. **A password can't be changed or reset.** A leaked one stays good. If an officer forgets theirs,
+   nobody can change their sites' permits or foremen again. Should there be a way?
+3. **A foreman can erase the record of work that's over.** A plan booked for last November was deleted
+   by its author, and the officer's list kept no sign of it. Should only the officer do that?
+4. **One foreman can fill a site.** With 20,000 activities in his drafts for last year, another's plan
+   of one activity got 409 `site_full`. Old plans have to be deleted one at a time.
+5. **An edit can undo a move, with no warning.** The officer moved a draft to 2 March. Its author then
+   saved the copy that he'd read earlier, and it went back to the 1st. `if-match` is ignored.
+6. **The combined fix can switch off far more than it needs to.** A generator of 108 dB runs all day,
+   beside ten separate cuts of 113 dB. `combined` switches off all ten cuts, though `alternatives`
+   shows that the generator alone would do. Should it use an alternative that has fewer changes?
+7. **Two refusals don't say what to change.** Behind five booked activities of 106.5 dB, a plan of
+   105 dB fails, and none of the listed contributors is its own. And `machine_in_use` names neither
+   the machine nor the plan, of up to 500 and 2,000.
