@@ -12,6 +12,11 @@ sites below. Each has the flat and the breaker of src/screens.tests, a plan "Boo
 
 second_release/ is the same data, after the last build without calendars had booked Hoarding's plan
 again and saved each site.
+
+third_release/ is from the last build that saved a permit with slips. Ann's one site, Slips, has the
+flat and the saw of src/dates.tests, and a plan "Booked" for 10:00 on Monday 1 March 2027. Its only
+ordinary limit is from 07:00, its entry for Mondays hides an exam on that date, and no entry lists
+its holiday.
 """
 import json
 import os
@@ -20,7 +25,7 @@ import subprocess
 import urllib.error
 import urllib.request
 
-token = ""
+server, token = None, ""
 
 
 def start():
@@ -29,10 +34,15 @@ def start():
     return started
 
 
+def stop():
+    if server:
+        server.kill()
+        server.wait()
+
+
 def restart():
     global server
-    server.kill()
-    server.wait()
+    stop()
     server = start()
 
 
@@ -50,6 +60,16 @@ def call(method, path, body=None, expect=200):
     return json.loads(text)
 
 
+def open_release(folder):
+    """Starts the server on a copy of that data, as Ann."""
+    global server, token, sites
+    shutil.rmtree("data", ignore_errors=True)
+    shutil.copytree(os.path.join(os.path.dirname(__file__), folder), "data")
+    server, token = start(), ""
+    token = call("POST", "/login", {"name": "ann", "password": "ann password"})["token"]
+    sites = {site["name"]: "/sites/" + site["id"] for site in call("GET", "/sites")["sites"]}
+
+
 def plan(site, name):
     [found] = [it for it in call("GET", sites[site] + "/plans")["plans"] if it["name"] == name]
     return f"{sites[site]}/plans/{found['id']}"
@@ -62,11 +82,8 @@ def expect_rechecks(*names):
         assert statuses == ["needs_recheck" if site in names else "booked", "draft"], (site, statuses)
 
 
-shutil.copytree(os.path.join(os.path.dirname(__file__), "first_release"), "data")
-server = start()
 try:
-    token = call("POST", "/login", {"name": "ann", "password": "ann password"})["token"]
-    sites = {site["name"]: "/sites/" + site["id"] for site in call("GET", "/sites")["sites"]}
+    open_release("first_release")
     levels = {site: call("GET", plan(site, "Booked") + "/assessment")["neighbors"][0]["loudest_db"] for site in sites}
     assert levels == {"Screen": 70.77, "Hoarding": 60.46, "Fixed": 58.03, "Open": 78.03}, levels
     expect_rechecks("Screen", "Hoarding")
@@ -91,12 +108,8 @@ try:
     restart()
     expect_rechecks("Screen", "Hoarding")
 
-    server.kill()
-    server.wait()
-    shutil.rmtree("data")
-    shutil.copytree(os.path.join(os.path.dirname(__file__), "second_release"), "data")
-    server, token = start(), ""
-    token = call("POST", "/login", {"name": "ann", "password": "ann password"})["token"]
+    stop()
+    open_release("second_release")
     expect_rechecks("Screen")
 
     # They have no holidays or calendars, so a client that knows of neither changes nothing.
@@ -111,5 +124,27 @@ try:
     call("PUT", sites["Open"], {"name": "Renamed", "permit": permit})
     restart()
     expect_rechecks("Screen", "Open")
+
+    # A stored permit keeps its slips, and is judged as it was.
+    stop()
+    open_release("third_release")
+    permit = call("GET", sites["Slips"])["permit"]
+    assert permit["holidays"] == ["2027-03-26"]
+    assert permit["neighbors"][0]["limits"] == [{"from": "07:00", "limit_db": 75}]
+    assert permit["neighbors"][0]["calendar"] == [
+        {"name": "Mondays", "days": ["mon"], "limits": [{"from": "00:00", "limit_db": 75}]},
+        {"name": "Exam", "first": "2027-03-01", "last": "2027-03-01", "limits": [{"from": "00:00", "limit_db": 60}]},
+    ]
+    assert call("GET", plan("Slips", "Booked"))["status"] == "booked"
+    assert call("GET", plan("Slips", "Booked") + "/assessment")["passes"]
+
+    [saw] = call("GET", plan("Slips", "Booked"))["activities"]
+    night = {"name": "Night", "activities": [{**saw, "start": "2027-03-02T02:00", "end": "2027-03-02T03:00"}]}
+    call("POST", sites["Slips"] + "/plans", night, expect=201)
+    call("POST", plan("Slips", "Night") + "/booking")
+
+    restart()
+    assert call("GET", sites["Slips"])["permit"] == permit
+    assert [call("GET", plan("Slips", name))["status"] for name in ["Booked", "Night"]] == ["booked", "booked"]
 finally:
-    server.kill()
+    stop()

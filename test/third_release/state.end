@@ -1,0 +1,2 @@
+
+3626666483 6335 9 2 4532
