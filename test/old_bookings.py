@@ -143,6 +143,7 @@ try:
     call("POST", sites["Slips"] + "/plans", night, expect=201)
     call("POST", plan("Slips", "Night") + "/booking")
 
+    call("PUT", sites["Slips"], {"name": "Slips", "permit": permit}, expect=400)
     restart()
     assert call("GET", sites["Slips"])["permit"] == permit
     assert [call("GET", plan("Slips", name))["status"] for name in ["Booked", "Night"]] == ["booked", "booked"]
