@@ -7,6 +7,7 @@ import ./clock { Span }
 import ./ledger
 import ./permit { Permit }
 import ./plan { Activity, Plan }
+import ./slips
 
 pub const max_sites = 20           // for each officer
 pub const max_foremen = 100        // for each site
@@ -164,6 +165,15 @@ pub fn State.remove_member(edit self, edit tx: Tx, _member_id: Str) {
   for key in @foremen.all_with_key(it => it.member, tx.user_id).keys() { @foremen.remove(key) }
 }
 
+// A site that's left alone may still have slips from an earlier release.
+spec fn saves_no_slips(before: State, after: State) -> Bool {
+  every site_id: Text {
+    if after.site(site_id) is some(site) {
+      identical(before.sites.row(site_id), after.sites.row(site_id)) or slips.has_none(site.permit)
+    }
+  }
+}
+
 // Whether the plan had a booking already, and has only been moved.
 fn is_moved_booking(before: State, tx: Tx, site_id: Str, was: PlanRow?, now: PlanRow?) -> Bool {
   (some(earlier), some(later)) = (was, now) else return false
@@ -224,6 +234,10 @@ pub State is saved_state.Stored {
 
     few_sites = sites.count_by(it => it.officer, tx.user_id) <= max_sites
     tx.guard_rule("an officer's sites are limited", few_sites, message: "You have too many sites.")
+
+    if not tx.skips_proof {
+      proved require saves_no_slips(before, after)
+    }
 
     // Booked plans fit together. That's too slow to test at each change, so it's only proved.
     if not tx.skips_proof {
