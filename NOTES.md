@@ -15,9 +15,13 @@
 9. A move changes only the times of the activities that it moves, all by the same amount, and
    touches no other plan.
 10. A move that's refused leaves the plan and its booking exactly as they were.
+11. A permit is saved only if each lone limit is from 00:00.
 
 ## Other rules
 - A holiday changes nothing for a neighbor unless an entry of its calendar lists `holiday`.
+- A permit that was stored with a slip is judged as it's written, but can't be saved again as it is,
+  even to rename its site.
+- Someone who may not replace a permit gets 403 or 404, and isn't told of its slips.
 - A permit is shown with empty `holidays` and `calendar` lists where it has none. Putting a permit
   without them removes any that it had.
 - A limit applies to each minute, with every planned machine at its full loudness, and without

@@ -124,7 +124,8 @@ fn moved_by_hand(work: [Activity], names: [Text], time: SiteTime) -> List<Activi
 test "bookings agree with a plain list, and those shown as booked fit together" (seed: u64) {
   set_time_limit(120s)
   scenarios.run(main.main, () => {
-    var rng = random.new(seed), permit = drawn.any_permit(edit rng), listed = List<ModelPlan>()
+    var rng = random.new(seed), listed = List<ModelPlan>()
+    var permit = drawn.without_slips(drawn.any_permit(edit rng))
     ann = sign_up("ann")
     site = "/sites/{ann.post("/sites", site_json("Pier", json.encode(permit))).text_at("id")}"
     for _ in 0..21 {

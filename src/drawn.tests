@@ -134,6 +134,23 @@ pub fn any_permit(edit rng: Rng) -> Permit {
   }
 }
 
+// One that gives the same limits, and that the server would save.
+pub fn without_slips(take permit: Permit) -> Permit {
+  for edit it in permit.neighbors {
+    it.limits = from_midnight_if_alone(it.limits)
+    it.calendar = it.calendar.map(listed => {
+      Entry { ..listed, limits: from_midnight_if_alone(listed.limits) }
+    })
+  }
+
+  permit
+}
+
+fn from_midnight_if_alone(limits: Limits) -> Limits {
+  [only] = limits else return limits
+  [Limit { ..only, from: TimeOfDay { minute: 0 } }]
+}
+
 pub fn work(edit rng: Rng, permit: Permit, least: Int, most: Int) -> List<Activity> {
   List.filled_by(from_to(edit rng, least, most), at => {
     during = span(edit rng)

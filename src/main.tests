@@ -269,7 +269,7 @@ test "no sequence of requests breaks a rule" (seed: request_search.Seed) with sc
 
 // The next test tries every word and number of its scene in every input, so this has few of them.
 const small_permit: Str = `{"neighbors": [{"name": "saw", "at": {"x": 0, "y": 0, "z": 0},`
-  + `"limits": [{"from": "07:00", "limit_db": 1}]}],`
+  + `"limits": [{"from": "00:00", "limit_db": 1}]}],`
   + `"machines": [{"name": "saw", "kind": "saw", "sound_power_db": 1}],`
   + `"formulas": {"distance": {"type": "steps", "steps": []}, "screening": {"type": "fixed"},`
   + `"facade_db": 0}}`

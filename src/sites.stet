@@ -7,6 +7,7 @@ import server/verbs { Verbs }
 import ./access { Viewer }
 import ./names { Name }
 import ./permit { Permit }
+import ./slips
 import ./state { database, Role, Site, SiteRow, State }
 
 pub fn add_routes(edit router: http.Router<Text>) {
@@ -52,6 +53,7 @@ fn show(caller: SignedIn<Text>, request: Request, site: Str) -> Response {
 // Whoever creates a site is its compliance officer.
 fn create(caller: SignedIn<Text>, request: Request, body: SiteBody) -> Response {
   database.write(request, caller, (state, tx) => {
+    slips.refuse_any(body.permit)
     id = tx.new_id()
     details = Site { name: body.name, permit: body.permit }
     state.sites.insert(id, SiteRow { officer: tx.user_id, details: Private(id, details) })
@@ -63,6 +65,7 @@ fn update(caller: SignedIn<Text>, request: Request, site: Str, body: SiteBody) -
   database.write(request, caller, (state, tx) => {
     viewer = access.writer_for(state, tx, site)
     viewer.must_be_officer()
+    slips.refuse_any(body.permit)
     check_planned_machines(state, viewer, body.permit)
     current = viewer.site(state)
     revision = if body.permit == current.permit { current.revision } else { current.revision + 1 }
