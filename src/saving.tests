@@ -22,6 +22,17 @@ fn on_days(days: [Text], limits: Str = just(60)) -> Text {
   "\{\"name\": \"{days.join(" ")}\", \"days\": {json.encode(days)}, \"limits\": {limits}}"
 }
 
+// With no `days`, it's for all of those dates.
+fn on_dates(first: Str, last: Str, days: [Text] = []) -> Text {
+  dates = "\"first\": \"{first}\", \"last\": \"{last}\""
+  when = if days.is_empty() { dates } else { "{dates}, \"days\": {json.encode(days)}" }
+  "\{\"name\": \"{first} {last}\", {when}, \"limits\": {just(60)}}"
+}
+
+fn in_march(first: Int, last: Int, days: [Text] = []) -> Text {
+  on_dates("2027-03-{first.zero_pad(2)}", "2027-03-{last.zero_pad(2)}", days)
+}
+
 fn site_with(neighbors: [Text], holidays: [Text] = []) -> Text {
   rest = `"machines": [{"name": "saw", "kind": "saw", "sound_power_db": 111}], "formulas": {`
     + `"distance": {"type": "logarithmic", "db_at_1_m": 8, "db_per_tenfold": 20},`
@@ -71,6 +82,81 @@ test "the lone limit that's blamed may be any neighbor's, in any entry" {
     calendar = [on_days(["sat"]), on_days(["sun"]), on_days(["mon"], late)]
     dated = [flat([]), flat(calendar, name: "School")]
     expect_refused(ann, site, site_with(dated), "permit.neighbors[1].calendar[2].limits")
+  })
+}
+
+test "an exam that's hidden by Mondays is refused, unless it has another date" {
+  with_dated_site((ann, site) => {
+    (mondays, exam) = (on_days(["mon"], just(75)), in_march(1, 1))
+    expect_refused(ann, site, site_with([flat([mondays, exam])]), "permit.neighbors[0].calendar[1]")
+
+    expect_saved(ann, site, site_with([flat([exam, mondays])]))
+    expect book_saw(ann, site, "10:00", "11:00").status() == 409
+
+    expect_saved(ann, site, site_with([flat([mondays, in_march(1, 2)])]))
+    expect book_saw(ann, site, "10:00", "11:00").status() == 200
+    expect book_saw(ann, site, "02T10:00", "02T11:00").status() == 409
+  })
+}
+
+test "an entry that could apply on no date is refused" {
+  with_dated_site((ann, site) => {
+    week = on_days(["mon", "tue", "wed", "thu", "fri", "sat", "sun"])
+    calendars: List<List<Text>> = [
+      [on_days(["sat", "sun"]), on_days(["sun"])],
+      [in_march(1, 3), in_march(4, 5), in_march(2, 5)],
+      [week, on_days(["holiday"])],
+      [in_march(3, 8, ["tue"])],
+      [on_days(["holiday"]), in_march(1, 31, ["holiday"])],
+      [on_dates("1970-01-01", "9999-12-27"), on_days(["mon"])],
+      [on_dates("1927-03-01", "1927-03-31")],
+    ]
+
+    for calendar in calendars {
+      field = "permit.neighbors[0].calendar[{calendar.size - 1}]"
+      expect_refused(ann, site, site_with([flat(calendar)]), field)
+    }
+  })
+}
+
+test "an entry that could apply on one date is saved, whichever dates are holidays" {
+  with_dated_site((ann, site) => {
+    calendars: List<List<Text>> = [
+      [in_march(1, 3), in_march(5, 5), in_march(2, 5)],
+      [on_days(["sun"]), on_days(["holiday"])],
+      [on_dates("1970-01-01", "9999-12-24"), on_days(["mon"])],
+      [on_dates("1970-01-06", "9999-12-31"), on_days(["mon"])],
+      [on_dates("0000-01-01", "1970-01-01")],
+      [on_dates("9999-12-31", "9999-12-31", ["fri"])],
+    ]
+
+    for calendar in calendars { expect_saved(ann, site, site_with([flat(calendar)])) }
+    listed = flat([on_days(["holiday"]), in_march(1, 1)])
+    expect_saved(ann, site, site_with([listed], ["2027-03-01"]))
+  })
+}
+
+test "the first entry that could never apply is the one that's blamed" {
+  with_dated_site((ann, site) => {
+    calendar = [in_march(1, 9), in_march(2, 2), on_days(["sun"]), in_march(3, 3)]
+    neighbors = [flat([in_march(2, 2)]), flat(calendar, name: "B"), flat(calendar, name: "C")]
+    expect_refused(ann, site, site_with(neighbors), "permit.neighbors[1].calendar[1]")
+  })
+}
+
+test "holidays are refused unless some neighbor's entry lists them" {
+  with_dated_site((ann, site) => {
+    holidays: List<Text> = ["2027-03-01"]
+    expect_refused(ann, site, site_with([flat([on_days(["sun"])])], holidays), "permit.holidays")
+    expect_refused(ann, site, site_with([flat([in_march(1, 1)])], holidays), "permit.holidays")
+    expect_refused(ann, site, site_with([flat([])], holidays), "permit.holidays")
+
+    (resting, school) = (flat([on_days(["sun", "holiday"])]), flat([], name: "School"))
+    permits: List<List<Text>> = [[resting], [resting, school], [school, resting]]
+    for neighbors in permits {
+      expect_saved(ann, site, site_with(neighbors, holidays))
+      expect book_saw(ann, site, "10:00", "11:00").status() == 409
+    }
   })
 }
 
