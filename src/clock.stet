@@ -6,6 +6,9 @@ pub const minutes_per_day = 1440
 
 pub type MinuteOfDay = Int where 0 <= it < minutes_per_day
 
+// The number of a date that can be planned, from 1970 to 9999.
+pub type PlannedDay = Int where 0 <= it < 2_932_897
+
 // Minutes since the start of 1970, up to the end of 9999.
 pub type Minute = Int where 0 <= it < 2_932_897 * minutes_per_day
 
