@@ -1,5 +1,9 @@
 # Notes
 
+## Open questions
+- Do dates before 1970 count as ones on which a calendar entry could apply? No work can be planned
+  then, so they don't, and an entry for 1927 is refused like any other that would never be used.
+
 ## Rules that must always hold
 1. A plan passes only if every neighbor is within that date's limit in every minute.
 2. A barrier counts only where it crosses the line between machine and neighbor.
@@ -15,12 +19,15 @@
 9. A move changes only the times of the activities that it moves, all by the same amount, and
    touches no other plan.
 10. A move that's refused leaves the plan and its booking exactly as they were.
-11. A permit is saved only if each lone limit is from 00:00.
+11. A permit is saved only if each of its calendar entries could apply on some date, and each lone
+    limit is from 00:00.
 
 ## Other rules
 - A holiday changes nothing for a neighbor unless an entry of its calendar lists `holiday`.
 - A permit that was stored with a slip is judged as it's written, but can't be saved again as it is,
   even to rename its site.
+- Of several slips, the first neighbor's is blamed, and its lone limits before its unused entries.
+  Unused holidays come last.
 - Someone who may not replace a permit gets 403 or 404, and isn't told of its slips.
 - A permit is shown with empty `holidays` and `calendar` lists where it has none. Putting a permit
   without them removes any that it had.

@@ -56,7 +56,7 @@ fn Entry.matches(self, date: Date, is_holiday: Bool) -> Bool {
 }
 
 // The index of the first entry that matches this date.
-fn entry_on(calendar: [Entry], holidays: [Date], date: Date) -> Size? {
+pub fn entry_on(calendar: [Entry], holidays: [Date], date: Date) -> Size? {
   claim result == noise.entry_on(calendar, holidays, date.day_number())
 
   is_holiday = holidays.has(date)

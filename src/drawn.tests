@@ -135,15 +135,18 @@ pub fn any_permit(edit rng: Rng) -> Permit {
 }
 
 // One that gives the same limits, and that the server would save.
-pub fn without_slips(take permit: Permit) -> Permit {
-  for edit it in permit.neighbors {
-    it.limits = from_midnight_if_alone(it.limits)
-    it.calendar = it.calendar.map(listed => {
+pub fn without_slips(permit: Permit) -> Permit {
+  month = List.filled_by(31, at => Date.from_day_number(night().start / 1440 - 15 + at))
+  neighbors = permit.neighbors.map(it => {
+    calendar = model.entries_used(permit, it, month).map(listed => {
       Entry { ..listed, limits: from_midnight_if_alone(listed.limits) }
     })
-  }
 
-  permit
+    Neighbor { ..it, limits: from_midnight_if_alone(it.limits), calendar }
+  })
+
+  days = neighbors.flat_map(it => it.calendar).flat_map(it => it.days else [])
+  Permit { ..permit, neighbors, holidays: if days.has(:holiday) { permit.holidays } else { [] } }
 }
 
 fn from_midnight_if_alone(limits: Limits) -> Limits {

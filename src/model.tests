@@ -1,5 +1,6 @@
 // A slow model of any permit, in floats, written from README.md. It calls none of the code that it
 // checks. Its tests of sides and heights are exact for places in whole meters.
+import time { Date }
 import ./calendar { Entry }
 import ./clock { SiteTime }
 import ./formulas { Barrier }
@@ -157,6 +158,17 @@ pub fn entry(permit: Permit, neighbor: Neighbor, minute: Int) -> Entry? {
   }
 
   none
+}
+
+// The entries that give the limits on one of these dates, either as a holiday or not.
+pub fn entries_used(permit: Permit, neighbor: Neighbor, dates: [Date]) -> List<Entry> {
+  names = [Permit { ..permit, holidays: [] }, Permit { ..permit, holidays: dates }].flat_map(
+    tried => {
+      dates.filter_map(date => entry(tried, neighbor, date.day_number() * 1440)?.name)
+    }
+  )
+
+  neighbor.calendar.filter(it => names.has(it.name))
 }
 
 // Of the date's own limits, the one that began most recently, as if every day had those.

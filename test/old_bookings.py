@@ -121,6 +121,8 @@ try:
     expect_rechecks("Screen")
 
     permit = {**call("GET", sites["Open"])["permit"], "holidays": ["2027-03-26"]}
+    [flat] = permit["neighbors"]
+    flat["calendar"] = [{"name": "Holidays", "days": ["holiday"], "limits": flat["limits"]}]
     call("PUT", sites["Open"], {"name": "Renamed", "permit": permit})
     restart()
     expect_rechecks("Screen", "Open")
