@@ -153,13 +153,7 @@ pub fn State.remove_site(edit self, site_id: Str) {
 // An officer's sites go with their account. A foreman's plans stay with the site. The library calls
 // this as that member.
 pub fn State.remove_member(edit self, edit tx: Tx, _member_id: Str) {
-  // Each plan that's left is as it was, and so is its site.
-  claim every key: (Text, Text) {
-    if @plans.row(key) is not none {
-      identical(@plans.row(key), (old self).plans.row(key))
-        and identical(@sites.row(key.0), (old self).sites.row(key.0))
-    }
-  }
+  claim identical(@sites, old @sites) and identical(@plans, old @plans)
 
   for site_id in @sites.all_with_key(it => it.officer, tx.user_id).keys() { @remove_site(site_id) }
   for key in @foremen.all_with_key(it => it.member, tx.user_id).keys() { @foremen.remove(key) }
