@@ -21,6 +21,7 @@
 10. A move that's refused leaves the plan and its booking exactly as they were.
 11. A permit is saved only if each of its calendar entries could apply on some date, and each lone
     limit is from 00:00.
+12. Deleting an account never deletes a site or a plan.
 
 ## Other rules
 - A holiday changes nothing for a neighbor unless an entry of its calendar lists `holiday`.
@@ -73,4 +74,5 @@
 - An officer takes on a foreman without asking them, and the foreman may leave.
 - A new account's name can't be an email address, or have an @ after its first character, since
   nothing here confirms an address. An account that already has such a name can't be a foreman.
-- A foreman's plans and bookings stay when they leave. An officer's sites go with their account.
+- A foreman's plans and bookings stay when they leave.
+- Where `DELETE /me` needs the password, a missing or wrong one gets 403 before any `has_sites`.

@@ -3,6 +3,7 @@ import error
 import server/account
 import server/http { Anyone, NoLimit, Request, Response, SignedIn }
 import server/members
+import server/saved_state { Tx }
 import server/verbs { Verbs }
 import ./state { database, State }
 
@@ -44,5 +45,22 @@ fn log_out(caller: SignedIn<Text>, request: Request) -> Response {
 // Ten minutes after logging in, a member has to send their password to do this.
 fn leave(caller: SignedIn<Text>, request: Request) -> Response {
   password = account.password_if_sent(request)
-  members.delete_account(request, caller, password, database, password_grace: 600s)
+  members.confirm_caller(request, caller, password, database, grace: 600s)
+  database.write(request, caller, (state, tx) => {
+    remove_unless_officer(state, edit tx)
+    http.empty(204)
+  })
+}
+
+// Only its officer can change a site, and it can't be handed over.
+fn remove_unless_officer(state: State, edit tx: Tx) {
+  claim if succeeds {
+    every site_id: Text { state.sites.row(site_id)?.officer != (old tx).user_id }
+  }
+
+  if state.has_sites(tx.user_id) {
+    fail error.conflict("Delete your sites first.", code: "has_sites")
+  }
+
+  members.remove_account(edit tx, tx.user_id, members.as_self(), database)
 }

@@ -142,6 +142,12 @@ pub fn State.sites_of(self, member_id: Str) -> List<Text> {
   @sites.all_with_key(it => it.officer, member_id).keys() + as_foreman
 }
 
+pub fn State.has_sites(self, officer: Str) -> Bool {
+  claim result == any site_id: Text { @sites.row(site_id)?.officer == officer }
+
+  not @sites.all_with_key(it => it.officer, officer).keys().is_empty()
+}
+
 pub fn State.remove_site(edit self, site_id: Str) {
   // A new table won't compile until it's listed here.
   State { sites: _, foremen: _, plans: _ } = self
@@ -150,12 +156,10 @@ pub fn State.remove_site(edit self, site_id: Str) {
   _ = @plans.remove_range(:under(site_id))
 }
 
-// An officer's sites go with their account. A foreman's plans stay with the site. The library calls
-// this as that member.
+// A foreman's plans stay with the site. The library calls this as that member.
 pub fn State.remove_member(edit self, edit tx: Tx, _member_id: Str) {
   claim identical(@sites, old @sites) and identical(@plans, old @plans)
 
-  for site_id in @sites.all_with_key(it => it.officer, tx.user_id).keys() { @remove_site(site_id) }
   for key in @foremen.all_with_key(it => it.member, tx.user_id).keys() { @foremen.remove(key) }
 }
 

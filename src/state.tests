@@ -114,7 +114,7 @@ test "an officer has at most 20 sites" {
   expect not is_allowed("ann", state => for i in 1..21 { put_site(edit state, "{i}", "ann") })
 }
 
-test "an officer's sites go with their account, and nobody else's do" {
+test "a removed member stops being a foreman, and every site and plan stays" {
   var state = State {}, tx = saved_state.fake_tx("ann", Moment.epoch())
   put_site(edit state, "pier", "ann")
   put_site(edit state, "tower", "bo")
@@ -124,9 +124,9 @@ test "an officer's sites go with their account, and nobody else's do" {
 
   put_plan(edit state, "first", "fai")
   state.remove_member(edit tx, "ann")
-  expect state.plans.size() == 0
-  expect state.foremen.all().keys() == [("tower", "fai")]
-  expect state.sites.all().keys() == ["tower"]
+  expect state.plans.size() == 1
+  expect state.foremen.all().keys() == [("pier", "fai"), ("tower", "fai")]
+  expect state.sites.all().keys() == ["pier", "tower"]
 }
 
 fn reloaded<T: store.Row>(site: T) -> Site {
