@@ -1,6 +1,7 @@
-// Leaving, as the server's routes report it.
+// Leaving and changing a password, as the server's routes report it.
+import json
 import tasks
-import server/scenarios { day, kill, start, wait }
+import server/scenarios { Reply, TestClient, anonymous, as_user, day, kill, start, wait }
 import ./main
 import ./samples { running }
 import ./scenes { add_site, book, hire, sign_up, site_json }
@@ -64,5 +65,110 @@ test "of creating a site and deleting the account at once, just one is done" {
 
     expect statuses == [201, 409] or statuses == [401, 204]
     if statuses[0] == 201 { expect ann.get("/sites").int_at("sites.size") == 1 }
+  })
+}
+
+fn change_password(client: TestClient, password: Str, new_password: Str) -> Reply {
+  client.post(
+    "/password",
+    json.object().put("password", password).put("new_password", new_password).finish(),
+  )
+}
+
+fn send_login(path: Str, name: Str, password: Str) -> Reply {
+  anonymous().post(path, json.object().put("name", name).put("password", password).finish())
+}
+
+fn is_let_in(client: TestClient) -> Bool {
+  status = client.get("/sites").status()
+  expect status == 200 or status == 401
+  status == 200
+}
+
+test "a new password ends the old one and every earlier token, and nobody else's" {
+  scenarios.run(main.main, () => {
+    earlier = [sign_up("ann"), scenes.log_in("ann"), scenes.log_in("ann")]
+    (site, bo) = (add_site(earlier[0]), sign_up("bo"))
+    login = send_login("/login", "ann", "ann password")
+    changed = change_password(earlier[1], "ann password", "a better password")
+    expect changed.status() == 200
+    expect changed.body.replace(changed.text_at("token"), login.text_at("token")) == login.body
+
+    ann = as_user("ann").with_login(changed)
+    for _ in 0..2 {
+      expect not earlier.any(client => is_let_in(client))
+      expect send_login("/login", "ann", "ann password").status() == 401
+      expect send_login("/login", "ann", "a better password").status() == 200
+      expect ann.put(site, site_json("Renamed")).status() == 200
+      expect is_let_in(bo)
+      kill()
+      start([])
+    }
+  })
+}
+
+test "a change of password that's refused changes nothing" {
+  scenarios.run(main.main, () => {
+    tokens = [sign_up("ann"), scenes.log_in("ann")]
+    wrong = change_password(tokens[1], "not her password", "a better password")
+    expect wrong.status() == 403 and wrong.text_at("error") == "bad_password"
+    expect change_password(anonymous(), "ann password", "a better password").status() == 401
+    expect tokens[1].post("/password", `{"new_password": "a better password"}`).status() == 400
+    expect tokens[1].post("/password", `{"password": "ann password"}`).status() == 400
+
+    weak: List<Text> = ["abc", "", "7 chars", "password", "12345678", "x".repeat(4097)]
+    for password in weak {
+      expect send_login("/join", "bo", password).status() == 400
+      expect change_password(tokens[1], "ann password", password).status() == 400
+    }
+
+    expect tokens.all(client => is_let_in(client))
+    expect send_login("/login", "ann", "a better password").status() == 401
+    expect send_login("/login", "ann", "ann password").status() == 200
+  })
+}
+
+test "a thief who logs in while the password is being changed is left with no way in" {
+  scenarios.run(main.main, () => {
+    ann = sign_up("ann")
+    replies = simulate(only: [], () => tasks.map_index(2, i => {
+      if i == 0 {
+        change_password(ann, "ann password", "a better password")
+      } else {
+        send_login("/login", "ann", "ann password")
+      }
+    }))
+
+    expect is_let_in(as_user("ann").with_login(replies[0]))
+    if replies[1].status() != 401 {
+      expect not is_let_in(as_user("thief").with_login(replies[1]))
+    }
+  })
+}
+
+test "of two changes of password at once, just one is made" {
+  scenarios.run(main.main, () => {
+    tokens = [sign_up("ann"), scenes.log_in("ann")]
+    replies = simulate(only: [], () => tasks.map_index(2, i => {
+      change_password(tokens[i], "ann password", "new password {i}")
+    }))
+
+    expect replies.count(reply => reply.status() == 200) == 1
+    for i, reply in replies {
+      expect (send_login("/login", "ann", "new password {i}").status() == 200)
+        == (reply.status() == 200)
+    }
+  })
+}
+
+test "whatever fails, a password and its tokens end together, and do once that's acknowledged" {
+  scenarios.run(main.main, () => {
+    ann = sign_up("ann")
+    reply = simulate(() => change_password(ann, "ann password", "a better password"))
+    is_changed = send_login("/login", "ann", "a better password").status() == 200
+    expect send_login("/login", "ann", "ann password").status()
+      == if is_changed { 401 } else { 200 }
+    expect is_let_in(ann) == not is_changed
+    if reply.end is :status(200) { expect is_changed }
   })
 }

@@ -6,14 +6,9 @@ import server/scenarios { TestClient, anonymous, as_user, day, kill, start, wait
 import server/two_worlds
 import ./plan { Activity }
 import ./samples { permit_json, running }
-import ./scenes { add_site, hire, plan_json, sign_up, site_json, submit }
+import ./scenes { add_site, hire, log_in, plan_json, sign_up, site_json, submit }
 
 fn with_server(scenario: fn()) { scenarios.run(main, scenario) }
-
-fn log_in(name: Str) -> TestClient {
-  as_user(name)
-    .with_login(anonymous().post("/login", "name={name}&password={name}+password", :form))
-}
 
 test "a site is made once for each idempotency key, even across a crash" with scenarios {
   with_server(() => {

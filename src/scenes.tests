@@ -9,6 +9,11 @@ pub fn sign_up(name: Str) -> TestClient {
   as_user(name).with_login(anonymous().post("/join", "name={name}&password={name}+password", :form))
 }
 
+pub fn log_in(name: Str) -> TestClient {
+  as_user(name)
+    .with_login(anonymous().post("/login", "name={name}&password={name}+password", :form))
+}
+
 pub fn site_json(name: Str, permit: Str = permit_json) -> Text {
   "\{\"name\": {json.quote(name)}, \"permit\": {permit}}"
 }
