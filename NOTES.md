@@ -22,6 +22,7 @@
 11. A permit is saved only if each of its calendar entries could apply on some date, and each lone
     limit is from 00:00.
 12. Deleting an account never deletes a site or a plan.
+13. Once a password is changed, neither the old one nor an earlier token lets anyone in.
 
 ## Other rules
 - A holiday changes nothing for a neighbor unless an entry of its calendar lists `holiday`.
@@ -76,3 +77,4 @@
   nothing here confirms an address. An account that already has such a name can't be a foreman.
 - A foreman's plans and bookings stay when they leave.
 - Where `DELETE /me` needs the password, a missing or wrong one gets 403 before any `has_sites`.
+- A `new_password` may be the same as the old one. It then stays good, and only the tokens end.

@@ -1,4 +1,4 @@
-// Signing up, logging in and leaving.
+// Signing up, logging in, changing a password and leaving.
 import error
 import server/account
 import server/http { Anyone, NoLimit, Request, Response, SignedIn }
@@ -14,6 +14,7 @@ pub fn add_routes(edit router: http.Router<Text>) {
   router.with(members.slow, group => {
     group.write("POST /join", join)
     group.write("POST /login", log_in)
+    group.write("POST /password", change_password)
     group.write("DELETE /me", leave)
   })
 
@@ -40,6 +41,15 @@ fn log_in(_: Anyone<NoLimit>, request: Request) -> Response {
 
 fn log_out(caller: SignedIn<Text>, request: Request) -> Response {
   members.log_out(request, caller, database)
+}
+
+// This ends all of the caller's sessions, and the reply has a new one's token.
+fn change_password(caller: SignedIn<Text>, request: Request) -> Response {
+  password = account.password_in(request)
+  new_password = account.password_in(request, "new_password")
+  members.new_password(request, caller, password, new_password, database, (_, member) => {
+    member.to_response()
+  })
 }
 
 // Ten minutes after logging in, a member has to send their password to do this.

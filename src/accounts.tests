@@ -68,7 +68,7 @@ test "of creating a site and deleting the account at once, just one is done" {
   })
 }
 
-fn change_password(client: TestClient, password: Str, new_password: Str) -> Reply {
+fn send_change(client: TestClient, password: Str, new_password: Str) -> Reply {
   client.post(
     "/password",
     json.object().put("password", password).put("new_password", new_password).finish(),
@@ -90,7 +90,7 @@ test "a new password ends the old one and every earlier token, and nobody else's
     earlier = [sign_up("ann"), scenes.log_in("ann"), scenes.log_in("ann")]
     (site, bo) = (add_site(earlier[0]), sign_up("bo"))
     login = send_login("/login", "ann", "ann password")
-    changed = change_password(earlier[1], "ann password", "a better password")
+    changed = send_change(earlier[1], "ann password", "a better password")
     expect changed.status() == 200
     expect changed.body.replace(changed.text_at("token"), login.text_at("token")) == login.body
 
@@ -110,16 +110,16 @@ test "a new password ends the old one and every earlier token, and nobody else's
 test "a change of password that's refused changes nothing" {
   scenarios.run(main.main, () => {
     tokens = [sign_up("ann"), scenes.log_in("ann")]
-    wrong = change_password(tokens[1], "not her password", "a better password")
+    wrong = send_change(tokens[1], "not her password", "a better password")
     expect wrong.status() == 403 and wrong.text_at("error") == "bad_password"
-    expect change_password(anonymous(), "ann password", "a better password").status() == 401
+    expect send_change(anonymous(), "ann password", "a better password").status() == 401
     expect tokens[1].post("/password", `{"new_password": "a better password"}`).status() == 400
     expect tokens[1].post("/password", `{"password": "ann password"}`).status() == 400
 
     weak: List<Text> = ["abc", "", "7 chars", "password", "12345678", "x".repeat(4097)]
     for password in weak {
       expect send_login("/join", "bo", password).status() == 400
-      expect change_password(tokens[1], "ann password", password).status() == 400
+      expect send_change(tokens[1], "ann password", password).status() == 400
     }
 
     expect tokens.all(client => is_let_in(client))
@@ -133,7 +133,7 @@ test "a thief who logs in while the password is being changed is left with no wa
     ann = sign_up("ann")
     replies = simulate(only: [], () => tasks.map_index(2, i => {
       if i == 0 {
-        change_password(ann, "ann password", "a better password")
+        send_change(ann, "ann password", "a better password")
       } else {
         send_login("/login", "ann", "ann password")
       }
@@ -150,7 +150,7 @@ test "of two changes of password at once, just one is made" {
   scenarios.run(main.main, () => {
     tokens = [sign_up("ann"), scenes.log_in("ann")]
     replies = simulate(only: [], () => tasks.map_index(2, i => {
-      change_password(tokens[i], "ann password", "new password {i}")
+      send_change(tokens[i], "ann password", "new password {i}")
     }))
 
     expect replies.count(reply => reply.status() == 200) == 1
@@ -164,7 +164,7 @@ test "of two changes of password at once, just one is made" {
 test "whatever fails, a password and its tokens end together, and do once that's acknowledged" {
   scenarios.run(main.main, () => {
     ann = sign_up("ann")
-    reply = simulate(() => change_password(ann, "ann password", "a better password"))
+    reply = simulate(() => send_change(ann, "ann password", "a better password"))
     is_changed = send_login("/login", "ann", "a better password").status() == 200
     expect send_login("/login", "ann", "ann password").status()
       == if is_changed { 401 } else { 200 }

@@ -203,7 +203,9 @@ test "an old session needs the password to delete the account" with scenarios {
 
 // The tests below find each route by themselves, and copy the requests that this sends.
 fn set_up_customer(name: Str) -> Customer {
-  (officer, spare) = (sign_up(name), log_in(name))
+  passwords = "password={name}+password&new_password={name}+password"
+  expect sign_up(name).post("/password", passwords, :form).status() == 200
+  (officer, spare) = (log_in(name), log_in(name))
   site = add_site(officer, "{name}'s pier")
   steps = `"steps", "steps": [{"from_m": 1, "loss_db": 8}, {"from_m": 100, "loss_db": 48}]`
   by_steps = permit_json.replace(`"logarithmic", "db_at_1_m": 8, "db_per_tenfold": 20`, steps)
@@ -272,7 +274,9 @@ const small_permit: Str = `{"neighbors": [{"name": "saw", "at": {"x": 0, "y": 0,
 test "nobody else can tell that Ann has a site, with a booked plan" with scenarios {
   set_time_limit(5m)
   two_worlds.run(with_server, worlds => {
-    (ann, bo) = (sign_up("ann"), sign_up("bo"))
+    changed =
+      sign_up("bo").post("/password", "password=bo+password&new_password=bo+password", :form)
+    (ann, bo) = (sign_up("ann"), as_user("bo").with_login(changed))
     site = bo.post("/sites", site_json("Tower", small_permit)).text_at("id")
     work = [running("saw", "09:00", "10:00")]
     plan = submit(bo, "/sites/{site}", work)
