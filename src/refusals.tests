@@ -1,7 +1,13 @@
 // Refusals, which have to tell people what to do.
+import json
+import random
 import server/scenarios
+import server/scenarios { Reply, TestClient }
 import ./main
-import ./samples { permit_json, running }
+import ./names { Name }
+import ./permit { Machine, Machines, Permit }
+import ./plan { Activity }
+import ./samples { permit_json, running, sample_permit, saw }
 import ./scenes { add_site, book, hire, move_to, plan_json, sign_up, site_json, submit }
 
 with scenarios
@@ -41,4 +47,67 @@ test "an officer is told which machine is in use, and by which plan" {
     expect reply.status() == 409 and reply.text_at("error") == "machine_in_use"
     expect reply.text_at("message") == "Plan {id} uses \"saw\", which this permit leaves out."
   })
+}
+
+test "a refusal names just the people who could have done it" {
+  (method, target, body): (Str, Str, Text) = each(
+    ("PUT", "SITE", site_json("Tower")),
+    ("DELETE", "SITE", ""),
+    ("PUT", "SITE/foremen/hon", ""),
+    ("PUT", "PLAN", plan_json([running("saw", "10:00", "11:00")])),
+    ("DELETE", "PLAN", ""),
+    ("POST", "PLAN/booking", ""),
+    ("DELETE", "PLAN/booking", ""),
+    ("POST", "PLAN/move", `{"start": "2027-03-01T11:00"}`),
+  )
+
+  role = each("author", "officer")
+  scenarios.run(main.main, () => {
+    (ann, _) = (sign_up("ann"), sign_up("hon"))
+    site = add_site(ann)
+    (bob, gus) = (hire(ann, site, "bob"), hire(ann, site, "gus"))
+    plan = submit(bob, site, [running("saw", "09:00", "10:00")])
+    path = target.replace("SITE", site).replace("PLAN", plan)
+    message = gus.call(method, path, body).text_at("message")
+    asked = if role == "author" { bob } else { ann }
+    expect message.contains(role) == (asked.call(method, path, body).status() < 300)
+  })
+}
+
+test "whatever machines are called, the one that's named is left out, and the plan uses it" (
+  seed: u64,
+  name: Name,
+) {
+  var rng = random.new(seed)
+  odd: List<Name> = [name, `8" \ saw`, "\{plan}", "\{machine}", "new\nline", "鋸".repeat(80)]
+  machines = Set.of(odd).keys().map(it => Machine { name: it, kind: "saw", sound_power_db: 90 })
+  scenarios.run(main.main, () => {
+    ann = sign_up("ann")
+    site = add_site(ann)
+    expect put_machines(ann, site, machines).status() == 200
+    var uses = List<(Text, Text)>()
+    for _ in 0..3 {
+      work = List.filled_by(2, at => {
+        machine = machines[rng.below(machines.size)].name
+        Activity { ..saw("{at}", "09:00", "10:00"), machine }
+      })
+
+      id = ann.get(submit(ann, site, work)).text_at("id")
+      for it in work { uses.push((id, it.machine)) }
+    }
+
+    kept = machines.filter(_ => rng.below(3) > 0)
+    missing = uses.filter(((_, machine)) => kept.all(it => it.name != machine))
+    reply = put_machines(ann, site, kept)
+    expect reply.status() == if missing.is_empty() { 200 } else { 409 }
+    if missing.is_empty() { return }
+    message = reply.text_at("message")
+    expect missing.any(
+      ((id, machine)) => message.contains(id) and message.contains("\"{machine}\"")
+    )
+  })
+}
+
+fn put_machines(officer: TestClient, site: Str, machines: Machines) -> Reply {
+  officer.put(site, site_json("Pier", json.encode(Permit { ..sample_permit(), machines })))
 }
