@@ -54,7 +54,7 @@ pub fn Viewer.must_be_officer(self) {
   }
 }
 
-// For what a foreman may do only to themselves, or to what's theirs.
+// For what a foreman may do only to themselves.
 pub fn Viewer.must_be_officer_or(self, member_id: Str) {
   if @member_id != member_id { @must_be_officer() }
 }
@@ -73,7 +73,10 @@ pub fn Viewer.plan_row(self, state: State, id: Str) -> PlanRow {
 
 pub fn Viewer.plan_row_to_change(self, state: State, id: Str) -> PlanRow {
   row = @plan_row(state, id)
-  @must_be_officer_or(row.author)
+  if @member_id != row.author and @role is not :officer {
+    fail error.forbidden("Only the plan's author or the officer may do that.", code: "not_allowed")
+  }
+
   row
 }
 

@@ -1,5 +1,4 @@
 // The routes for sites and their permits.
-import error
 import json { Json }
 import server/http { Created, Reply, Request, Response, SignedIn }
 import server/private_rows { Private }
@@ -66,7 +65,10 @@ fn update(caller: SignedIn<Text>, request: Request, site: Str, body: SiteBody) -
     viewer = access.writer_for(state, tx, site)
     viewer.must_be_officer()
     slips.refuse_any(body.permit)
-    check_planned_machines(state, viewer, body.permit)
+    if machine_in_use(state, viewer, body.permit) is some(refusal) {
+      return http.json(409, json.encode(refusal))
+    }
+
     current = viewer.site(state)
     revision = if body.permit == current.permit { current.revision } else { current.revision + 1 }
     details = Site { name: body.name, permit: body.permit, revision }
@@ -75,17 +77,21 @@ fn update(caller: SignedIn<Text>, request: Request, site: Str, body: SiteBody) -
   })
 }
 
+// It has the fields of any other error. An `error.Error` may be logged, so it can't hold a site's
+// names.
+data Refusal is Json { error: Text, message: Text }
+
 // A plan can't be assessed without the loudness of each of its machines.
-fn check_planned_machines(state: State, viewer: Viewer, permit: Permit) {
+fn machine_in_use(state: State, viewer: Viewer, permit: Permit) -> Refusal? {
   listed = Set.of(permit.machines.map(machine => machine.name))
-  for row in state.plans.all().under(viewer.site_id()).values() {
-    if viewer.plan(row).activities.any(activity => not listed.has(activity.machine)) {
-      fail error.conflict(
-        "A plan uses a machine that this permit leaves out.",
-        code: "machine_in_use",
-      )
-    }
+  for ((_, id), row) in state.plans.all().under(viewer.site_id()).to_list() {
+    unlisted =
+      viewer.plan(row).activities.first_where(it => not listed.has(it.machine)) else continue
+    message = "Plan {id} uses \"{unlisted.machine}\", which this permit leaves out."
+    return Refusal { error: "machine_in_use", message }
   }
+
+  none
 }
 
 fn delete(caller: SignedIn<Text>, request: Request, site: Str) -> Response {
