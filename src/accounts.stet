@@ -1,5 +1,6 @@
 // Signing up, logging in, changing a password and leaving.
 import error
+import unicode
 import server/account
 import server/http { Anyone, NoLimit, Request, Response, SignedIn }
 import server/members
@@ -47,9 +48,32 @@ fn log_out(caller: SignedIn<Text>, request: Request) -> Response {
 fn change_password(caller: SignedIn<Text>, request: Request) -> Response {
   password = account.password_in(request)
   new_password = account.password_in(request, "new_password")
+  if is_own_name(caller, request) {
+    fail error.bad_request(
+      "the password can't be the name that you sign in with",
+      code: "bad_password",
+    )
+  }
+
   members.new_password(request, caller, password, new_password, database, (_, member) => {
     member.to_response()
   })
+}
+
+// Whether the new password is the caller's name. The library only tests that when they join.
+fn is_own_name(caller: SignedIn<Text>, request: Request) -> Bool {
+  // This fails on a NUL, which a password may have and a name may not.
+  typed = account.text_in(request, "new_password") catch error.Error { status: 400, .. } {
+    return false
+  }
+
+  database.members().get(caller.id) is some(member) and caseless(member.name) == caseless(typed)
+}
+
+// As the library does then, this takes ß for ss, and Turkish's İ and ı for i.
+fn caseless(text: Str) -> Text {
+  folded = unicode.fold_simple(unicode.nfc(unicode.trim(text)))
+  folded.replace("ß", "ss").replace("İ", "i").replace("ı", "i")
 }
 
 // Ten minutes after logging in, a member has to send their password to do this.

@@ -128,6 +128,34 @@ test "a change of password that's refused changes nothing" {
   })
 }
 
+test "a new password is refused just if joining under that name would refuse it" {
+  (name, password) = each(
+    ("Ann Chan", "Ann Chan"),
+    ("Ann Chan", "ANN CHAN"),
+    ("Ann Chan", " ann chan\u{3000}"),
+    ("Ann Chan", "Ann  Chan"),
+    ("Ann Chan", "Ann Chan\u{0}"),
+    ("Ann Chan", "bo cheung"),
+    ("Élise Chan", "E\u{301}lise Chan"),
+    ("Strauß Bau", "STRAUSS BAU"),
+    ("İpek Chan", "ipek chan"),
+    ("Işık Chan", "IŞIK CHAN"),
+    ("ﬁona Chan", "fiona chan"),
+  )
+
+  scenarios.run(main.main, () => {
+    expect send_login("/join", "bo cheung", "a long password").status() == 200
+    joined = send_login("/join", name, password)
+    if joined.status() == 200 {
+      expect as_user("joined").with_login(joined).delete("/me").status() == 204
+    }
+
+    ann = as_user("ann").with_login(send_login("/join", name, "a long password"))
+    expect send_change(ann, "a long password", password).status() == joined.status()
+    expect is_let_in(ann) == (joined.status() == 400)
+  })
+}
+
 test "a thief who logs in while the password is being changed is left with no way in" {
   scenarios.run(main.main, () => {
     ann = sign_up("ann")
