@@ -111,6 +111,16 @@ try:
     assert call("POST", path + "/plans", plan(40, 0, 1), 409)["error"] == "site_full"
     call("PUT", path, site(100, 100, 35), indent=2)
 
+    # These are refused for the very last entry, and for a machine that only one plan uses.
+    slip, short = site(100, 100, 35), site(100, 100, 35)
+    calendar = slip["permit"]["neighbors"][99]["calendar"]
+    slip["permit"]["neighbors"][99]["calendar"] = calendar[:49] + [{**calendar[0], "name": "Again"}]
+    assert call("PUT", path, slip, 400)["field"] == "permit.neighbors[99].calendar[49]"
+    del short["permit"]["machines"][0]
+    message = call("PUT", path, short, 409)["message"]
+    assert name("m", 0) in message and loud.split("/")[-1] in message
+    assert call("DELETE", "/me", expect=409)["error"] == "has_sites"
+
     server.kill()
     server.wait()
     server = start()
