@@ -40,11 +40,7 @@ pub spec fn has_none(permit: Permit) -> Bool {
 pub fn refuse_any(permit: Permit) {
   claim succeeds == has_none(permit)
 
-  for at, neighbor in permit.neighbors {
-    invariant every it in permit.neighbors[..at] { has_none_for(it) }
-
-    check_neighbor(neighbor, "permit.neighbors[{at}]")
-  }
+  for at, neighbor in permit.neighbors { check_neighbor(neighbor, "permit.neighbors[{at}]") }
 
   are_used = permit.neighbors.any(it => it.calendar.any(entry => entry.days?.has(:holiday) == true))
   if not permit.holidays.is_empty() and not are_used {
@@ -56,11 +52,7 @@ fn check_neighbor(neighbor: Neighbor, field: Str) {
   claim succeeds == has_none_for(neighbor)
 
   check_limits(neighbor.limits, "{field}.limits")
-  for at, entry in neighbor.calendar {
-    invariant every it in neighbor.calendar[..at] { not reaches_back(it.limits) }
-
-    check_limits(entry.limits, "{field}.calendar[{at}].limits")
-  }
+  for at, entry in neighbor.calendar { check_limits(entry.limits, "{field}.calendar[{at}].limits") }
 
   if first_unused(neighbor.calendar) is some(at) {
     fail blame(
@@ -91,7 +83,6 @@ fn first_unused(entries: Calendar) -> Size? {
   days = days_to_try(entries)
   var is_used = List.filled(entries.size, false)
   for done, day in days {
-    invariant is_used.size == entries.size
     invariant every at, used in is_used {
       used == any it in days[..done] { could_apply_on(entries, at, it) }
     }
@@ -116,11 +107,7 @@ fn days_to_try(entries: Calendar) -> List<PlannedDay> {
   }
 
   var days = week_from(0)
-  for done, entry in entries {
-    invariant every day: PlannedDay {
-      if follows_a_change(entries[..done], day) { days.has(day) }
-    }
-
+  for entry in entries {
     if entry.first is some(first) { days.append(week_from(first.day_number())) }
     if entry.last is some(last) { days.append(week_from(last.day_number() + 1)) }
   }
@@ -135,10 +122,6 @@ fn week_from(start: Int) -> List<PlannedDay> {
 
   var days = List<PlannedDay>()
   for day in start..start + 7 {
-    invariant every it: PlannedDay {
-      if start <= it < day { days.has(it) }
-    }
-
     if PlannedDay.of(day) is some(planned) { days.push(planned) }
   }
 
@@ -172,24 +155,8 @@ proof fn those_days_are_enough(entries: [Entry], at: Int, days: [PlannedDay]) {
       }
     }
   } by {
-    if noise.entry_on(entries, holidays, day) == at {
-      prove could_apply_on(entries, at, day)
-      goes_back_to_a_change(entries, at, day)
-    }
+    if noise.entry_on(entries, holidays, day) == at { goes_back_to_a_change(entries, at, day) }
   }
-
-  if days.first_where(it => could_apply_on(entries, at, it)) is some(day) {
-    if noise.entry_on(entries, [], day) == at {
-      applies(entries, at, day, [])
-    } else {
-      applies(entries, at, day, [Date.from_day_number(day)])
-    }
-  }
-}
-
-proof fn applies(entries: [Entry], at: Int, day: PlannedDay, holidays: List<Date>) {
-  require noise.entry_on(entries, holidays, day) == at
-  claim could_apply(entries, at)
 }
 
 proof fn goes_back_to_a_change(entries: [Entry], at: Int, day: PlannedDay) {
