@@ -14,9 +14,9 @@ only if it fits beside those already booked.
 HOST, PORT and DATA change those, and HOSTS lists the names that it answers to.
 
 **It's meant for a firm's own network.** Anyone who can reach it may sign up, and one account can
-store about 450 MB of sites and plans, which are held in memory as well as on disk. The reply to a
-write that has an `idempotency-key` is kept for a day on top of that: 0.4 MB for the largest plan,
-11 MB for the largest permit, and up to 100,000 replies. So a hostile account could fill the server.
+store about 450 MB of sites and plans, which are held in memory as well as on disk. Up to 100,000
+replies to writes that have an `idempotency-key` may be kept for a day on top of that, each of up to
+1 MiB. So a hostile account could fill the server.
 
 This session uses the files in [demo/](demo), and needs curl and Python:
 
@@ -40,22 +40,30 @@ start=$(api $plan/starts --json '{"from": "2027-03-02T00:00", "to": "2027-03-02T
 api $plan/move --json "{\"start\": \"$start\"}"   # "status":"booked", from 07:00 on 2 March
 ```
 
-It opens data from earlier releases, whose sites have no holidays or calendars. The first release
-also ignored the ways around barriers. On a site with `path_difference` and a barrier, that
-release's bookings show `needs_recheck` until they're booked again. To go back to an earlier release,
-restore a backup from before the upgrade. None can read a calendar, and the first may misread later
-bookings even if it starts.
+It opens data from earlier releases. A permit of theirs that has [a slip](#slips-in-a-permit) is
+judged as before, and its bookings keep their status. The first release ignored the ways around
+barriers. On a site with `path_difference` and a barrier, that release's bookings show
+`needs_recheck` until they're booked again. To go back to an earlier release, restore a backup from
+before the upgrade. The first two can't read a calendar, and the first may misread later bookings
+even if it starts.
 
 ## Routes
 `POST /join` and `POST /login` take a `name` and a `password`, and return a bearer `token`, which
-the routes below need. There's also `POST /logout`, `DELETE /me` and `GET /healthz`. An error has
-`error`, `message` and, if one input is at fault, `field`.
+the routes below need. There's also `POST /logout` and `GET /healthz`. **A forgotten password can't
+be reset,** and an officer who can't log in can't change their sites.
+
+An error has `error`, `message` and, if one input is at fault, `field`. A write to a site that's
+retried within a day with the same `idempotency-key` isn't done twice. It usually gets the first
+reply. But it gets 409 `already_done` if that reply was over 1 MiB, as a large permit's is, if memory
+was short, or if the caller has since left or been dismissed from any site.
 
 | Route | Who | What it does |
 |-|-|-|
+| `POST /password` | anyone | Changes your `password` to `new_password`, and replies as `/login` does. The old password and all earlier tokens stop working. A wrong `password` gets 403 `bad_password`, and a new one that `/join` would refuse gets 400 |
+| `DELETE /me` | anyone | Deletes your account, but not your plans. It gets 409 `has_sites` while you're any site's officer. From ten minutes after logging in, it needs your `password` |
 | `POST /sites`, `GET /sites` | anyone | Creates a site, whose officer you become, or lists yours |
 | `GET /sites/:site` | its people | The site and its permit |
-| `PUT`, `DELETE /sites/:site` | officer | Replaces the name and permit, or deletes the site and its plans |
+| `PUT`, `DELETE /sites/:site` | officer | Replaces the name and permit, or deletes the site and its plans. A permit that leaves out a planned machine gets 409 `machine_in_use`, which names one and a plan that uses it |
 | `GET …/foremen` | its people | The foremen's names |
 | `PUT`, `DELETE …/foremen/:name` | officer | Takes on or dismisses a foreman, who may also leave |
 | `POST …/plans`, `GET …/plans` | its people | Saves a draft, or lists plans, newest first (`limit`, and `from` = the last `next`) |
@@ -128,6 +136,17 @@ list's first `from`, that same list's last limit applies, and not the previous d
 an entry gives its name as `calendar`. Changing `holidays` or a `calendar` is a change of permit, so
 booked plans then need a recheck.
 
+## Slips in a permit
+Creating or replacing a site gets 400, and saves nothing, if its permit has one of these:
+
+| Slip | `field` |
+|-|-|
+| A list of just one limit that isn't from 00:00. It would cover the night too | That list, such as `permit.neighbors[0].limits` |
+| An entry that could give the limits on no date from 1970 on, whichever dates were holidays. Earlier entries take all its dates, or its range has none of its days | The first such entry, such as `permit.neighbors[0].calendar[1]` |
+| `holidays`, when no neighbor has an entry that lists `holiday` | `permit.holidays` |
+
+An entry that's only partly hidden is saved, so **put an exception before the general rule.**
+
 ## When may it run?
 A search moves the named `activities` together, or the whole plan if there's no such list. They keep
 their lengths and the gaps between them, and the others stay put. A start is when the earliest of
@@ -196,6 +215,11 @@ The numbers are those of the rules in NOTES.md.
     exactly when it has the named activities, and would still be within 31 days and end by the
     year 9999. A booking also has to pass as in 1. So a booking can be moved to just the starts that
     a search of those times offers, as long as the site hasn't changed since the search.
+11. **Slips.** No request creates or changes a site and leaves its permit with one of the three
+    slips. The check for them refuses no other permit.
+12. **Deleted accounts.** The clean-up after a deleted account leaves every site and plan as it was.
+    The step of `DELETE /me` that removes the account goes through only if it's no site's officer.
+13. **Passwords.** This rule is only tested, as described below.
 
 Where the proofs stop:
 - They start from the losses that the formulas work out and from the table of each level's energy,
@@ -220,7 +244,10 @@ Only tested:
 - That no alternative or group is missed, that each group is full, `too_loud` and `is_complete`, and
   that the combined fix has no needless change. These are compared with trying every choice on
   small drawn sites, where searches for groups are also stopped early.
-- Which trials and searches get 400, and which error a refused move gets.
+- Rule 13, across a restart, under faults, and beside a login or another change at the same time.
+  Ending the old password and the tokens is the server library's work.
+- Which trials and searches get 400, which error a refused move gets, which slip is blamed, and what
+  a refusal's message says.
 - That a `PUT` of a plan that has a booking is refused. The proofs would also let it replace the plan
   and cancel the booking.
 - Reading times, dates and JSON, that each route passes on what it was asked and sends what was worked
@@ -229,5 +256,6 @@ Only tested:
 - That no reply tells an outsider of a site, a plan or a booking. Rule 6's proof doesn't cover
   reading a plan's author, `start`, `end` or whether it has a booking, or the list of foremen.
 - That earlier releases' data opens. The first release's bookings stay `booked` only if their barriers
-  still take off as much, and the rest need a recheck only once. The second's keep their status.
+  still take off as much, and the rest need a recheck only once. Later releases' keep their
+  status, even under a permit that has slips.
 - That a machine in use stays in the permit, and that a booking or a move outlasts a crash.

@@ -1,4 +1,8 @@
 # Reviews
+The owner has since answered the points below. The program now refuses a lone daytime limit, a limit
+that could never apply and an officer's `DELETE /me`, lets a password be changed, and names the
+machine and the plan in `machine_in_use`. The other points stand as the program has them, and so
+does a retry's 409 `already_done`.
 
 ## 2027-01-07, of 27801c6
 **No bug was found.** Everything below was tried on the built server.
