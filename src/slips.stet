@@ -120,12 +120,7 @@ fn week_from(start: Int) -> List<PlannedDay> {
     if start <= day < start + 7 { result.has(day) }
   }
 
-  var days = List<PlannedDay>()
-  for day in start..start + 7 {
-    if PlannedDay.of(day) is some(planned) { days.push(planned) }
-  }
-
-  days
+  List.filled_by(7, at => start + at).filter_map(day => PlannedDay.of(day))
 }
 
 spec fn follows_a_change(entries: [Entry], day: Int) -> Bool {
