@@ -1,9 +1,5 @@
 # Notes
 
-## Open questions
-- Do dates before 1970 count as ones on which a calendar entry could apply? No work can be planned
-  then, so they don't, and an entry for 1927 is refused like any other that would never be used.
-
 ## Rules that must always hold
 1. A plan passes only if every neighbor is within that date's limit in every minute.
 2. A barrier counts only where it crosses the line between machine and neighbor.
@@ -19,62 +15,52 @@
 9. A move changes only the times of the activities that it moves, all by the same amount, and
    touches no other plan.
 10. A move that's refused leaves the plan and its booking exactly as they were.
-11. A permit is saved only if each of its calendar entries could apply on some date, and each lone
-    limit is from 00:00.
+11. A permit is saved only if each of its calendar entries could apply on some date from 1970 on, and
+    each lone limit is from 00:00.
 12. Deleting an account never deletes a site or a plan.
 13. Once a password is changed, neither the old one nor an earlier token lets anyone in.
 
 ## Other rules
-- A holiday changes nothing for a neighbor unless an entry of its calendar lists `holiday`.
-- A permit that was stored with a slip is judged as it's written, but can't be saved again as it is,
-  even to rename its site.
-- Of several slips, the first neighbor's is blamed, and its lone limits before its unused entries.
-  Unused holidays come last.
-- Someone who may not replace a permit gets 403 or 404, and isn't told of its slips.
-- A permit is shown with empty `holidays` and `calendar` lists where it has none. Putting a permit
-  without them removes any that it had.
+### Levels
 - A limit applies to each minute, with every planned machine at its full loudness, and without
   background noise.
 - A level that equals its limit passes. Each loss is rounded down to 0.01 dB and each total up, so
   a level is never below the formulas' own.
 - A machine that would be heard below −50 dB counts as −50 dB.
-- A plan is judged together with the site's booked plans, and only in the minutes in which it runs
-  a machine. Other plans' noise in its idle minutes doesn't fail it.
-- When a permit changes, its booked plans need a recheck until they're booked again. Plans that need
-  a recheck keep their share of the budget.
-- Changing `holidays` or a `calendar` is a change of permit, even if only their order changes, or
-  only dates on which nothing is booked.
 - A line that only touches a barrier's end or top, or runs along it, isn't screened. So overlap two
   barriers where they meet at a corner.
 - A period ends when a machine starts or stops, or the neighbor's limit or calendar entry changes.
-- A substitute is a quieter machine of the same `kind`, though a trial may name any machine.
-- An activity's `alternatives` are the five loudest substitutes that would pass, and the most of its
-  own machines that may stay on.
+
+### Permits
+- A holiday changes nothing for a neighbor unless an entry of its calendar lists `holiday`.
+- A permit is shown with empty `holidays` and `calendar` lists where it has none. Putting a permit
+  without them removes any that it had.
+- A permit that was stored with a slip can't be saved again as it is, even to rename its site.
+- Someone who may not replace a permit gets 403 or 404, and isn't told of its slips. Of several
+  slips, the first neighbor's is blamed, and its lone limits before its unused entries. Unused
+  holidays come last, and any slip comes before `machine_in_use`.
+
+### Bookings and moves
+- Any change to a permit makes its booked plans need a recheck, even one that only reorders a list,
+  or only touches dates on which nothing is booked. They keep their share of the budget meanwhile.
+- A plan that has a booking can't be replaced until that's canceled. Moving it judges the whole plan
+  again, even at its present start, where it may get 409 `over_limit` or lose its need of a recheck.
+- Work may be offered a start, booked or moved in the past. It has to end by 9999-12-31T23:59.
+- A trial that's spread over more than 31 days blames the change's `start` if it moves one activity,
+  and `changes` if it moves several. It doesn't matter where it moves one that it switches off.
+
+### Fixes and groups
+- A fix's substitute is a quieter machine of the same `kind`, though a trial may name any machine.
+  An activity's `alternatives` are the five loudest substitutes that would pass, and the most of its
+  own machines that may stay on. The `combined` fix swaps machines before it switches any off. None
+  of its changes is needless, but another fix might have fewer.
 - A list of groups that isn't complete may lack the biggest ones, and any with a given machine. Ask
   about fewer machines to see those.
-- The combined fix swaps machines before it switches any off. None of its changes is needless, but
-  another fix might have fewer.
-- Fixes never move work.
-- Moved work has to end by 9999-12-31T23:59, as a plan does. It doesn't matter where a trial moves an
-  activity that it switches off.
-- A trial that's spread over more than 31 days blames the change's `start` if it moves one activity,
-  and `changes` if it moves several.
-- If the activities that stay put fail by themselves, no start is offered for the others.
-- A start is offered even if it's in the past, since a plan may be booked there too.
-- A plan that was booked before the ways around barriers' ends counted needs a recheck, once, if its
-  site then had `path_difference` and a barrier.
-- A plan that has a booking may be moved, but can't be replaced until its booking is canceled.
-- A move takes a booking along only if the whole moved plan passes, with the activities that stay
-  put, since rule 4 comes first. Otherwise it gets 409 `over_limit`, even at the present start. A
-  draft may be moved to where it fails.
-- Moving a plan that needs a recheck books it again, even if it's moved to its present start.
-- A machine can't be taken out of the permit while any plan uses it.
-- If a site changes while a plan is being booked, or moved with its booking, the plan is judged
-  again, for up to two minutes in all. Other sites' saves don't wait for that.
-- Anyone who can reach the service may sign up.
-- An officer takes on a foreman without asking them, and the foreman may leave.
+
+### People
+- An officer takes on a foreman without asking them. A foreman's plans and bookings stay when they
+  leave.
 - A new account's name can't be an email address, or have an @ after its first character, since
   nothing here confirms an address. An account that already has such a name can't be a foreman.
-- A foreman's plans and bookings stay when they leave.
 - Where `DELETE /me` needs the password, a missing or wrong one gets 403 before any `has_sites`.
 - A `new_password` may be the same as the old one. It then stays good, and only the tokens end.
