@@ -4,7 +4,7 @@ import tasks
 import server/scenarios { Reply, TestClient, anonymous, as_user, day, kill, start, wait }
 import ./main
 import ./samples { running }
-import ./scenes { add_site, book, hire, sign_up, site_json }
+import ./scenes { add_site, book, hire, sign_up, site_json, with_dated_site }
 
 with scenarios
 
@@ -33,6 +33,21 @@ test "an officer can't delete their account while they have a site, and a forema
     expect ann.delete(site).status() == 204
     expect ann.delete("/me").status() == 204
     expect ann.get("/sites").status() == 401
+  })
+}
+
+test "someone who takes a deleted account's name doesn't get its site or its plans" {
+  with_dated_site((ann, site) => {
+    bob = hire(ann, site, "bob")
+    plan = book(bob, site, [running("saw", "10:00", "12:00")])
+    expect bob.delete("/me").status() == 204
+    expect ann.get(plan).text_at("status") == "booked" and not ann.get(plan).contains("author")
+
+    namesake = sign_up("bob")
+    expect namesake.get(plan).status() == 404
+    expect ann.put("{site}/foremen/bob", "").status() == 204
+    expect namesake.delete("{plan}/booking").status() == 403
+    expect ann.delete("{plan}/booking").status() == 204
   })
 }
 

@@ -9,7 +9,7 @@ import ./model
 import ./permit { Permit }
 import ./plan { Activity }
 import ./samples { permit_json, running }
-import ./scenes { add_site, hire, move_to, plan_json, sign_up, site_json, submit }
+import ./scenes { add_site, hire, move_to, plan_json, sign_up, site_json, submit, with_dated_site }
 import ./state { Status }
 
 with scenarios
@@ -220,6 +220,34 @@ test "after the permit changes, a booked plan needs a recheck, and still counts"
     expect ann.put(site, site_json("Pier")).status() == 200
     expect ann.post("{second}/booking", "").status() == 409
     expect ann.post("{first}/booking", "").text_at("status") == "booked"
+  })
+}
+
+test "a booking's retry gets the first reply, and doesn't book a plan that was canceled since" {
+  with_dated_site((ann, site) => {
+    plan = submit(ann, site, [running("saw", "10:00", "12:00")])
+    keyed = ann.with_header("idempotency-key", "k")
+    first = keyed.post("{plan}/booking", "")
+    expect ann.delete("{plan}/booking").status() == 204
+
+    retry = keyed.post("{plan}/booking", "")
+    expect retry.status() == 200 and retry.body == first.body
+    expect retry.text_at("status") == "booked" and status_of(ann, plan) == "draft"
+  })
+}
+
+test "once a plan is deleted, its move's retry gets the first reply, and its booking's gets 404" {
+  with_dated_site((ann, site) => {
+    plan = submit(ann, site, [running("saw", "10:00", "12:00")])
+    (booker, mover) =
+      (ann.with_header("idempotency-key", "book"), ann.with_header("idempotency-key", "move"))
+    expect booker.post("{plan}/booking", "").status() == 200
+    moved = move_to(mover, plan, "2027-03-02T10:00")
+    expect ann.delete(plan).status() == 204
+
+    retry = move_to(mover, plan, "2027-03-02T10:00")
+    expect retry.status() == 200 and retry.body == moved.body
+    expect booker.post("{plan}/booking", "").status() == 404
   })
 }
 

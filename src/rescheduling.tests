@@ -212,6 +212,19 @@ test "a repeat under the same idempotency key gets the first reply, and moves no
   })
 }
 
+test "a move that was refused is judged again when it's repeated under the same key" {
+  with_dated_site((ann, site) => {
+    (first, second) = (book(ann, site, [a()]), book(ann, site, [saw("A", "14:00", "16:00")]))
+    keyed = ann.with_header("idempotency-key", "k")
+    refused = move_to(keyed, second, "2027-03-01T10:00")
+    expect refused.status() == 409 and refused.text_at("error") == "over_limit"
+
+    expect ann.delete(first).status() == 204
+    expect move_to(keyed, second, "2027-03-01T10:00").status() == 200
+    expect summary(ann.get(second)) == "booked from 10:00 to 12:00"
+  })
+}
+
 test "when moves and a booking race for the same time, one of them gets it" {
   with_dated_site((ann, site) => {
     plans = [book(ann, site, [a()]), book(ann, site, [b()])]

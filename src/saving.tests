@@ -160,6 +160,30 @@ test "holidays are refused unless some neighbor's entry lists them" {
   })
 }
 
+test "a lone limit is blamed first, then an entry, then holidays, and then a machine in use" {
+  with_dated_site((ann, site) => {
+    _ = submit(ann, site, [running("saw", "10:00", "12:00")])
+    mondays = on_days(["mon"], just(75))
+    twice = [mondays, mondays.replace(`"name": "mon"`, `"name": "again"`)]
+    cases: List<(List<Text>, Str)> = [
+      (
+        twice + [on_days(["tue"], just(75, from: "09:00"))],
+        "permit.neighbors[0].calendar[2].limits",
+      ),
+      (twice, "permit.neighbors[0].calendar[1]"),
+      ([], "permit.holidays"),
+    ]
+
+    for (calendar, field) in cases {
+      body = site_with([flat(calendar)], ["2027-03-01"]).replace("saw", "drill")
+      expect_refused(ann, site, body, field)
+    }
+
+    in_use = ann.put(site, site_with([flat([])]).replace("saw", "drill"))
+    expect in_use.status() == 409 and in_use.text_at("error") == "machine_in_use"
+  })
+}
+
 test "someone who may not replace a permit is told that, whatever slips theirs has" {
   with_dated_site((ann, site) => {
     body = site_with([flat([], just(75, from: "07:00"))])
