@@ -5,16 +5,15 @@ import server/http { Request, Response, SignedIn }
 import server/private_rows { Private }
 import server/verbs { Verbs }
 import ./access { Viewer }
-import ./bookings { Verdict }
 import ./clock { Minute, SiteTime }
 import ./jobs
 import ./moves
 import ./names { Name }
 import ./plan { Plan }
-import ./plans
 import ./predictions
 import ./starts { Moving }
-import ./state { database, Id, PlanRow, State }
+import ./state { Id, PlanRow, State }
+import ./verdicts { Verdict }
 import ./windows
 
 pub fn add_routes(edit router: http.Router<Text>) {
@@ -31,44 +30,17 @@ spec fn is_moved_row(now: PlanRow, was: PlanRow, wanted: Move) -> Bool {
     and (now.name(), now.author, now.size) == (was.name(), was.author, was.size)
 }
 
-// The first try has no verdict, since a draft or a repeated request needs none. A plan that has a
-// booking is then judged at its new times, and again whenever the site has changed meanwhile. That
-// goes on until the request's time is up.
+// Only a plan that has a booking is judged, at its new times.
 fn move(caller: SignedIn<Text>, request: Request, site: Str, id: Str, wanted: Move) -> Response {
-  var verdict = Frozen<Verdict?>.of(none)
-  loop {
-    return try_move(
-      caller, request, site, id, wanted, verdict,
-    ) catch error.Error { status: 412, .. } {
-      verdict = database.read(request, state => {
-        viewer = access.viewer_for(state, caller, site)
-        row = moved_row(state, viewer, id, wanted)
-        Frozen.of(some(Verdict(jobs.for_row(state, viewer, id, row))))
-      })
-
-      continue
-    }
-  }
-}
-
-// Fails with 412, which no client sees, if it needs a new verdict.
-fn try_move(
-  caller: SignedIn<Text>,
-  request: Request,
-  site: Str,
-  id: Str,
-  wanted: Move,
-  verdict: Frozen<Verdict?>,
-) -> Response {
-  database.write(request, caller, (state, tx) => {
-    viewer = access.writer_for(state, tx, site)
-    if not save_move(edit state, viewer, id, wanted, verdict) {
-      tx.rollback()  // This lets the request write again.
-      fail error.new(412, code: "needs_verdict")
-    }
-
-    http.json_of(200, plans.in_full(state, viewer, tx.members, id))
-  })
+  verdicts.judge_and_save(
+    caller,
+    request,
+    site,
+    id,
+    judging: :if_needed,
+    row_to_judge: (state, viewer) => moved_row(state, viewer, id, wanted),
+    save: (state, viewer, verdict) => save_move(edit state, viewer, id, wanted, verdict),
+  )
 }
 
 // Returns false if the plan has a booking, and the verdict is missing or out of date.
@@ -101,15 +73,10 @@ fn save_move(edit state: State, viewer: Viewer, id: Str, wanted: Move, verdict: 
     }
   }
 
-  var row = moved_row(state, viewer, id, wanted)
+  row = moved_row(state, viewer, id, wanted)
   if row.booked_under is not none {
-    judged = verdict else return false
-    if judged.job != jobs.for_row(state, viewer, id, row) { return false }
-    if not judged.passes {
-      fail error.conflict("The plan would be over a limit. Search for starts.", code: "over_limit")
-    }
-
-    row.booked_under = viewer.site(state).revision
+    refusal: error.Sentence = "The plan would be over a limit. Search for starts."
+    return verdicts.book_if_it_passes(edit state, viewer, id, row, verdict, refusal)
   }
 
   state.plans.put(viewer.key(id), row)
