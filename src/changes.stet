@@ -23,7 +23,7 @@ pub type Changes = List<Change>
     "must have up to 500 changes, each to a different activity"
 
 // The energy of a run in one minute, with the machine, count and start that these changes give it.
-pub spec fn noise_after(
+pub spec fn changed_noise(
   permit: Permit,
   neighbor: Neighbor,
   run: Run,
@@ -44,7 +44,7 @@ pub spec fn noise_after(
 pub spec fn would_pass(job: Job, changes: [Change]) -> Bool {
   every neighbor in job.permit.neighbors {
     every minute: Minute {
-      own = job.own.sum(run => noise_after(job.permit, neighbor, run, changes, minute))
+      own = job.own.sum(run => changed_noise(job.permit, neighbor, run, changes, minute))
       own == 0
         or own + noise_of(job.permit, neighbor, job.booked, minute)
           <= noise.allowed(job.permit, neighbor, minute)
@@ -59,7 +59,7 @@ pub fn applied(job: Job, changes: [Change]) -> Job {
   claim every neighbor: Neighbor {
     every minute: Minute {
       noise_of(job.permit, neighbor, result.own, minute)
-        == job.own.sum(run => noise_after(job.permit, neighbor, run, changes, minute))
+        == job.own.sum(run => changed_noise(job.permit, neighbor, run, changes, minute))
     }
   }
 
@@ -72,7 +72,7 @@ pub fn applied(job: Job, changes: [Change]) -> Job {
 fn changed(permit: Permit, run: Run, changes: [Change]) -> Run? {
   claim every neighbor: Neighbor {
     every minute: Minute {
-      noise_after(permit, neighbor, run, changes, minute) == match result {
+      changed_noise(permit, neighbor, run, changes, minute) == match result {
         some(kept) => noise.of_activity(permit, neighbor, kept.activity, kept.power, minute)
         none => 0
       }

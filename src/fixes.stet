@@ -239,13 +239,13 @@ proof fn one_change_is_enough(job: Job, at: Size, change: Change, room: [Energy]
   (permit, run) = (job.permit, job.own[at])
   prove every neighbor in permit.neighbors {
     every minute: Minute {
-      job.own.sum(it => changes.noise_after(permit, neighbor, it, [change], minute))
+      job.own.sum(it => changes.changed_noise(permit, neighbor, it, [change], minute))
         == noise_of(permit, neighbor, job.own, minute)
           - noise.of_activity(permit, neighbor, run.activity, run.power, minute)
-          + changes.noise_after(permit, neighbor, run, [change], minute)
+          + changes.changed_noise(permit, neighbor, run, [change], minute)
     }
   } by {
-    sum_without(job.own, at, it => changes.noise_after(permit, neighbor, it, [change], minute))
+    sum_without(job.own, at, it => changes.changed_noise(permit, neighbor, it, [change], minute))
     sum_without(
       job.own,
       at,
@@ -253,7 +253,7 @@ proof fn one_change_is_enough(job: Job, at: Size, change: Change, room: [Energy]
     )
     sum_same(
       job.own.without(at),
-      it => changes.noise_after(permit, neighbor, it, [change], minute),
+      it => changes.changed_noise(permit, neighbor, it, [change], minute),
       it => noise.of_activity(permit, neighbor, it.activity, it.power, minute),
     )
   }

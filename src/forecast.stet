@@ -103,6 +103,9 @@ pub proof fn adding_a_machine_adds_energy(
 // The work to be judged, which is `own`, and the work that's already booked around it.
 pub data Job { permit: Permit, own: List<Run>, booked: List<Run> }
 
+// The activities of its own work, for claims.
+pub spec fn Job.work(self) -> [Activity] { @own.map(run => run.activity) }
+
 // What's true of a stored plan's job, and lets a change name one of its runs.
 pub spec fn Job.is_of_a_plan(self) -> Bool {
   have_different_names(@own)

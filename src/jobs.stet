@@ -84,7 +84,7 @@ pub fn alone(state: State, viewer: Viewer, id: Str) -> Job {
       and state.site(viewer.site_id()) is some(site)
       and result.permit == site.permit
       and state.plans.row(viewer.key(id)) is some(row)
-      and result.own.map(run => run.activity) == row.work()
+      and result.work() == row.work()
   }
 
   (permit, row) = (viewer.site(state).permit, viewer.plan_row(state, id))
@@ -99,7 +99,7 @@ pub fn for_plan(state: State, viewer: Viewer, id: Str) -> Job {
     state.site(viewer.site_id()) is some(site)
       and result.permit == site.permit
       and state.plans.row(viewer.key(id)) is some(row)
-      and result.own.map(run => run.activity) == row.work()
+      and result.work() == row.work()
   }
 
   // Whenever one of them runs, its noise is that of the plan and all the site's other bookings.
@@ -135,7 +135,7 @@ pub fn for_row(state: State, viewer: Viewer, id: Str, row: PlanRow) -> Job {
     result.is_of_a_plan()
       and state.site(viewer.site_id()) is some(site)
       and result.permit == site.permit
-      and result.own.map(run => run.activity) == row.work()
+      and result.work() == row.work()
   }
 
   claim if succeeds and state.spans_are_right() and row.spans_its_work() {

@@ -15,9 +15,8 @@ pub spec fn earliest_start(work: [Activity], names: [Name]) -> Int {
 
 // Whether `now` is `was`, in the same order, with just the named activities `delay` minutes later.
 pub spec fn is_moved(now: [Activity], was: [Activity], names: [Name], delay: Int) -> Bool {
-  now.size == was.size and every at in 0..was.size {
-    is_later(now[at], was[at], if names.has(was[at].name) { delay } else { 0 })
-  }
+  now.size == was.size
+    and every at in 0..was.size { is_later(now[at], was[at], delay_of(was[at], names, delay)) }
 }
 
 // Whether there's any such move from `was` to `now`.
@@ -35,41 +34,24 @@ pub spec fn is_later(now: Activity, was: Activity, minutes: Int) -> Bool {
     and (now.name, now.machine, now.count, now.at) == (was.name, was.machine, was.count, was.at)
 }
 
+// How much later this activity is, if the named ones are `delay` minutes later.
+pub spec fn delay_of(activity: Activity, names: [Name], delay: Int) -> Int {
+  if names.has(activity.name) { delay } else { 0 }
+}
+
 // Whether the work would end by the year 9999, and be within 31 days, after that move.
 pub spec fn is_a_plan_after(work: [Activity], names: [Name], delay: Int) -> Bool {
   every one in work {
     every other in work {
-      start = one.start.minute + if names.has(one.name) { delay } else { 0 }
-      end = other.end.minute + if names.has(other.name) { delay } else { 0 }
-      0 <= start and end <= last_minute and end - start <= plan.max_minutes
-    }
-  }
-}
-
-// When the earliest of the named runs begins.
-pub spec fn present_start(runs: [Run], names: [Name]) -> Int {
-  runs.filter(run => names.has(run.activity.name)).map(run => run.activity.start.minute).min()
-    else 0
-}
-
-// How much later this run is, if the named ones are `delay` minutes later.
-pub spec fn delay_of(run: Run, names: [Name], delay: Int) -> Int {
-  if names.has(run.activity.name) { delay } else { 0 }
-}
-
-// Whether the runs could still be saved as a plan after that move.
-pub spec fn is_valid_after(runs: [Run], names: [Name], delay: Int) -> Bool {
-  every one in runs {
-    every other in runs {
-      start = one.activity.start.minute + delay_of(one, names, delay)
-      end = other.activity.end.minute + delay_of(other, names, delay)
+      start = one.start.minute + delay_of(one, names, delay)
+      end = other.end.minute + delay_of(other, names, delay)
       0 <= start and end <= last_minute and end - start <= plan.max_minutes
     }
   }
 }
 
 // The energy of the job's own work in one minute, after that move.
-pub spec fn noise_after(
+pub spec fn moved_noise(
   job: Job,
   neighbor: Neighbor,
   names: [Name],
@@ -82,35 +64,27 @@ pub spec fn noise_after(
       neighbor,
       run.activity,
       run.power,
-      minute - delay_of(run, names, delay),
+      minute - delay_of(run.activity, names, delay),
     )
   })
 }
 
 pub spec fn passes_after(job: Job, neighbor: Neighbor, names: [Name], delay: Int) -> Bool {
   every minute: Minute {
-    own = noise_after(job, neighbor, names, delay, minute)
+    own = moved_noise(job, neighbor, names, delay, minute)
     own == 0
       or own + noise_of(job.permit, neighbor, job.booked, minute)
         <= noise.allowed(job.permit, neighbor, minute)
   }
 }
 
-// A search speaks of a job's runs, and a move of the stored activities. They mean the same.
-pub proof fn runs_move_as_their_work(job: Job, was: [Activity], names: [Name], delay: Int) {
-  require job.own.map(run => run.activity) == was
-
-  claim present_start(job.own, names) == earliest_start(was, names)
-  claim is_valid_after(job.own, names, delay) == is_a_plan_after(was, names, delay)
-}
-
 pub proof fn moved_work_is_as_loud(job: Job, now: [Activity], names: [Name], delay: Int) {
-  require job.is_of_a_plan(), is_moved(now, job.own.map(run => run.activity), names, delay)
+  require job.is_of_a_plan(), is_moved(now, job.work(), names, delay)
 
   claim every neighbor: Neighbor {
     every minute: Minute {
       noise.of_work(job.permit, neighbor, now, minute)
-        == noise_after(job, neighbor, names, delay, minute)
+        == moved_noise(job, neighbor, names, delay, minute)
     }
   }
 }
@@ -148,7 +122,7 @@ pub proof fn splitting_keeps_the_verdict(
 
   permit = job.permit
   prove every minute: Minute {
-    noise_after(job, neighbor, names, delay, minute)
+    moved_noise(job, neighbor, names, delay, minute)
       == noise_of(permit, neighbor, staying.own, minute)
         + noise_of(permit, neighbor, moving, minute - delay)
   } by {
@@ -210,13 +184,15 @@ pub proof fn where_work_may_be(
     planned.start <= run.activity.start.minute and run.activity.end.minute <= planned.end
   }
 
-  spec delay = start - present_start(job.own, names)
-  claim if is_valid_after(job.own, names, delay)
-      and noise_after(job, neighbor, names, delay, minute) != 0 {
+  spec delay = start - earliest_start(job.work(), names)
+  claim if is_a_plan_after(job.work(), names, delay)
+      and moved_noise(job, neighbor, names, delay, minute) != 0 {
     planned.has(minute) or start <= minute < min(start + planned.minutes(), last_minute)
   }
 
   prove every run in job.own {
-    if names.has(run.activity.name) { present_start(job.own, names) <= run.activity.start.minute }
+    if names.has(run.activity.name) {
+      earliest_start(job.work(), names) <= run.activity.start.minute
+    }
   }
 }

@@ -157,19 +157,16 @@ pub proof fn moves_agree_with_searches(
   }
 
   if jobs.alone(state, viewer, id) returns planned {
-    was = planned.own.map(run => run.activity)
     named: [Name] = wanted.activities else planned.own.map(run => run.activity.name)
-    delay = wanted.start.minute - moves.present_start(planned.own, named)
-    prove planned.own.map(run => run.activity.name) == was.map(it => it.name)
-    moves.runs_move_as_their_work(planned, was, named, delay)
+    delay = wanted.start.minute - moves.earliest_start(planned.work(), named)
+    prove planned.own.map(run => run.activity.name) == planned.work().map(it => it.name)
     if moved_row(state, viewer, id, wanted) returns moved {
       moves.moved_work_is_as_loud(planned, moved.work(), named, delay)
-      prove moves.is_a_plan_after(was, named, delay)
-      prove moves.is_valid_after(planned.own, named, delay)
+      prove moves.is_a_plan_after(planned.work(), named, delay)
       prove jobs.work_passes(state, viewer.site_id(), id, moved.work())
         == every neighbor in planned.permit.neighbors {
           every minute: Minute {
-            own = moves.noise_after(planned, neighbor, named, delay, minute)
+            own = moves.moved_noise(planned, neighbor, named, delay, minute)
             jobs.fits_beside_bookings(
               state,
               viewer.site_id(),

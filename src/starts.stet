@@ -5,7 +5,7 @@ import ./calendar { Schedule }
 import ./clock { Minute, Span, last_minute }
 import ./forecast { Job, Run, noise_of }
 import ./jobs
-import ./moves { is_valid_after, noise_after, passes_after, present_start, suits }
+import ./moves { earliest_start, is_a_plan_after, moved_noise, passes_after, suits }
 import ./names { Name, are_distinct }
 import ./noise
 import ./permit { Neighbor, Permit }
@@ -48,14 +48,14 @@ pub fn for_plan(
   // Rule 8, in terms of the stored rows.
   claim if succeeds and state.spans_are_right() and jobs.alone(state, viewer, id) returns planned {
     moving: [Name] = names else planned.own.map(run => run.activity.name)
-    present = present_start(planned.own, moving)
+    present = earliest_start(planned.work(), moving)
     windows.are_apart(result.windows) and result.has_nearest_to(present) and every start: Minute {
       windows.offers(result.windows, start)
         == (from <= start <= to
-          and is_valid_after(planned.own, moving, start - present)
+          and is_a_plan_after(planned.work(), moving, start - present)
           and every neighbor in planned.permit.neighbors {
             every minute: Minute {
-              own = noise_after(planned, neighbor, moving, start - present, minute)
+              own = moved_noise(planned, neighbor, moving, start - present, minute)
               jobs.fits_beside_bookings(
                 state,
                 viewer.site_id(),
@@ -81,13 +81,13 @@ pub fn for_plan(
   job.booked = jobs.booked_during(state, viewer, job.permit, reach, id)
 
   // Wherever the work may go, the job has all the bookings.
-  spec present = present_start(job.own, moving)
+  spec present = earliest_start(job.work(), moving)
   prove moving.has(moving[0]) and any run in job.own { run.activity.name == moving[0] }
   prove every start in from..=to {
     every neighbor: Neighbor {
       every minute: Minute {
-        if is_valid_after(job.own, moving, start - present)
-            and noise_after(job, neighbor, moving, start - present, minute) != 0 {
+        if is_a_plan_after(job.work(), moving, start - present)
+            and moved_noise(job, neighbor, moving, start - present, minute) != 0 {
           reach.has(minute)
         }
       }
@@ -102,12 +102,13 @@ pub fn for_plan(
 // At least one of the job's activities has to be named. The job needs the booked work of its own
 // times, and of those that it could move to.
 fn find(job: Job, names: [Name], from: Minute, to: Minute) -> Starts {
-  claim windows.are_apart(result.windows) and result.has_nearest_to(present_start(job.own, names))
+  claim windows.are_apart(result.windows)
+    and result.has_nearest_to(earliest_start(job.work(), names))
   claim every start: Minute {
-    delay = start - present_start(job.own, names)
+    delay = start - earliest_start(job.work(), names)
     windows.offers(result.windows, start)
       == (from <= start <= to
-        and is_valid_after(job.own, names, delay)
+        and is_a_plan_after(job.work(), names, delay)
         and every neighbor in job.permit.neighbors { passes_after(job, neighbor, names, delay) })
   }
 
@@ -115,17 +116,18 @@ fn find(job: Job, names: [Name], from: Minute, to: Minute) -> Starts {
   staying = Job { ..job, own: job.own.filter(run => not names.has(run.activity.name)) }
   (present, fixed) = (plan.span_of(moving.map(run => run.activity)), staying.span())
 
-  prove present.start == present_start(job.own, names)
+  prove present.start == earliest_start(job.work(), names)
   prove every start: Minute {
     stays_valid(start, start + present.minutes(), fixed)
-      == is_valid_after(job.own, names, start - present.start)
+      == is_a_plan_after(job.work(), names, start - present.start)
   }
 
   var offered = List<Minute>()
   for start in from..to + 1 {
     invariant offered.is_sorted()
     invariant every it: Minute {
-      offered.has(it) == (from <= it < start and is_valid_after(job.own, names, it - present.start))
+      offered.has(it)
+        == (from <= it < start and is_a_plan_after(job.work(), names, it - present.start))
     }
 
     if stays_valid(start, start + present.minutes(), fixed) { offered.push(start) }
@@ -136,7 +138,7 @@ fn find(job: Job, names: [Name], from: Minute, to: Minute) -> Starts {
     invariant every start: Minute {
       offered.has(start)
         == (from <= start <= to
-          and is_valid_after(job.own, names, start - present.start)
+          and is_a_plan_after(job.work(), names, start - present.start)
           and every earlier in job.permit.neighbors[..done] {
             passes_after(job, earlier, names, start - present.start)
           })

@@ -24,7 +24,7 @@ pub fn job_for(state: State, viewer: Viewer, id: Str, wanted: [Change]) -> Job {
           neighbor,
           minute,
           planned.own.sum(
-            run => changes.noise_after(planned.permit, neighbor, run, wanted, minute)
+            run => changes.changed_noise(planned.permit, neighbor, run, wanted, minute)
           ),
         )
       }
