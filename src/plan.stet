@@ -1,8 +1,9 @@
 // What a foreman submits: which machines will run where and when.
+import error
 import json { Json }
 import ./clock { Minute, SiteTime, Span }
 import ./geometry { Point }
-import ./moves
+import ./move_terms { earliest_start, is_a_plan_after, is_later, is_moved, is_some_move }
 import ./names { Name, are_distinct }
 
 pub const max_minutes = 31 * clock.minutes_per_day
@@ -29,7 +30,7 @@ pub fn Activity.moved_to(self, start: SiteTime) -> Activity? {
 
 // The same, by a number of minutes, which is negative for an earlier time.
 pub fn Activity.delayed(self, minutes: Int) -> Activity? {
-  claim every other: Activity { (result == other) == moves.is_later(other, self, minutes) }
+  claim every other: Activity { (result == other) == is_later(other, self, minutes) }
 
   @moved_to(SiteTime { minute: try Minute.of(@start.minute + minutes) })
 }
@@ -42,48 +43,64 @@ pub type Activities = List<Activity>
 
 pub data Plan is Json { name: Name, activities: Activities }
 
+pub type NamesToMove = List<Name>
+  where 1 <= it.size and are_distinct(it), "must have one or more different names"
+
+// With no `names`, `all` of the plan's activities move. Fails with 400 if one isn't in the plan.
+pub fn names_to_move(names: NamesToMove?, all: List<Name>) -> List<Name> {
+  claim if succeeds { result == (names else all) }
+  claim succeeds == every name in (names else all) { all.has(name) }
+
+  moving: List<Name> = names else all
+  for index, name in moving {
+    _ = error.check_field(
+      "activities[{index}]",
+      all.find(name),
+      "isn't one of the plan's activities",
+    )
+  }
+
+  moving
+}
+
 // Moves the named activities together, so that the earliest begins at `start`. At least one has to
 // be named. Returns none if the plan would spread over more than 31 days, or beyond the year 9999.
 pub fn Plan.moved(self, names: [Name], start: SiteTime) -> Plan? {
   claim if result is some(now) {
     now.name == @name
-      and moves.is_moved(
+      and is_moved(
         now.activities,
         @activities,
         names,
-        start.minute - moves.earliest_start(@activities, names),
+        start.minute - earliest_start(@activities, names),
       )
   }
 
-  claim if result is some(now) { moves.is_some_move(now.activities, @activities) }
-  claim (result is not none) == moves.is_a_plan_after(
-    @activities,
-    names,
-    start.minute - moves.earliest_start(@activities, names),
-  )
+  claim if result is some(now) { is_some_move(now.activities, @activities) }
+  claim (result is not none)
+    == is_a_plan_after(@activities, names, start.minute - earliest_start(@activities, names))
 
   delay = start.minute - span_of(@activities.filter(it => names.has(it.name))).start
-  prove delay == start.minute - moves.earliest_start(@activities, names)
+  prove delay == start.minute - earliest_start(@activities, names)
   var activities = List<Activity>()
   for done, activity in @activities {
-    invariant moves.is_moved(activities, @activities[..done], names, delay)
+    invariant is_moved(activities, @activities[..done], names, delay)
 
     activities.push(if names.has(activity.name) { try activity.delayed(delay) } else { activity })
   }
 
   prove every at in 0..activities.size {
-    moves.is_later(activities[at], @activities[at], 0)
-      or moves.is_later(activities[at], @activities[at], delay)
+    is_later(activities[at], @activities[at], 0) or is_later(activities[at], @activities[at], delay)
   }
 
-  prove moves.is_some_move(activities, @activities)
+  prove is_some_move(activities, @activities)
   prove activities.map(it => it.name) == @activities.map(it => it.name)
   Plan { name: @name, activities: try Activities.of(activities) }
 }
 
 // Whether this is `was` with nothing changed but some activities' times, all by the same amount.
 pub fn Plan.is_a_move_of(self, was: Plan) -> Bool {
-  claim result == (@name == was.name and moves.is_some_move(@activities, was.activities))
+  claim result == (@name == was.name and is_some_move(@activities, was.activities))
 
   (now, before) = (@activities, was.activities)
   if @name != was.name or now.size != before.size { return false }

@@ -13,9 +13,9 @@ import ./geometry { Point }
 import ./groups
 import ./jobs
 import ./names { Name, are_distinct }
-import ./plan { Activity, Count }
+import ./plan { Activity, Count, NamesToMove }
 import ./plans
-import ./starts { Moving }
+import ./starts
 import ./state { database }
 import ./trials
 import ./forecast
@@ -83,7 +83,7 @@ fn find_fixes(caller: SignedIn<Text>, request: Request, site: Str, id: Str) -> R
 
 const max_search_minutes = 14 * clock.minutes_per_day
 
-data StartsWanted is Json { from: SiteTime, to: SiteTime, activities: Moving? = none }
+data StartsWanted is Json { from: SiteTime, to: SiteTime, activities: NamesToMove? = none }
 
 fn find_starts(
   caller: SignedIn<Text>,

@@ -7,11 +7,11 @@ import server/verbs { Verbs }
 import ./access { Viewer }
 import ./clock { Minute, SiteTime }
 import ./jobs
-import ./moves
+import ./move_terms { earliest_start, is_a_plan_after, is_moved, moved_noise }
 import ./names { Name }
-import ./plan { Plan }
+import ./plan { NamesToMove, Plan }
 import ./predictions
-import ./starts { Moving }
+import ./starts
 import ./state { Id, PlanRow, State }
 import ./verdicts { Verdict }
 import ./windows
@@ -20,13 +20,13 @@ pub fn add_routes(edit router: http.Router<Text>) {
   router.with(predictions.slow, group => group.write("POST /sites/:site/plans/:id/move", move))
 }
 
-pub data Move is Json { start: SiteTime, activities: Moving? = none }
+pub data Move is Json { start: SiteTime, activities: NamesToMove? = none }
 
 // Whether `now` is `was` with just the times changed, as the move asks.
 spec fn is_moved_row(now: PlanRow, was: PlanRow, wanted: Move) -> Bool {
   names: [Name] = wanted.activities else was.work().map(it => it.name)
-  delay = wanted.start.minute - moves.earliest_start(was.work(), names)
-  moves.is_moved(now.work(), was.work(), names, delay)
+  delay = wanted.start.minute - earliest_start(was.work(), names)
+  is_moved(now.work(), was.work(), names, delay)
     and (now.name(), now.author, now.size) == (was.name(), was.author, was.size)
 }
 
@@ -98,16 +98,16 @@ fn moved_row(state: State, viewer: Viewer, id: Str, wanted: Move) -> PlanRow {
       == ((every name in named {
         any it in was.work() { it.name == name }
       })
-        and moves.is_a_plan_after(
+        and is_a_plan_after(
           was.work(),
           named,
-          wanted.start.minute - moves.earliest_start(was.work(), named),
+          wanted.start.minute - earliest_start(was.work(), named),
         ))
   }
 
   row = viewer.plan_row_to_change(state, id)
   stored = viewer.plan(row)
-  names = starts.names_to_move(wanted.activities, stored.activities.map(it => it.name))
+  names = plan.names_to_move(wanted.activities, stored.activities.map(it => it.name))
   moved = error.check_field(
     "start",
     stored.moved(names, wanted.start),
@@ -115,11 +115,11 @@ fn moved_row(state: State, viewer: Viewer, id: Str, wanted: Move) -> PlanRow {
   )
 
   prove row.work() == stored.activities
-  prove moves.is_moved(
+  prove is_moved(
     moved.activities,
     row.work(),
     names,
-    wanted.start.minute - moves.earliest_start(row.work(), names),
+    wanted.start.minute - earliest_start(row.work(), names),
   )
   with_plan(row, viewer.site_id(), moved)
 }
@@ -158,15 +158,15 @@ pub proof fn moves_agree_with_searches(
 
   if jobs.alone(state, viewer, id) returns planned {
     named: [Name] = wanted.activities else planned.own.map(run => run.activity.name)
-    delay = wanted.start.minute - moves.earliest_start(planned.work(), named)
+    delay = wanted.start.minute - earliest_start(planned.work(), named)
     prove planned.own.map(run => run.activity.name) == planned.work().map(it => it.name)
     if moved_row(state, viewer, id, wanted) returns moved {
-      moves.moved_work_is_as_loud(planned, moved.work(), named, delay)
-      prove moves.is_a_plan_after(planned.work(), named, delay)
+      move_terms.moved_work_is_as_loud(planned, moved.work(), named, delay)
+      prove is_a_plan_after(planned.work(), named, delay)
       prove jobs.work_passes(state, viewer.site_id(), id, moved.work())
         == every neighbor in planned.permit.neighbors {
           every minute: Minute {
-            own = moves.moved_noise(planned, neighbor, named, delay, minute)
+            own = moved_noise(planned, neighbor, named, delay, minute)
             jobs.fits_beside_bookings(
               state,
               viewer.site_id(),

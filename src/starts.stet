@@ -1,47 +1,26 @@
 // Finds when some of a plan's activities may start, if they move together and the rest stay put.
-import error
 import ./access { Viewer }
 import ./calendar { Schedule }
 import ./clock { Minute, Span, last_minute }
 import ./forecast { Job, Run, noise_of }
 import ./jobs
-import ./moves { earliest_start, is_a_plan_after, moved_noise, passes_after, suits }
-import ./names { Name, are_distinct }
+import ./move_terms { earliest_start, is_a_plan_after, moved_noise, passes_after, suits }
+import ./names { Name }
 import ./noise
 import ./permit { Neighbor, Permit }
-import ./plan
+import ./plan { NamesToMove }
 import ./sliding
 import ./sound
 import ./state { State }
 import ./timeline
 import ./windows { Starts }
 
-pub type Moving = List<Name>
-  where 1 <= it.size and are_distinct(it), "must have one or more different names"
-
-// With no `names`, `all` of the plan's activities move. Fails with 400 if one isn't in the plan.
-pub fn names_to_move(names: Moving?, all: List<Name>) -> List<Name> {
-  claim if succeeds { result == (names else all) }
-  claim succeeds == every name in (names else all) { all.has(name) }
-
-  moving: List<Name> = names else all
-  for index, name in moving {
-    _ = error.check_field(
-      "activities[{index}]",
-      all.find(name),
-      "isn't one of the plan's activities",
-    )
-  }
-
-  moving
-}
-
-// The starts for the activities that `names_to_move` picks.
+// The starts for the activities that `plan.names_to_move` picks.
 pub fn for_plan(
   state: State,
   viewer: Viewer,
   id: Str,
-  names: Moving?,
+  names: NamesToMove?,
   from: Minute,
   to: Minute,
 ) -> Starts {
@@ -71,7 +50,7 @@ pub fn for_plan(
   }
 
   var job = jobs.alone(state, viewer, id)
-  moving = names_to_move(names, job.own.map(run => run.activity.name))
+  moving = plan.names_to_move(names, job.own.map(run => run.activity.name))
   planned = job.span() else panic("a plan has an activity")
   reach = Span {
     start: min(planned.start, from),
@@ -93,7 +72,7 @@ pub fn for_plan(
       }
     }
   } by {
-    moves.where_work_may_be(job, neighbor, moving, planned, start, minute)
+    move_terms.where_work_may_be(job, neighbor, moving, planned, start, minute)
   }
 
   find(job, moving, from, to)
@@ -150,7 +129,7 @@ fn find(job: Job, names: [Name], from: Minute, to: Minute) -> Starts {
     prove every delay: Int {
       suits(staying, moving, neighbor, delay) == passes_after(job, neighbor, names, delay)
     } by {
-      moves.splitting_keeps_the_verdict(job, names, staying, moving, neighbor, delay)
+      move_terms.splitting_keeps_the_verdict(job, names, staying, moving, neighbor, delay)
     }
 
     keep_passing(edit offered, passes, from)
@@ -210,7 +189,9 @@ fn passing_starts(
     sliding.fits_at(needed, room, place)
       == suits(staying, moving, neighbor, reach.start + place - present.start)
   } by {
-    moves.sliding_gives_the_verdict(staying, moving, neighbor, present, reach, needed, room, place)
+    move_terms.sliding_gives_the_verdict(
+      staying, moving, neighbor, present, reach, needed, room, place,
+    )
   }
 
   sliding.places_that_fit(needed, room)
