@@ -14,9 +14,9 @@ import ./access
 import ./accounts
 import ./bookings
 import ./foremen
+import ./moves
 import ./plans
 import ./predictions
-import ./rescheduling
 import ./sites
 import ./state { database }
 import ./timeline
@@ -35,7 +35,7 @@ fn add_routes(edit router: http.Router<Text>) {
   plans.add_routes(edit router)
   predictions.add_routes(edit router)
   bookings.add_routes(edit router)
-  rescheduling.add_routes(edit router)
+  moves.add_routes(edit router)
   router.health("/healthz", () => true)
 }
 
