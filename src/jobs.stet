@@ -9,26 +9,26 @@ import ./state { Id, PlanRow, State }
 import ./sums
 
 // A stored plan, with its site's id and its own.
-pub type Entry = ((Text, Text), PlanRow)
+pub type StoredPlan = ((Text, Text), PlanRow)
 
-pub spec fn is_other_booking(entry: Entry, site_id: Str, except_id: Str?) -> Bool {
-  entry.0.0 == site_id and except_id != entry.0.1 and entry.1.booked_under is not none
+pub spec fn is_other_booking(stored: StoredPlan, site_id: Str, except_id: Str?) -> Bool {
+  stored.0.0 == site_id and except_id != stored.0.1 and stored.1.booked_under is not none
 }
 
 // The energy of the site's plans that hold a booking, apart from the plan `except_id`.
 pub spec fn booked_noise(
-  entries: [Entry],
+  plans: [StoredPlan],
   site_id: Str,
   except_id: Str?,
   permit: Permit,
   neighbor: Neighbor,
   minute: Int,
 ) -> Int {
-  entries.sum(entry => share(entry, site_id, except_id, permit, neighbor, minute))
+  plans.sum(stored => share(stored, site_id, except_id, permit, neighbor, minute))
 }
 
 pub spec fn share(
-  entry: Entry,
+  stored: StoredPlan,
   site_id: Str,
   except_id: Str?,
   permit: Permit,
@@ -37,8 +37,8 @@ pub spec fn share(
 ) -> Int {
   claim result >= 0
 
-  if is_other_booking(entry, site_id, except_id) {
-    noise.of_work(permit, neighbor, entry.1.work(), minute)
+  if is_other_booking(stored, site_id, except_id) {
+    noise.of_work(permit, neighbor, stored.1.work(), minute)
   } else {
     0
   }
@@ -54,37 +54,54 @@ pub spec fn plan_passes(state: State, site_id: Id, id: Id) -> Bool {
 pub spec fn work_passes(state: State, site_id: Id, id: Id, work: [Activity]) -> Bool {
   opaque
   site = state.site(site_id) else return false
-  every neighbor in site.permit.neighbors {
-    every minute: Minute {
-      own = noise.of_work(site.permit, neighbor, work, minute)
-      others = booked_noise(state.plans.entries(), site_id, id, site.permit, neighbor, minute)
-      own == 0 or own + others <= noise.allowed(site.permit, neighbor, minute)
-    }
-  }
+  fits_beside_bookings(state, site_id, id, site.permit, (neighbor, minute) => {
+    noise.of_work(site.permit, neighbor, work, minute)
+  })
 }
 
-// Whether this much of a plan's own energy is allowed, on top of the site's other bookings.
+// Whether a plan that makes this much noise of its `own` is allowed, at every neighbor and in every
+// minute, on top of the site's other bookings.
 pub spec fn fits_beside_bookings(
   state: State,
   site_id: Str,
   id: Str,
   permit: Permit,
-  neighbor: Neighbor,
-  minute: Minute,
-  own: Int,
+  own: fn(Neighbor, Minute) -> Int,
 ) -> Bool {
-  others = booked_noise(state.plans.entries(), site_id, id, permit, neighbor, minute)
-  own == 0 or own + others <= noise.allowed(permit, neighbor, minute)
+  every neighbor in permit.neighbors {
+    every minute: Minute {
+      others = booked_noise(state.plans.entries(), site_id, id, permit, neighbor, minute)
+      own(neighbor, minute) == 0
+        or own(neighbor, minute) + others <= noise.allowed(permit, neighbor, minute)
+    }
+  }
+}
+
+// Whether the job has the site's permit, and just the row's activities.
+pub spec fn is_of_row(job: Job, state: State, site_id: Id, row: PlanRow) -> Bool {
+  job.is_of_a_plan()
+    and state.site(site_id) is some(site)
+    and job.permit == site.permit
+    and job.work() == row.work()
+}
+
+// Whether its noise, whenever it works, is that of the row and all the site's other bookings.
+pub spec fn counts_bookings(job: Job, state: State, site_id: Id, id: Id, row: PlanRow) -> Bool {
+  every neighbor: Neighbor {
+    every minute: Minute {
+      if job.is_working(minute) {
+        job.noise(neighbor, minute)
+          == noise.of_work(job.permit, neighbor, row.work(), minute)
+            + booked_noise(state.plans.entries(), site_id, id, job.permit, neighbor, minute)
+      }
+    }
+  }
 }
 
 // A plan's job with no booked work yet, for when the plan may be moved.
 pub fn alone(state: State, viewer: Viewer, id: Str) -> Job {
   claim if succeeds {
-    result.is_of_a_plan()
-      and state.site(viewer.site_id()) is some(site)
-      and result.permit == site.permit
-      and state.plans.row(viewer.key(id)) is some(row)
-      and result.work() == row.work()
+    state.plans.row(viewer.key(id)) is some(row) and is_of_row(result, state, viewer.site_id(), row)
   }
 
   (permit, row) = (viewer.site(state).permit, viewer.plan_row(state, id))
@@ -92,33 +109,10 @@ pub fn alone(state: State, viewer: Viewer, id: Str) -> Job {
 }
 
 pub fn for_plan(state: State, viewer: Viewer, id: Str) -> Job {
-  claim if succeeds { result.is_of_a_plan() }
-
-  // It has the site's permit, and just the plan's activities.
   claim if succeeds {
-    state.site(viewer.site_id()) is some(site)
-      and result.permit == site.permit
-      and state.plans.row(viewer.key(id)) is some(row)
-      and result.work() == row.work()
-  }
-
-  // Whenever one of them runs, its noise is that of the plan and all the site's other bookings.
-  claim if succeeds and state.spans_are_right() and state.plans.row(viewer.key(id)) is some(row) {
-    every neighbor: Neighbor {
-      every minute: Minute {
-        if result.is_working(minute) {
-          result.noise(neighbor, minute)
-            == noise.of_work(result.permit, neighbor, row.work(), minute) + booked_noise(
-              state.plans.entries(),
-              viewer.site_id(),
-              id,
-              result.permit,
-              neighbor,
-              minute,
-            )
-        }
-      }
-    }
+    state.plans.row(viewer.key(id)) is some(row)
+      and is_of_row(result, state, viewer.site_id(), row)
+      and if state.spans_are_right() { counts_bookings(result, state, viewer.site_id(), id, row) }
   }
 
   // So the job passes just when the stored plan does.
@@ -131,29 +125,9 @@ pub fn for_plan(state: State, viewer: Viewer, id: Str) -> Job {
 
 // The job that the plan `id` would have if it were stored as `row`, without its present booking.
 pub fn for_row(state: State, viewer: Viewer, id: Str, row: PlanRow) -> Job {
-  claim if succeeds {
-    result.is_of_a_plan()
-      and state.site(viewer.site_id()) is some(site)
-      and result.permit == site.permit
-      and result.work() == row.work()
-  }
-
+  claim if succeeds { is_of_row(result, state, viewer.site_id(), row) }
   claim if succeeds and state.spans_are_right() and row.spans_its_work() {
-    every neighbor: Neighbor {
-      every minute: Minute {
-        if result.is_working(minute) {
-          result.noise(neighbor, minute)
-            == noise.of_work(result.permit, neighbor, row.work(), minute) + booked_noise(
-              state.plans.entries(),
-              viewer.site_id(),
-              id,
-              result.permit,
-              neighbor,
-              minute,
-            )
-        }
-      }
-    }
+    counts_bookings(result, state, viewer.site_id(), id, row)
   }
 
   claim if succeeds and state.spans_are_right() and row.spans_its_work() {
@@ -162,7 +136,15 @@ pub fn for_row(state: State, viewer: Viewer, id: Str, row: PlanRow) -> Job {
 
   permit = viewer.site(state).permit
   own = forecast.runs_of(permit, id, viewer.plan(row).activities)
-  Job { own, booked: booked_during(state, viewer, permit, row.span, id), permit }
+  job = Job { own, booked: booked_during(state, viewer, permit, row.span, id), permit }
+  proof the_verdict_is_the_rows(job, state, viewer.site_id(), id, row)
+  job
+}
+
+proof fn the_verdict_is_the_rows(job: Job, state: State, site_id: Id, id: Id, row: PlanRow) {
+  claim if is_of_row(job, state, site_id, row) and counts_bookings(job, state, site_id, id, row) {
+    job.is_within_permit() == work_passes(state, site_id, id, row.work())
+  }
 }
 
 // The booked work in this span, apart from the plan `except_id`'s. A plan that needs a recheck
@@ -189,42 +171,42 @@ pub fn booked_during(
     }
   }
 
-  entries = state.plans.all().under(viewer.site_id()).to_list()
+  plans = state.plans.all().under(viewer.site_id()).to_list()
 
   // The walk has each of the site's rows once, so it adds up to the same as the whole table.
   spec all = state.plans.entries()
-  prove sums.has_no_repeats(entries)
+  prove sums.has_no_repeats(plans)
   prove sums.has_no_repeats(all)
-  prove every entry in entries { sums.holds(all, entry) }
-  prove every entry in all {
-    if entry.0.0 == viewer.site_id() { sums.holds(entries, entry) }
+  prove every stored in plans { sums.holds(all, stored) }
+  prove every stored in all {
+    if stored.0.0 == viewer.site_id() { sums.holds(plans, stored) }
   }
 
   prove every neighbor: Neighbor {
     every minute: Minute {
-      booked_noise(entries, viewer.site_id(), except_id, permit, neighbor, minute)
+      booked_noise(plans, viewer.site_id(), except_id, permit, neighbor, minute)
         == booked_noise(all, viewer.site_id(), except_id, permit, neighbor, minute)
     }
   } by {
     sums.part_is_no_more(
-      entries,
+      plans,
       all,
       it => share(it, viewer.site_id(), except_id, permit, neighbor, minute),
     )
     sums.part_is_no_more(
       all,
-      entries,
+      plans,
       it => share(it, viewer.site_id(), except_id, permit, neighbor, minute),
     )
   }
 
   var runs = List<Run>()
-  for done, ((_, id), row) in entries {
+  for done, ((_, id), row) in plans {
     invariant every neighbor: Neighbor {
       every minute: Minute {
         if state.spans_are_right() and span.start <= minute < span.end {
           noise_of(permit, neighbor, runs, minute)
-            == booked_noise(entries[..done], viewer.site_id(), except_id, permit, neighbor, minute)
+            == booked_noise(plans[..done], viewer.site_id(), except_id, permit, neighbor, minute)
         }
       }
     }

@@ -1,7 +1,7 @@
 // The proof that plans which are shown as booked are within the permit when they all run together.
 // It's true of an empty store, and `State.rules` has every change prove that it stays true.
 import ./clock { Minute }
-import ./jobs { Entry }
+import ./jobs { StoredPlan }
 import ./noise
 import ./permit { Neighbor }
 import ./state { Id, Site, State }
@@ -16,7 +16,7 @@ pub spec fn booked_plans_fit(state: State) -> Bool {
 pub spec fn site_fits(state: State, site_id: Str, site: Site) -> Bool {
   every neighbor in site.permit.neighbors {
     every minute: Minute {
-      state.plans.entries().sum(entry => shown_noise(entry, site_id, site, neighbor, minute))
+      state.plans.entries().sum(stored => shown_noise(stored, site_id, site, neighbor, minute))
         <= noise.allowed(site.permit, neighbor, minute)
     }
   }
@@ -24,7 +24,7 @@ pub spec fn site_fits(state: State, site_id: Str, site: Site) -> Bool {
 
 // A plan's energy, if it's one of this site's and is shown as booked.
 pub spec fn shown_noise(
-  entry: Entry,
+  stored: StoredPlan,
   site_id: Str,
   site: Site,
   neighbor: Neighbor,
@@ -32,7 +32,7 @@ pub spec fn shown_noise(
 ) -> Int {
   claim result >= 0
 
-  (key, row) = entry
+  (key, row) = stored
   if key.0 != site_id or row.status(site) is not :booked { return 0 }
   noise.of_work(site.permit, neighbor, row.work(), minute)
 }
@@ -101,15 +101,15 @@ proof fn site_still_fits(before: State, after: State, site_id: Text, site: Site)
 
   claim site_fits(after, site_id, site)
 
-  (earlier, entries) = (before.plans.entries(), after.plans.entries())
-  newly_booked = entries.first_where(
+  (earlier, plans) = (before.plans.entries(), after.plans.entries())
+  newly_booked = plans.first_where(
     ((key, row)) => key.0 == site_id
       and row.status(site) is :booked
       and not identical(before.plans.row(key), some(row))
   )
   prove every neighbor in site.permit.neighbors {
     every minute: Minute {
-      entries.sum(it => shown_noise(it, site_id, site, neighbor, minute))
+      plans.sum(it => shown_noise(it, site_id, site, neighbor, minute))
         <= noise.allowed(site.permit, neighbor, minute)
     }
   } by {
@@ -159,7 +159,7 @@ proof fn old_bookings_fit(
 proof fn new_booking_fits(
   before: State,
   after: State,
-  new: Entry,
+  new: StoredPlan,
   site: Site,
   neighbor: Neighbor,
   minute: Minute,

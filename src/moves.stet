@@ -164,20 +164,7 @@ pub proof fn moves_agree_with_searches(
       move_terms.moved_work_is_as_loud(planned, moved.work(), named, delay)
       prove is_a_plan_after(planned.work(), named, delay)
       prove jobs.work_passes(state, viewer.site_id(), id, moved.work())
-        == every neighbor in planned.permit.neighbors {
-          every minute: Minute {
-            own = moved_noise(planned, neighbor, named, delay, minute)
-            jobs.fits_beside_bookings(
-              state,
-              viewer.site_id(),
-              id,
-              planned.permit,
-              neighbor,
-              minute,
-              own,
-            )
-          }
-        }
+        == starts.fits_once_moved(state, viewer.site_id(), id, planned, named, delay)
     }
   }
 }

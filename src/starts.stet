@@ -15,6 +15,21 @@ import ./state { State }
 import ./timeline
 import ./windows { Starts }
 
+// Whether the plan `id`, whose job this is, would pass beside the site's other bookings after a
+// move.
+pub spec fn fits_once_moved(
+  state: State,
+  site_id: Str,
+  id: Str,
+  job: Job,
+  names: [Name],
+  delay: Int,
+) -> Bool {
+  jobs.fits_beside_bookings(state, site_id, id, job.permit, (neighbor, minute) => {
+    moved_noise(job, neighbor, names, delay, minute)
+  })
+}
+
 // The starts for the activities that `plan.names_to_move` picks.
 pub fn for_plan(
   state: State,
@@ -32,24 +47,12 @@ pub fn for_plan(
       windows.offers(result.windows, start)
         == (from <= start <= to
           and is_a_plan_after(planned.work(), moving, start - present)
-          and every neighbor in planned.permit.neighbors {
-            every minute: Minute {
-              own = moved_noise(planned, neighbor, moving, start - present, minute)
-              jobs.fits_beside_bookings(
-                state,
-                viewer.site_id(),
-                id,
-                planned.permit,
-                neighbor,
-                minute,
-                own,
-              )
-            }
-          })
+          and fits_once_moved(state, viewer.site_id(), id, planned, moving, start - present))
     }
   }
 
   var job = jobs.alone(state, viewer, id)
+  spec alone = job
   moving = plan.names_to_move(names, job.own.map(run => run.activity.name))
   planned = job.span() else panic("a plan has an activity")
   reach = Span {
@@ -73,6 +76,15 @@ pub fn for_plan(
     }
   } by {
     move_terms.where_work_may_be(job, neighbor, moving, planned, start, minute)
+  }
+
+  prove every start in from..=to {
+    if state.spans_are_right() and is_a_plan_after(job.work(), moving, start - present) {
+      fits_once_moved(state, viewer.site_id(), id, alone, moving, start - present)
+        == every neighbor in job.permit.neighbors {
+          passes_after(job, neighbor, moving, start - present)
+        }
+    }
   }
 
   find(job, moving, from, to)

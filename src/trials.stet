@@ -2,10 +2,8 @@
 import error
 import ./access { Viewer }
 import ./changes { Change }
-import ./clock { Minute }
 import ./forecast { Job }
 import ./jobs
-import ./noise
 import ./plan
 import ./plans
 import ./state { State }
@@ -14,21 +12,11 @@ import ./state { State }
 pub fn job_for(state: State, viewer: Viewer, id: Str, wanted: [Change]) -> Job {
   // It passes just when the changed plan is within the limits, with all the other bookings.
   claim if succeeds and state.spans_are_right() and jobs.alone(state, viewer, id) returns planned {
-    result.is_within_permit() == every neighbor in planned.permit.neighbors {
-      every minute: Minute {
-        jobs.fits_beside_bookings(
-          state,
-          viewer.site_id(),
-          id,
-          planned.permit,
-          neighbor,
-          minute,
-          planned.own.sum(
-            run => changes.changed_noise(planned.permit, neighbor, run, wanted, minute)
-          ),
-        )
-      }
-    }
+    permit = planned.permit
+    result.is_within_permit()
+      == jobs.fits_beside_bookings(state, viewer.site_id(), id, permit, (neighbor, minute) => {
+        planned.own.sum(run => changes.changed_noise(permit, neighbor, run, wanted, minute))
+      })
   }
 
   planned = jobs.alone(state, viewer, id)

@@ -2,6 +2,7 @@ import json
 import server/scenarios { TestClient, Reply }
 import ./samples { march, running, saw }
 import ./scenes { book, submit, with_dated_site }
+import ./clock
 
 with scenarios
 
