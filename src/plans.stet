@@ -125,6 +125,8 @@ fn save(edit state: State, viewer: Viewer, id: Str, author: Str, body: Plan) {
   }
 
   state.plans.put(viewer.key(id), row)
+
+  // state.stet says why these quotas are tested here. Failing discards the `put`.
   sizes = state.plans.all().under(viewer.site_id()).values().map(stored => stored.size)
   if sizes.size > max_plans or sizes.sum() > max_activities {
     fail error.conflict("The site has too many plans. Delete some old ones.", code: "site_full")

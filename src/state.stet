@@ -9,8 +9,13 @@ import ./permit { Permit }
 import ./plan { Activity, Plan }
 import ./slips
 
-pub const max_sites = 20           // for each officer
-pub const max_foremen = 100        // for each site
+// `State.rules` enforces these two, since an index counts them cheaply.
+pub const max_sites = 20     // for each officer
+pub const max_foremen = 100  // for each site
+
+// `save` in plans.stet enforces these, since only it adds plans or activities. Counting activities
+// reads all of a site's plans, which a rule would do at each booking and move too. And its refusal
+// is `site_full`, while a rule can't choose its code.
 pub const max_plans = 2_000        // for each site
 pub const max_activities = 20_000  // in all of a site's plans
 
@@ -163,13 +168,68 @@ pub fn State.remove_member(edit self, edit tx: Tx, _member_id: Str) {
   for key in @foremen.all_with_key(it => it.member, tx.user_id).keys() { @foremen.remove(key) }
 }
 
-// A site that's left alone may still have slips from an earlier release.
-spec fn saves_no_slips(before: State, after: State) -> Bool {
-  every site_id: Text {
-    if after.site(site_id) is some(site) {
-      identical(before.sites.row(site_id), after.sites.row(site_id)) or slips.has_none(site.permit)
+pub State is saved_state.Stored {
+  keeps_members = true
+
+  fn rules(before: State, after: State, edit tx: Tx) {
+    // A new table won't compile until it's listed here.
+    State { sites: _, foremen: _, plans: _ } = after
+
+    keep_access_rules(before, after, edit tx)
+    keep_booking_rule(before, after, edit tx)
+    guard_quotas(before, after, edit tx)
+
+    // These two rules are about all the stored rows, so they're only proved, and never run. The
+    // `if` leaves out the tests that break rules on purpose. package.stet lets no route skip them.
+    if not tx.skips_proof {
+      proved require saves_no_slips(before, after)
+
+      // Booked plans fit together.
+      proved require if ledger.is_valid(before) { ledger.books_only_what_passes(before, after) }
+      proof ledger.booked_plans_still_fit(before, after)
+      proved require if ledger.is_valid(before) { ledger.is_valid(after) }
     }
   }
+}
+
+// This and the next are inline, so that each route has to prove their `proved require`s.
+inline fn keep_access_rules(before: State, after: State, edit tx: Tx) {
+  by_officer = after.sites.all_old_rows(before.sites, site => site.officer == tx.user_id)
+    and after.sites.all_new_values(before.sites, site => site.officer, id => id == tx.user_id)
+  kept_by_officer = tx.keeps_rule("only its officer changes a site", by_officer)
+  proved require kept_by_officer
+
+  hired_by_officer = after.foremen.all_changes(before.foremen, ((site_id, member_id), _, now) => {
+    before.role(tx.user_id, site_id) == :officer or (now is none and member_id == tx.user_id)
+  })
+
+  kept_hired_by_officer =
+    tx.keeps_rule("only the officer changes who's a foreman, unless one leaves", hired_by_officer)
+  proved require kept_hired_by_officer
+
+  by_author = after.plans.all_changes(before.plans, ((site_id, _), was, now) => {
+    match before.role(tx.user_id, site_id) {
+      some(:officer) => true
+      some(:foreman) =>
+        (was?.author else tx.user_id) == tx.user_id and (now?.author else tx.user_id) == tx.user_id
+      none => false
+    }
+  })
+
+  kept_by_author = tx.keeps_rule("only its author or the officer changes a plan", by_author)
+  proved require kept_by_author
+}
+
+inline fn keep_booking_rule(before: State, after: State, edit tx: Tx) {
+  booked_as_stored = after.plans.all_changes(before.plans, ((site_id, _), was, now) => {
+    now?.booked_under is none
+      or now?.plan == was?.plan
+      or is_moved_booking(before, tx, site_id, was, now)
+  })
+
+  kept_booked_as_stored =
+    tx.keeps_rule("a booked plan is the one that was checked, or a move of it", booked_as_stored)
+  proved require kept_booked_as_stored
 }
 
 // Whether the plan had a booking already, and has only been moved.
@@ -179,69 +239,27 @@ fn is_moved_booking(before: State, tx: Tx, site_id: Str, was: PlanRow?, now: Pla
   earlier.booked_under is not none and viewer.plan(later).is_a_move_of(viewer.plan(earlier))
 }
 
-pub State is saved_state.Stored {
-  keeps_members = true
+// An honest request can break these, and then gets 409 with the message.
+fn guard_quotas(before: State, after: State, edit tx: Tx) {
+  few_foremen = after.foremen.all_changes(
+    before.foremen,
+    ((site_id, _), _, _) => after.foremen.count_under(site_id) <= max_foremen,
+  )
+  tx.guard_rule(
+    "a site's foremen are limited",
+    few_foremen,
+    message: "The site has too many foremen.",
+  )
 
-  fn rules(before: State, after: State, edit tx: Tx) {
-    State { sites, foremen, plans } = after  // A new table won't compile until it's listed here.
+  few_sites = after.sites.count_by(it => it.officer, tx.user_id) <= max_sites
+  tx.guard_rule("an officer's sites are limited", few_sites, message: "You have too many sites.")
+}
 
-    by_officer = sites.all_old_rows(before.sites, site => site.officer == tx.user_id)
-      and sites.all_new_values(before.sites, site => site.officer, id => id == tx.user_id)
-    kept_by_officer = tx.keeps_rule("only its officer changes a site", by_officer)
-    proved require kept_by_officer
-
-    hired_by_officer = foremen.all_changes(before.foremen, ((site_id, member_id), _, now) => {
-      before.role(tx.user_id, site_id) == :officer or (now is none and member_id == tx.user_id)
-    })
-
-    kept_hired_by_officer =
-      tx.keeps_rule("only the officer changes who's a foreman, unless one leaves", hired_by_officer)
-    proved require kept_hired_by_officer
-
-    by_author = plans.all_changes(before.plans, ((site_id, _), was, now) => {
-      match before.role(tx.user_id, site_id) {
-        some(:officer) => true
-        some(:foreman) => (was?.author else tx.user_id) == tx.user_id
-          and (now?.author else tx.user_id) == tx.user_id
-        none => false
-      }
-    })
-
-    kept_by_author = tx.keeps_rule("only its author or the officer changes a plan", by_author)
-    proved require kept_by_author
-
-    booked_as_stored = plans.all_changes(before.plans, ((site_id, _), was, now) => {
-      now?.booked_under is none
-        or now?.plan == was?.plan
-        or is_moved_booking(before, tx, site_id, was, now)
-    })
-
-    kept_booked_as_stored =
-      tx.keeps_rule("a booked plan is the one that was checked, or a move of it", booked_as_stored)
-    proved require kept_booked_as_stored
-
-    few_foremen = foremen.all_changes(
-      before.foremen,
-      ((site_id, _), _, _) => foremen.count_under(site_id) <= max_foremen,
-    )
-    tx.guard_rule(
-      "a site's foremen are limited",
-      few_foremen,
-      message: "The site has too many foremen.",
-    )
-
-    few_sites = sites.count_by(it => it.officer, tx.user_id) <= max_sites
-    tx.guard_rule("an officer's sites are limited", few_sites, message: "You have too many sites.")
-
-    if not tx.skips_proof {
-      proved require saves_no_slips(before, after)
-    }
-
-    // Booked plans fit together. That's too slow to test at each change, so it's only proved.
-    if not tx.skips_proof {
-      proved require if ledger.is_valid(before) { ledger.books_only_what_passes(before, after) }
-      proof ledger.booked_plans_still_fit(before, after)
-      proved require if ledger.is_valid(before) { ledger.is_valid(after) }
+// A site that's left alone may still have slips from an earlier release.
+spec fn saves_no_slips(before: State, after: State) -> Bool {
+  every site_id: Text {
+    if after.site(site_id) is some(site) {
+      identical(before.sites.row(site_id), after.sites.row(site_id)) or slips.has_none(site.permit)
     }
   }
 }
