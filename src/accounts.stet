@@ -70,7 +70,9 @@ fn is_own_name(caller: SignedIn<Text>, request: Request) -> Bool {
   database.members().get(caller.id) is some(member) and caseless(member.name) == caseless(typed)
 }
 
-// As the library does then, this takes ß for ss, and Turkish's İ and ı for i.
+// This has to compare a name with a password as `/join` does, which takes ß for ss, and Turkish's İ
+// and ı for i. The library doesn't give its rule, so it was found by trying `/join`. The test "a
+// new password is refused just if joining under that name would refuse it" keeps the two alike.
 fn caseless(text: Str) -> Text {
   folded = unicode.fold_simple(unicode.nfc(unicode.trim(text)))
   folded.replace("ß", "ss").replace("İ", "i").replace("ı", "i")

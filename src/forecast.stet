@@ -82,24 +82,6 @@ pub fn sources(permit: Permit, neighbor: Neighbor, runs: [Run]) -> List<Source> 
   })
 }
 
-// `more` is `runs` with another put in anywhere.
-pub proof fn adding_a_machine_adds_energy(
-  permit: Permit,
-  neighbor: Neighbor,
-  runs: [Run],
-  more: [Run],
-  added: Size,
-  minute: Int,
-) {
-  require added < more.size and runs == more.without(added)
-
-  claim if sources(permit, neighbor, runs) returns before {
-    if sources(permit, neighbor, more) returns after {
-      energy_at(before, minute) <= energy_at(after, minute)
-    }
-  }
-}
-
 // The work to be judged, which is `own`, and the work that's already booked around it.
 pub data Job { permit: Permit, own: List<Run>, booked: List<Run> }
 

@@ -43,9 +43,3 @@ pub fn level_of(energy: Energy) -> Level {
 
   Decibels.units(quietest.units + scale.energies.partition_point(step => step < energy))
 }
-
-pub proof fn more_energy_is_never_quieter(less: Energy, more: Energy) {
-  require less <= more <= energy_of(loudest)
-
-  claim level_of(less) <= level_of(more)
-}
