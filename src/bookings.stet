@@ -4,12 +4,12 @@ import server/http { Request, Response, SignedIn }
 import server/verbs { Verbs }
 import ./access { Viewer }
 import ./jobs
-import ./predictions
+import ./requests
 import ./state { database, State }
 import ./verdicts { Verdict }
 
 pub fn add_routes(edit router: http.Router<Text>) {
-  router.with(predictions.slow, group => group.write("POST /sites/:site/plans/:id/booking", book))
+  router.with(requests.slow, group => group.write("POST /sites/:site/plans/:id/booking", book))
   router.write("DELETE /sites/:site/plans/:id/booking", cancel)
 }
 

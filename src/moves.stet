@@ -10,14 +10,14 @@ import ./jobs
 import ./move_terms { earliest_start, is_a_plan_after, is_moved, moved_noise }
 import ./names { Name }
 import ./plan { NamesToMove, Plan }
-import ./predictions
+import ./requests
 import ./starts
 import ./state { Id, PlanRow, State }
 import ./verdicts { Verdict }
 import ./windows
 
 pub fn add_routes(edit router: http.Router<Text>) {
-  router.with(predictions.slow, group => group.write("POST /sites/:site/plans/:id/move", move))
+  router.with(requests.slow, group => group.write("POST /sites/:site/plans/:id/move", move))
 }
 
 pub data Move is Json { start: SiteTime, activities: NamesToMove? = none }

@@ -2,14 +2,13 @@
 import error
 import json { Json }
 import server/http { Created, Reply, Request, Response, SignedIn }
-import server/members { Members }
 import server/private_rows { Private }
 import server/verbs { Verbs }
 import ./access { Viewer }
-import ./clock { SiteTime }
-import ./permit { Permit }
-import ./plan { Activity, Plan }
-import ./state { database, PlanRow, Site, State, Status, max_activities, max_plans }
+import ./plan { Plan }
+import ./plan_replies { PlanReply, in_full, summary }
+import ./requests { check_machine }
+import ./state { database, PlanRow, State, max_activities, max_plans }
 
 pub fn add_routes(edit router: http.Router<Text>) {
   router.read("GET /sites/:site/plans", list)
@@ -20,36 +19,6 @@ pub fn add_routes(edit router: http.Router<Text>) {
     group.write("POST /sites/:site/plans", create)
     group.write("PUT /sites/:site/plans/:id", update)
   })
-}
-
-// A list leaves out `activities`, and `author` is left out once that account has been deleted.
-pub data PlanReply is Json {
-  id: Text,
-  name: Text,
-  status: Status,
-  author: Text?,
-  start: SiteTime,
-  end: SiteTime,
-  activities: List<Activity>? = none,
-}
-
-fn summary(viewer: Viewer, site: Site, people: Members, id: Str, row: PlanRow) -> PlanReply {
-  PlanReply {
-    id,
-    name: viewer.plan(row).name,
-    status: row.status(site),
-    author: people.get(row.author)?.name,
-    start: SiteTime { minute: row.span.start },
-    end: SiteTime { minute: row.span.end },
-  }
-}
-
-pub fn in_full(state: State, viewer: Viewer, people: Members, id: Str) -> PlanReply {
-  row = viewer.plan_row(state, id)
-  PlanReply {
-    ..summary(viewer, viewer.site(state), people, id, row),
-    activities: viewer.plan(row).activities,
-  }
 }
 
 type PageSize = Int where 1 <= it <= 200
@@ -131,9 +100,4 @@ fn save(edit state: State, viewer: Viewer, id: Str, author: Str, body: Plan) {
   if sizes.size > max_plans or sizes.sum() > max_activities {
     fail error.conflict("The site has too many plans. Delete some old ones.", code: "site_full")
   }
-}
-
-// Fails with 400, which blames `field`, unless the permit has this machine.
-pub fn check_machine(permit: Permit, machine: Str, field: Str) {
-  _ = error.check_field(field, permit.machine(machine), "isn't one of the permit's machines")
 }

@@ -9,22 +9,19 @@ import ./assessment
 import ./changes { Changes }
 import ./clock { SiteTime, Span }
 import ./fixes
+import ./forecast
 import ./geometry { Point }
 import ./groups
 import ./jobs
 import ./names { Name, are_distinct }
 import ./plan { Activity, Count, NamesToMove }
-import ./plans
+import ./requests { blame, check_machine }
 import ./starts
 import ./state { database }
 import ./trials
-import ./forecast
-
-// The largest site's fixes take about 30 s, if every barrier is in the way of every machine.
-pub const slow = http.Options { max_body: 2_000_000, time_limit: 120s }
 
 pub fn add_routes(edit router: http.Router<Text>) {
-  router.with(slow, group => {
+  router.with(requests.slow, group => {
     group.read("GET /sites/:site/plans/:id/assessment", assess)
     group.read("GET /sites/:site/plans/:id/timeline", show_timeline)
     group.read("GET /sites/:site/plans/:id/fixes", find_fixes)
@@ -96,7 +93,7 @@ fn find_starts(
   database.read(request, state => {
     viewer = access.viewer_for(state, caller, site)
     if not (0 <= to - from <= max_search_minutes) {
-      fail error.with_field(error.bad_request("must be 0 to 14 days after from"), "to")
+      fail blame("to", "must be 0 to 14 days after from")
     }
 
     http.json_of(200, starts.for_plan(state, viewer, id, wanted.activities, from, to))
@@ -124,7 +121,7 @@ fn find_groups(
     viewer = access.viewer_for(state, caller, site)
     permit = viewer.site(state).permit
     for index, placed in machines {
-      plans.check_machine(permit, placed.machine, "machines[{index}].machine")
+      check_machine(permit, placed.machine, "machines[{index}].machine")
     }
 
     runs = machines.map(placed => {

@@ -1,12 +1,12 @@
 // Slips in a permit, which leave a neighbor with a limit that the officer can't have meant. A
 // permit that has one isn't saved. Earlier releases did save them, so the permit's types can't rule
 // them out, and the rest of the program judges such a permit as it's written.
-import error
 import time { Date }
 import ./calendar { Calendar, Entry, entry_on }
 import ./clock { PlannedDay }
 import ./noise
 import ./permit { Limits, Neighbor, Permit }
+import ./requests { blame }
 
 // Whether the list's only limit would also be in force before the time that it gives.
 spec fn reaches_back(limits: Limits) -> Bool { limits.size == 1 and limits[0].from.minute > 0 }
@@ -69,10 +69,6 @@ fn check_limits(limits: Limits, field: Str) {
       "has just one limit, which would last all day and night, so it must be from 00:00",
     )
   }
-}
-
-fn blame(field: Str, take reason: error.Sentence) -> error.Error {
-  error.with_field(error.bad_request(reason), field)
 }
 
 // The first entry that could give the limits on no date, whichever dates were holidays.

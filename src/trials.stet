@@ -5,7 +5,7 @@ import ./changes { Change }
 import ./forecast { Job }
 import ./jobs
 import ./plan
-import ./plans
+import ./requests { blame, check_machine }
 import ./state { State }
 
 // Fails with 400 if the changes don't suit the plan.
@@ -24,10 +24,7 @@ pub fn job_for(state: State, viewer: Viewer, id: Str, wanted: [Change]) -> Job {
   var job = changes.applied(planned, wanted)
   span = job.span() else return job
   if span.minutes() > plan.max_minutes {
-    fail error.with_field(
-      error.bad_request("spreads the plan over more than 31 days"),
-      at_fault(wanted),
-    )
+    fail blame(at_fault(wanted), "spreads the plan over more than 31 days")
   }
 
   job.booked = jobs.booked_during(state, viewer, job.permit, span, id)
@@ -37,7 +34,7 @@ pub fn job_for(state: State, viewer: Viewer, id: Str, wanted: [Change]) -> Job {
 fn check_change(job: Job, change: Change, field: Str) {
   named = job.own.find_where(run => run.activity.name == change.activity)
   at = error.check_field("{field}.activity", named, "isn't one of the plan's activities")
-  if change.machine is some(machine) { plans.check_machine(job.permit, machine, "{field}.machine") }
+  if change.machine is some(machine) { check_machine(job.permit, machine, "{field}.machine") }
   if change.start is some(start) and change.count != 0 {
     moved = job.own[at].activity.moved_to(start)
     _ = error.check_field("{field}.start", moved, "takes the activity beyond the year 9999")

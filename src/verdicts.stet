@@ -7,7 +7,7 @@ import server/http { Request, Response, SignedIn }
 import ./access { Viewer }
 import ./forecast { Job }
 import ./jobs
-import ./plans
+import ./plan_replies
 import ./state { database, PlanRow, State }
 
 pub type Verdict { pub readonly job: Job, pub readonly passes: Bool }
@@ -49,7 +49,7 @@ pub fn judge_and_save(
         fail error.new(412, code: "needs_verdict")  // No client sees this.
       }
 
-      http.json_of(200, plans.in_full(state, viewer, tx.members, id))
+      http.json_of(200, plan_replies.in_full(state, viewer, tx.members, id))
     }) catch error.Error { status: 412, .. } {
       needs_verdict = true
       continue
