@@ -5,7 +5,6 @@ import ./state
 import ./geometry { Point }
 import ./plan { Activity }
 import ./samples { march, running, sample_job }
-import ./sketches { Sketches, activities, sketched_job }
 import ./names
 
 test "a failure has its period, its level and its contributors, loudest first" {
@@ -64,76 +63,15 @@ test "the loudest work that a site can hold is still on the scale" {
   expect sound.level_of(most * state.max_activities) == 223.02
 }
 
-// A slow model of the sample site, in floats. It calls none of the code that it checks.
-fn model_level(neighbor: Str, work: [Activity], minute: Int) -> F64 {
-  var energy = 0.0
-  for activity in work {
-    if minute < activity.start.minute or minute >= activity.end.minute { continue }
-    (x, y) = (F64(activity.at.x), F64(activity.at.y))
-    (to_x, to_y) = if neighbor == "Flats" { (100.0, 0.0) } else { (0.0, 1000.0) }
-    is_screened = x > 190.0 and (y + (to_y - y) * (x - 190.0) / (x - to_x)).abs() < 5.0
-    loss = 20.0 * (to_x - x).hypot(to_y - y).log10() + 8.0 + (if is_screened { 10.0 } else { 0.0 })
-    energy += F64(activity.count)
-      * F64(10.0).pow((model_power(activity.machine) - loss + 3.0) / 10.0)
-  }
-
-  10.0 * energy.log10()
-}
-
-table model_power(machine: Str) -> F64 {
-  "breaker"         => 122.0
-  "muffled breaker" => 115.0
-  "crusher"         => 105.0
-  "saw"             => 118.0
-  "generator"       => 110.0
-  else              => 95.0
-}
-
-fn model_limit(neighbor: Str, minute: Int) -> Decibels {
-  hour = minute / 60 % 24
-  if neighbor == "School" {
-    return if 8 <= hour < 16 { 56 } else { 90 }
-  }
-
-  if 7 <= hour < 19 { 75 } else if 19 <= hour < 23 { 65 } else { 50 }
-}
-
-test "in every minute, the report is the model's, or up to 0.02 dB above it" (
-  own: Sketches,
-  booked: Sketches,
-) {
-  job = sketched_job(own, booked)
-  (own_work, all_work) = (activities(own), activities(own) + activities(booked))
-  report = assess(job)
-  for at, neighbor in job.permit.neighbors {
-    periods = timeline_at(job, neighbor).periods
-    var failing_minutes = 0
-    for minute in march("14:00").minute..march("02T08:00").minute {
-      covering = periods.filter(period => period.start.minute <= minute < period.end.minute)
-      is_working = own_work.any(activity => activity.start.minute <= minute < activity.end.minute)
-      expect covering.size == (if is_working { 1 } else { 0 })
-      [period] = covering else continue
-      expect -1e-6
-        <= F64(period.level_db) - model_level(neighbor.name, all_work, minute)
-        <= 0.020001
-      expect period.limit_db == model_limit(neighbor.name, minute)
-      if period.level_db > period.limit_db { failing_minutes += 1 }
-    }
-
-    expect report.neighbors[at].failing_minutes == failing_minutes
-    expect report.neighbors[at].passes == (failing_minutes == 0)
-    expect report.neighbors[at].failures == periods.filter(period => period.margin_db < 0)
-  }
-}
-
 test "under any permit, a report is the model's in every minute" (seed: u64) {
-  site = drawn.site(seed)
+  var site = drawn.each_site(seed)
+  if each(false, true) { site.own.clear() }  // A trial may switch everything off.
   (permit, report) = (site.permit, assess(site.job()))
   for at, neighbor in permit.neighbors {
     periods = timeline_at(site.job(), neighbor).periods
     heard = model.hear(permit, neighbor, site.own + site.booked)
     var failing_minutes = 0
-    for minute in drawn.night().start - 1..=drawn.night().end {
+    for minute in drawn.working_hours().start..drawn.working_hours().end {
       covering = periods.filter(period => period.start.minute <= minute < period.end.minute)
       is_working = site.own.any(activity => model.is_running(activity, minute))
       expect covering.size == (if is_working { 1 } else { 0 })

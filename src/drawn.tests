@@ -1,6 +1,5 @@
 // Small sites that are drawn from a seed: formulas, neighbors, limits, calendars, barriers,
-// machines and work. They're crowded, so that barriers are often in the way and limits often
-// matter.
+// machines and work.
 import random { Rng }
 import time { Date }
 import ./calendar { Day, Entry }
@@ -11,7 +10,7 @@ import ./geometry { Meters, Point, Spot, Wall }
 import ./model
 import ./permit { Limit, Limits, Machine, Neighbor, Permit }
 import ./plan { Activity }
-import ./samples { march }
+import ./samples { march, sample_permit }
 import ./sound { Decibels }
 
 fn from_to(edit rng: Rng, low: Int, high: Int) -> Int { low + rng.below(high - low + 1) }
@@ -154,14 +153,36 @@ fn from_midnight_if_alone(limits: Limits) -> Limits {
   [Limit { ..only, from: TimeOfDay { minute: 0 } }]
 }
 
-pub fn work(edit rng: Rng, permit: Permit, least: Int, most: Int) -> List<Activity> {
+// Work on the sample site is on a coarse grid, on both sides of the hoarding. It starts from 14:02
+// or 20:02 in steps of 59 minutes, so it often meets the start of a limit.
+fn sample_place(edit rng: Rng) -> Point {
+  Point { x: meters(edit rng, -2, 5) * 70, y: meters(edit rng, -2, 2) * 4, z: 1 }
+}
+
+fn sample_span(edit rng: Rng) -> Span {
+  start = march("14:02").minute + 360 * rng.below(2) + 59 * rng.below(8)
+  Span { start, end: start + 59 * from_to(edit rng, 1, 4) }
+}
+
+// A `crowded` site has a drawn permit, and all its work is close by and within `night()`, so that
+// barriers are often in the way and limits often matter. On the `sample` site, the neighbors are up
+// to a kilometer away, and work lasts for hours.
+pub type Layout = crowded | sample
+
+pub fn work(
+  edit rng: Rng,
+  permit: Permit,
+  least: Int,
+  most: Int,
+  layout: Layout = :crowded,
+) -> List<Activity> {
   List.filled_by(from_to(edit rng, least, most), at => {
-    during = span(edit rng)
+    during = if layout is :crowded { span(edit rng) } else { sample_span(edit rng) }
     Activity {
       name: "{at}",
       machine: permit.machines[rng.below(permit.machines.size)].name,
       count: from_to(edit rng, 1, 4),
-      at: point(edit rng),
+      at: if layout is :crowded { point(edit rng) } else { sample_place(edit rng) },
       start: SiteTime { minute: during.start },
       end: SiteTime { minute: during.end },
     }
@@ -170,10 +191,23 @@ pub fn work(edit rng: Rng, permit: Permit, least: Int, most: Int) -> List<Activi
 
 pub data Site { permit: Permit, own: List<Activity>, booked: List<Activity> }
 
-pub fn site(seed: u64) -> Site {
+pub fn site(seed: u64, layout: Layout = :crowded) -> Site {
   var rng = random.new(seed)
-  permit = any_permit(edit rng)
-  Site { own: work(edit rng, permit, 1, 6), booked: work(edit rng, permit, 0, 3), permit }
+  permit = if layout is :crowded { any_permit(edit rng) } else { sample_permit() }
+  most_booked = if layout is :crowded { 3 } else { [2, 6][rng.below(2)] }
+  Site {
+    own: work(edit rng, permit, 1, 6, layout),
+    booked: work(edit rng, permit, 0, most_booked, layout),
+    permit,
+  }
+}
+
+// Like `site`, with each layout in turn.
+pub fn each_site(seed: u64) -> Site { site(seed, each(Layout.all)) }
+
+// All of its work is within these minutes, whichever its layout.
+pub fn working_hours() -> Span {
+  Span { start: march("14:00").minute, end: march("02T08:00").minute }
 }
 
 pub fn Site.job(self) -> Job {
@@ -200,6 +234,24 @@ test "each case that matters is drawn often" {
 
   // There are two verdicts, and three kinds of line for each of the four pairs of formulas.
   expect seen.size == 2 + 3 * 4 and seen.all((_, times) => times >= 10)
+}
+
+test "work on the sample site often passes, fails, is screened and crosses a limit's start" {
+  var seen = Map<Text, Int>()
+  for seed in 0..200 {
+    drawn = site(u64(seed), :sample)
+    seen.increment("passes: {drawn.job().passes()}")
+    for activity in drawn.own + drawn.booked {
+      expect working_hours().has(activity.start.minute) and working_hours().has(activity.end.minute)
+      flats = drawn.permit.neighbors[0]
+      seen.increment("{model.sight(drawn.permit.barriers[0].wall, activity.at, flats.at)}")
+      for time in ["16:00", "19:00", "23:00"] {
+        if activity.start.minute < march(time).minute < activity.end.minute { seen.increment(time) }
+      }
+    }
+  }
+
+  expect seen.size == 2 + 2 + 3 and seen.all((_, times) => times >= 10)
 }
 
 test "an entry often begins, ends, goes on or gives way to another at midnight" {

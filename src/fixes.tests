@@ -1,7 +1,6 @@
 import ./drawn { Site }
 import ./plan { Activity }
 import ./samples { running, sample_job }
-import ./sketches { Sketches, sketched_job }
 
 fn swap_for(activity: Str, machine: Str) -> Change { Change { activity, machine } }
 
@@ -33,32 +32,6 @@ test "when booked work leaves no room, the plan's own is switched off" {
     find(sample_job([running("crusher", "09:00", "10:00")], [running("breaker", "09:59", "11:00")]))
   expect fixes.alternatives == [keep("crusher", 0)]
     and fixes.combined.changes == [keep("crusher", 0)]
-}
-
-test "each fix works, none is missed, and none has a needless change" (
-  own: Sketches,
-  booked: Sketches,
-) {
-  if own.is_empty() { return }  // A stored plan always has an activity.
-  job = sketched_job(own, booked.first_items(2))
-  fixes = find(job)
-  for change in fixes.alternatives { expect changes.applied(job, [change]).passes() }
-
-  for needed in fixes.combined.changes {
-    expect not changes.applied(job, fixes.combined.changes.filter(change => change != needed))
-      .passes()
-  }
-
-  if job.passes() { return }
-  for run in job.own {
-    name = run.activity.name
-    helps = changes.applied(job, [keep(name, 0)]).passes()
-    expect helps == fixes.alternatives.any(change => change.activity == name)
-    for machine in Candidate(job.permit, run).models {
-      swapped = swap_for(name, machine.name)
-      expect changes.applied(job, [swapped]).passes() == fixes.alternatives.has(swapped)
-    }
-  }
 }
 
 // The verdict once these changes are made, without `changes.applied`.
@@ -94,7 +67,7 @@ fn every_single_fix(site: Site) -> List<Change> {
 }
 
 test "under any permit, the alternatives are those that trying every change finds" (seed: u64) {
-  site = drawn.site(seed)
+  site = drawn.each_site(seed)
   expected = if site.job().passes() { List<Change>() } else { every_single_fix(site) }
   expect find(site.job()).alternatives == expected
 }
@@ -102,7 +75,7 @@ test "under any permit, the alternatives are those that trying every change find
 test "under any permit, the combined fix passes, and needs each of its changes in full" (
   seed: u64,
 ) {
-  site = drawn.site(seed)
+  site = drawn.each_site(seed)
   together = find(site.job()).combined.changes
   expect passes_with(site, together)
   for needed in together {

@@ -1,10 +1,7 @@
-import random
-import ./clock { SiteTime }
 import ./drawn
 import ./geometry { Point }
 import ./plan { Activity }
-import ./samples { march, running, sample_job, sample_permit }
-import ./sketches { Sketches, activities }
+import ./samples { running, sample_job }
 
 fn groups_of(wanted: [Activity], booked: [Activity] = []) -> Groups {
   job = sample_job(wanted, booked)
@@ -77,28 +74,12 @@ fn full_groups(permit: Permit, wanted: [Activity], booked: [Activity]) -> List<L
   expected
 }
 
-test "the groups are the passing sets that nothing can join" (
-  own: Sketches,
-  booked: Sketches,
-  is_night: Bool,
-) {
-  if own.is_empty() { return }  // A request has to name a machine.
-  (start, end) = if is_night { ("22:30", "23:30") } else { ("15:30", "16:30") }
-  wanted =
-    activities(own).map(activity => Activity { ..activity, start: march(start), end: march(end) })
-  others = activities(booked.first_items(2))
-  expected = full_groups(sample_permit(), wanted, others)
-  found = groups_of(wanted, others)
-  expect found.is_complete and found.groups.sorted() == expected.sorted()
-}
-
-// A drawn site, with all of its own work moved to one span.
+// A drawn site, with all of its own work moved to its first activity's span.
 fn drawn_request(seed: u64) -> (drawn.Site, Span) {
-  var site = drawn.site(seed), rng = random.new(~seed)
-  span = drawn.span(edit rng)
-  (start, end) = (SiteTime { minute: span.start }, SiteTime { minute: span.end })
+  var site = drawn.each_site(seed)
+  Activity { start, end, .. } = site.own[0]
   site.own = site.own.map(activity => Activity { ..activity, start, end })
-  (site, span)
+  (site, plan.span_of(site.own))
 }
 
 test "under any permit, the groups and the machines that are too loud are the verdict's" (
