@@ -2,16 +2,15 @@
 import json
 import tasks
 import server/scenarios { Reply, TestClient, anonymous, as_user, day, kill, start, wait }
-import ./main
-import ./samples { running }
-import ./scenes { add_site, book, hire, sign_up, site_json, with_dated_site }
+import ./samples { dated_json, permit_json, running }
+import ./scenes {
+  add_site, book, hire, send_login, sign_up, site_json, with_ann, with_server, with_site,
+}
 
 with scenarios
 
 test "an officer can't delete their account while they have a site, and a foreman can" {
-  scenarios.run(main.main, () => {
-    ann = sign_up("ann")
-    site = add_site(ann)
+  with_site(permit_json, (ann, site) => {
     bob = hire(ann, site, "bob")
     plan = book(bob, site, [running("saw", "09:00", "12:00")])
     shown = ann.get(plan).body
@@ -37,7 +36,7 @@ test "an officer can't delete their account while they have a site, and a forema
 }
 
 test "someone who takes a deleted account's name doesn't get its site or its plans" {
-  with_dated_site((ann, site) => {
+  with_site(dated_json, (ann, site) => {
     bob = hire(ann, site, "bob")
     plan = book(bob, site, [running("saw", "10:00", "12:00")])
     expect bob.delete("/me").status() == 204
@@ -52,8 +51,7 @@ test "someone who takes a deleted account's name doesn't get its site or its pla
 }
 
 test "the password doesn't let an officer leave until their last site is deleted" {
-  scenarios.run(main.main, () => {
-    ann = sign_up("ann")
+  with_ann(ann => {
     sites = [add_site(ann), add_site(ann)]
     wait(day)
     expect ann.delete("/me").status() == 403
@@ -68,8 +66,7 @@ test "the password doesn't let an officer leave until their last site is deleted
 }
 
 test "of creating a site and deleting the account at once, just one is done" {
-  scenarios.run(main.main, () => {
-    ann = sign_up("ann")
+  with_ann(ann => {
     statuses = simulate(only: [], () => tasks.map_index(2, i => {
       if i == 0 {
         ann.post("/sites", site_json("Pier")).status()
@@ -90,10 +87,6 @@ fn send_change(client: TestClient, password: Str, new_password: Str) -> Reply {
   )
 }
 
-fn send_login(path: Str, name: Str, password: Str) -> Reply {
-  anonymous().post(path, json.object().put("name", name).put("password", password).finish())
-}
-
 fn is_let_in(client: TestClient) -> Bool {
   status = client.get("/sites").status()
   expect status == 200 or status == 401
@@ -101,8 +94,8 @@ fn is_let_in(client: TestClient) -> Bool {
 }
 
 test "a new password ends the old one and every earlier token, and nobody else's" {
-  scenarios.run(main.main, () => {
-    earlier = [sign_up("ann"), scenes.log_in("ann"), scenes.log_in("ann")]
+  with_ann(first => {
+    earlier = [first, scenes.log_in("ann"), scenes.log_in("ann")]
     (site, bo) = (add_site(earlier[0]), sign_up("bo"))
     login = send_login("/login", "ann", "ann password")
     changed = send_change(earlier[1], "ann password", "a better password")
@@ -123,8 +116,8 @@ test "a new password ends the old one and every earlier token, and nobody else's
 }
 
 test "a change of password that's refused changes nothing" {
-  scenarios.run(main.main, () => {
-    tokens = [sign_up("ann"), scenes.log_in("ann")]
+  with_ann(ann => {
+    tokens = [ann, scenes.log_in("ann")]
     wrong = send_change(tokens[1], "not her password", "a better password")
     expect wrong.status() == 403 and wrong.text_at("error") == "bad_password"
     expect send_change(anonymous(), "ann password", "a better password").status() == 401
@@ -158,7 +151,7 @@ test "a new password is refused just if joining under that name would refuse it"
     ("ﬁona Chan", "fiona chan"),
   )
 
-  scenarios.run(main.main, () => {
+  with_server(() => {
     expect send_login("/join", "bo cheung", "a long password").status() == 200
     joined = send_login("/join", name, password)
     if joined.status() == 200 {
@@ -172,8 +165,7 @@ test "a new password is refused just if joining under that name would refuse it"
 }
 
 test "a thief who logs in while the password is being changed is left with no way in" {
-  scenarios.run(main.main, () => {
-    ann = sign_up("ann")
+  with_ann(ann => {
     replies = simulate(only: [], () => tasks.map_index(2, i => {
       if i == 0 {
         send_change(ann, "ann password", "a better password")
@@ -190,8 +182,8 @@ test "a thief who logs in while the password is being changed is left with no wa
 }
 
 test "of two changes of password at once, just one is made" {
-  scenarios.run(main.main, () => {
-    tokens = [sign_up("ann"), scenes.log_in("ann")]
+  with_ann(ann => {
+    tokens = [ann, scenes.log_in("ann")]
     replies = simulate(only: [], () => tasks.map_index(2, i => {
       send_change(tokens[i], "ann password", "new password {i}")
     }))
@@ -205,8 +197,7 @@ test "of two changes of password at once, just one is made" {
 }
 
 test "whatever fails, a password and its tokens end together, and do once that's acknowledged" {
-  scenarios.run(main.main, () => {
-    ann = sign_up("ann")
+  with_ann(ann => {
     reply = simulate(() => send_change(ann, "ann password", "a better password"))
     is_changed = send_login("/login", "ann", "a better password").status() == 200
     expect send_login("/login", "ann", "ann password").status()

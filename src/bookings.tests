@@ -4,12 +4,13 @@ import tasks
 import server/scenarios { TestClient, kill, start }
 import ./clock { SiteTime }
 import ./drawn
-import ./main
 import ./model
 import ./permit { Permit }
 import ./plan { Activity }
-import ./samples { permit_json, running }
-import ./scenes { add_site, hire, move_to, plan_json, sign_up, site_json, submit, with_dated_site }
+import ./samples { dated_json, permit_json, running }
+import ./scenes {
+  add_site, hire, move_to, plan_json, site_json, submit, try_booking, with_ann, with_site,
+}
 import ./state { Status }
 
 with scenarios
@@ -22,9 +23,7 @@ fn submit_saw(foreman: TestClient, site: Str) -> Text {
 }
 
 test "a booked plan takes its share of the budget, until it's canceled" {
-  scenarios.run(main.main, () => {
-    ann = sign_up("ann")
-    site = add_site(ann)
+  with_site(permit_json, (ann, site) => {
     (fai, gus) = (hire(ann, site, "fai"), hire(ann, site, "gus"))
     (first, second) = (submit_saw(fai, site), submit_saw(gus, site))
     expect gus.get("{second}/assessment").json_at("passes") == "true"
@@ -44,28 +43,18 @@ test "a booked plan takes its share of the budget, until it's canceled" {
   })
 }
 
-// Submits a plan and tries to book it. Returns the booking's status.
-fn try_booking(client: TestClient, site: Str, work: [Activity]) -> Int {
-  client.post("{submit(client, site, work)}/booking", "").status()
-}
-
 test "booked plans add up, to refuse one that would fit beside each of them" {
-  scenarios.run(main.main, () => {
-    ann = sign_up("ann")
-    site = add_site(ann)
-
+  with_site(permit_json, (ann, site) => {
     // Ten generators reach the flats' limit exactly.
     generator = running("generator", "09:00", "12:00")
     for (count, status) in [(4, 200), (4, 200), (3, 409), (2, 200), (1, 409)] {
-      expect try_booking(ann, site, [Activity { ..generator, count }]) == status
+      expect try_booking(ann, site, [Activity { ..generator, count }]).status() == status
     }
   })
 }
 
 test "one minute of overlap with a booked plan counts, at either end" {
-  scenarios.run(main.main, () => {
-    ann = sign_up("ann")
-    site = add_site(ann)
+  with_site(permit_json, (ann, site) => {
     for (from, to, status) in [
       ("10:00", "12:00", 200),
       ("09:00", "10:01", 409),
@@ -75,7 +64,7 @@ test "one minute of overlap with a booked plan counts, at either end" {
       ("12:00", "13:00", 200),
       ("02T10:00", "02T12:00", 200),
     ] {
-      expect try_booking(ann, site, [running("saw", from, to)]) == status
+      expect try_booking(ann, site, [running("saw", from, to)]).status() == status
     }
   })
 }
@@ -85,13 +74,14 @@ test "a clash counts wherever it comes in either plan" {
   quiet = running("quiet generator", "05T09:00", each("05T10:00", "30T10:00"))
   long = each([lights, quiet, clash], [lights, clash, quiet], [clash, quiet, lights])
   short = [running("saw", "20T15:59", "20T17:00")]
-  scenarios.run(main.main, () => {
-    ann = sign_up("ann")
+  with_ann(ann => {
     (pier, tower) = (add_site(ann), add_site(ann))
-    expect try_booking(ann, pier, long) == 200 and try_booking(ann, pier, short) == 409
+    expect try_booking(ann, pier, long).status() == 200
+      and try_booking(ann, pier, short).status() == 409
 
     // The other site's booking doesn't count here.
-    expect try_booking(ann, tower, short) == 200 and try_booking(ann, tower, long) == 409
+    expect try_booking(ann, tower, short).status() == 200
+      and try_booking(ann, tower, long).status() == 409
   })
 }
 
@@ -123,11 +113,10 @@ fn moved_by_hand(work: [Activity], names: [Text], time: SiteTime) -> List<Activi
 
 test "bookings agree with a plain list, and those shown as booked fit together" (seed: u64) {
   set_time_limit(120s)
-  scenarios.run(main.main, () => {
+  with_ann(ann => {
     var rng = random.new(seed), listed = List<ModelPlan>()
     var permit = drawn.without_slips(drawn.any_permit(edit rng))
-    ann = sign_up("ann")
-    site = "/sites/{ann.post("/sites", site_json("Pier", json.encode(permit))).text_at("id")}"
+    site = add_site(ann, permit: json.encode(permit))
     for _ in 0..21 {
       while listed.size < 4 {
         work = drawn.work(edit rng, permit, 1, 3)
@@ -195,9 +184,8 @@ test "bookings agree with a plain list, and those shown as booked fit together" 
 }
 
 test "a booked plan can't be edited" {
-  scenarios.run(main.main, () => {
-    ann = sign_up("ann")
-    plan = submit_saw(ann, add_site(ann))
+  with_site(permit_json, (ann, site) => {
+    plan = submit_saw(ann, site)
     expect ann.post("{plan}/booking", "").status() == 200
     louder = plan_json([running("breaker", "09:00", "12:00")])
     expect ann.put(plan, louder).text_at("error") == "plan_booked"
@@ -205,9 +193,7 @@ test "a booked plan can't be edited" {
 }
 
 test "after the permit changes, a booked plan needs a recheck, and still counts" {
-  scenarios.run(main.main, () => {
-    ann = sign_up("ann")
-    site = add_site(ann)
+  with_site(permit_json, (ann, site) => {
     (first, second) = (submit_saw(ann, site), submit_saw(ann, site))
     expect ann.post("{first}/booking", "").status() == 200
     expect ann.put(site, site_json("Renamed")).status() == 200
@@ -224,7 +210,7 @@ test "after the permit changes, a booked plan needs a recheck, and still counts"
 }
 
 test "a booking's retry gets the first reply, and doesn't book a plan that was canceled since" {
-  with_dated_site((ann, site) => {
+  with_site(dated_json, (ann, site) => {
     plan = submit(ann, site, [running("saw", "10:00", "12:00")])
     keyed = ann.with_header("idempotency-key", "k")
     first = keyed.post("{plan}/booking", "")
@@ -237,7 +223,7 @@ test "a booking's retry gets the first reply, and doesn't book a plan that was c
 }
 
 test "once a plan is deleted, its move's retry gets the first reply, and its booking's gets 404" {
-  with_dated_site((ann, site) => {
+  with_site(dated_json, (ann, site) => {
     plan = submit(ann, site, [running("saw", "10:00", "12:00")])
     (booker, mover) =
       (ann.with_header("idempotency-key", "book"), ann.with_header("idempotency-key", "move"))
@@ -252,9 +238,7 @@ test "once a plan is deleted, its move's retry gets the first reply, and its boo
 }
 
 test "when foremen race for the last of the budget, one of them gets it" {
-  scenarios.run(main.main, () => {
-    ann = sign_up("ann")
-    site = add_site(ann)
+  with_site(permit_json, (ann, site) => {
     foremen = ["fai", "gus", "hon"].map(name => hire(ann, site, name))
     paths = foremen.map(foreman => submit_saw(foreman, site))
     statuses = simulate(
@@ -266,9 +250,7 @@ test "when foremen race for the last of the budget, one of them gets it" {
 }
 
 test "a plan that's made too loud while it's being booked isn't left booked" {
-  scenarios.run(main.main, () => {
-    ann = sign_up("ann")
-    site = add_site(ann)
+  with_site(permit_json, (ann, site) => {
     plan = submit_saw(ann, site)
     (path, body) = each(
       (plan, plan_json([running("breaker", "09:00", "12:00")])),
@@ -285,9 +267,7 @@ test "a plan that's made too loud while it's being booked isn't left booked" {
 }
 
 test "whatever fails, an acknowledged booking is kept, and the budget isn't given twice" {
-  scenarios.run(main.main, () => {
-    ann = sign_up("ann")
-    site = add_site(ann)
+  with_site(permit_json, (ann, site) => {
     paths = [submit_saw(ann, site), submit_saw(ann, site)]
     replies = simulate(() => tasks.map_index(2, i => ann.post("{paths[i]}/booking", "")))
     for i, reply in replies {
@@ -299,9 +279,7 @@ test "whatever fails, an acknowledged booking is kept, and the budget isn't give
 }
 
 test "when many foremen book at once and all of them fit, each gets their booking" {
-  scenarios.run(main.main, () => {
-    ann = sign_up("ann")
-    site = add_site(ann)
+  with_site(permit_json, (ann, site) => {
     paths = List.filled_by(6, _ => submit(ann, site, [running("generator", "09:00", "12:00")]))
     statuses = simulate(only: [], () => tasks.map_index(paths.size, i => {
       ann.with_header("idempotency-key", "{i}").post("{paths[i]}/booking", "").status()

@@ -1,12 +1,12 @@
 // Work on a site whose limits go by the date, as the server's routes report it.
 import server/scenarios { kill, start }
 import ./samples { dated_json, running }
-import ./scenes { site_json, submit, with_dated_site }
+import ./scenes { site_json, submit, with_site }
 
 with scenarios
 
 test "a saw is judged by its date's limit" {
-  with_dated_site((ann, site) => {
+  with_site(dated_json, (ann, site) => {
     for (day, passes, limit, entry) in [
       ("06", true, "75.00", ""),
       ("09", true, "75.00", ""),
@@ -45,7 +45,7 @@ test "a saw is judged by its date's limit" {
 test "an entry begins at midnight, with its own last limit and a new period" {
   (eve, day, limit, entry) =
     each(("06", "07", "55.00", "Rest days"), ("13", "14", "60.00", "Sunday pour"))
-  with_dated_site((ann, site) => {
+  with_site(dated_json, (ann, site) => {
     plan = submit(ann, site, [running("saw", "{eve}T23:00", "{day}T01:00")])
     timeline = ann.get("{plan}/timeline?neighbor=Flat")
     expect timeline.int_at("periods.size") == 2
@@ -58,7 +58,7 @@ test "an entry begins at midnight, with its own last limit and a new period" {
 }
 
 test "bookings, fixes and groups keep to a Sunday's limit" {
-  with_dated_site((ann, site) => {
+  with_site(dated_json, (ann, site) => {
     plan = submit(ann, site, [running("saw", "07T10:00", "07T12:00")])
     refused = ann.post("{plan}/booking", "")
     expect refused.status() == 409 and refused.text_at("error") == "over_limit"
@@ -77,7 +77,7 @@ test "bookings, fixes and groups keep to a Sunday's limit" {
 
 test "a change to the holidays or to a calendar is a change of permit" {
   (from, to) = each((`["2027-03-26"]`, `["2027-03-26", "2027-03-01"]`), (`"sun"`, `"mon"`))
-  with_dated_site((ann, site) => {
+  with_site(dated_json, (ann, site) => {
     plan = submit(ann, site, [running("saw", "10:00", "12:00")])
     expect ann.post("{plan}/booking", "").text_at("status") == "booked"
     kill()
@@ -95,7 +95,7 @@ test "a change to the holidays or to a calendar is a change of permit" {
 }
 
 test "a permit with a bad date, day or range gets 400" {
-  with_dated_site((ann, site) => {
+  with_site(dated_json, (ann, site) => {
     for (good, bad, field) in [
       (`["2027-03-26"]`, `["2027-02-29"]`, "permit.holidays[0]"),
       (`"sun"`, `"sunday"`, "permit.neighbors[0].calendar[1].days[0]"),

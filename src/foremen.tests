@@ -1,10 +1,11 @@
 import server/scenarios
-import ./scenes { sign_up, with_dated_site }
+import ./samples { dated_json }
+import ./scenes { sign_up, with_site }
 
 with scenarios
 
 test "an officer takes on someone else who has an account, once, and dismisses only a foreman" {
-  with_dated_site((ann, site) => {
+  with_site(dated_json, (ann, site) => {
     herself = ann.put("{site}/foremen/ann", "")
     expect herself.status() == 409 and herself.text_at("error") == "is_officer"
     expect ann.put("{site}/foremen/nobody", "").status() == 404

@@ -1,30 +1,28 @@
 // These tests run the real server on a simulated network, disk and clock.
-import json
 import server/access_test { Customer }
 import server/request_search
-import server/scenarios { TestClient, anonymous, as_user, day, kill, start, wait }
+import server/scenarios { anonymous, as_user, day, kill, start, wait }
 import server/two_worlds
 import ./plan { Activity }
 import ./samples { permit_json, running }
-import ./scenes { add_site, hire, log_in, plan_json, sign_up, site_json, submit }
-
-fn with_server(scenario: fn()) { scenarios.run(main, scenario) }
+import ./scenes {
+  add_site, hire, log_in, plan_json, send_login, sign_up, site_json, submit, try_booking, with_ann,
+  with_server, with_site,
+}
 
 test "a site is made once for each idempotency key, even across a crash" with scenarios {
-  with_server(() => {
-    ann = sign_up("ann").with_header("idempotency-key", "k")
-    site = add_site(ann)
+  with_ann(ann => {
+    keyed = ann.with_header("idempotency-key", "k")
+    site = add_site(keyed)
     kill()
     start([])
-    expect add_site(ann) == site
+    expect add_site(keyed) == site
     expect ann.get("/sites").int_at("sites.size") == 1
   })
 }
 
 test "an officer stores, changes and deletes a permit" with scenarios {
-  with_server(() => {
-    ann = sign_up("ann")
-    site = add_site(ann)
+  with_site(permit_json, (ann, site) => {
     expect ann.get(site).text_at("permit.neighbors.0.limits.1.from") == "19:00"
 
     expect ann.put(site, site_json("Pier", permit_json.replace("19:00", "18:30"))).status() == 200
@@ -39,9 +37,7 @@ test "an officer stores, changes and deletes a permit" with scenarios {
 }
 
 test "a foreman reads the permit until dismissed, and can't change it" with scenarios {
-  with_server(() => {
-    ann = sign_up("ann")
-    site = add_site(ann)
+  with_site(permit_json, (ann, site) => {
     (fai, gus) = (hire(ann, site, "fai"), hire(ann, site, "gus"))
     expect fai.get("/sites").text_at("sites.0.role") == "foreman"
     expect fai.get(site).status() == 200
@@ -57,14 +53,9 @@ test "a foreman reads the permit until dismissed, and can't change it" with scen
   })
 }
 
-fn join_as(name: Str) -> Int {
-  login = json.object().put("name", name).put("password", "a long password").finish()
-  anonymous().post("/join", login).status()
-}
-
 test "an email address isn't a name, since no officer could take it on" with scenarios {
   with_server(() => {
-    expect join_as("chan@example.com") == 400
+    expect send_login("/join", "chan@example.com").status() == 400
     expect anonymous()
         .post("/login", "name=chan@example.com&password=a+long+password", :form)
         .status()
@@ -75,12 +66,12 @@ test "an email address isn't a name, since no officer could take it on" with sce
 test "whoever can sign up can be taken on and dismissed, by the name that they gave"
     with scenarios {
   set_time_limit(120s)
-  with_server(() => {
-    ann = sign_up("ann")
-    site = add_site(ann)
+  with_site(permit_json, (ann, site) => {
     marks = List.filled_by(95, at => "{Char(u8(32 + at))}").filter(mark => not mark[0].is_letter())
     names = marks.flat_map(mark => ["{mark}fai", "f{mark}ai", "fai{mark}"])
-    joined = (names + ["陳大文", "..", "%2F", "fai@pier.hk"]).filter(name => join_as(name) == 200)
+    joined = (names + ["陳大文", "..", "%2F", "fai@pier.hk"]).filter(
+      name => send_login("/join", name).status() == 200
+    )
     expect joined.has("陳大文") and joined.has("f ai")
     for name in joined {
       foreman = "{site}/foremen/{name.percent_encode()}"
@@ -92,9 +83,7 @@ test "whoever can sign up can be taken on and dismissed, by the name that they g
 }
 
 test "a foreman stores plans, and can change only their own" with scenarios {
-  with_server(() => {
-    ann = sign_up("ann")
-    site = add_site(ann)
+  with_site(permit_json, (ann, site) => {
     (fai, gus) = (hire(ann, site, "fai"), hire(ann, site, "gus"))
     plan = submit(fai, site, [running("saw", "09:00", "12:00")])
     longer = plan_json([running("saw", "09:00", "02T12:00")])
@@ -111,9 +100,7 @@ test "a foreman stores plans, and can change only their own" with scenarios {
 }
 
 test "a plan that can't be assessed is refused" with scenarios {
-  with_server(() => {
-    ann = sign_up("ann")
-    site = add_site(ann)
+  with_site(permit_json, (ann, site) => {
     good = plan_json([running("saw", "09:00", "12:00"), running("crusher", "13:00", "14:00")])
     for (from, to, field) in [
       ("saw", "drill", "activities[0].machine"),
@@ -130,9 +117,7 @@ test "a plan that can't be assessed is refused" with scenarios {
 }
 
 test "a plan is assessed by the permit as it is now" with scenarios {
-  with_server(() => {
-    ann = sign_up("ann")
-    site = add_site(ann)
+  with_site(permit_json, (ann, site) => {
     plan = submit(ann, site, [running("saw", "18:00", "20:00")])
     report = ann.get("{plan}/assessment")
     expect report.json_at("passes") == "false"
@@ -147,9 +132,8 @@ test "a plan is assessed by the permit as it is now" with scenarios {
 }
 
 test "a trial tests changes without saving them" with scenarios {
-  with_server(() => {
-    ann = sign_up("ann")
-    plan = submit(ann, add_site(ann), [running("breaker", "09:00", "10:00")])
+  with_site(permit_json, (ann, site) => {
+    plan = submit(ann, site, [running("breaker", "09:00", "10:00")])
     quieter = `{"changes": [{"activity": "breaker", "machine": "crusher"}]}`
     expect ann.post("{plan}/trial", quieter).json_at("neighbors.0.loudest_db") == "60.00"
     off = `{"changes": [{"activity": "breaker", "count": 0}]}`
@@ -164,9 +148,8 @@ test "a trial tests changes without saving them" with scenarios {
 }
 
 test "a fix that's offered passes as a trial" with scenarios {
-  with_server(() => {
-    ann = sign_up("ann")
-    plan = submit(ann, add_site(ann), [running("breaker", "09:00", "10:00")])
+  with_site(permit_json, (ann, site) => {
+    plan = submit(ann, site, [running("breaker", "09:00", "10:00")])
     changes = ann.get("{plan}/fixes").json_at("combined.changes")
     expect changes == `[{"activity":"breaker","machine":"muffled breaker"}]`
     expect ann.post("{plan}/trial", "\{\"changes\": {changes}}").json_at("passes") == "true"
@@ -178,9 +161,7 @@ const two_machines: Str = `{"start": "2027-03-01T09:00", "end": "2027-03-01T12:0
   + `{"name": "lights", "machine": "generator", "at": {"x": 0, "y": 0, "z": 1}}]}`
 
 test "groups of machines fit in what the booked plans leave" with scenarios {
-  with_server(() => {
-    ann = sign_up("ann")
-    site = add_site(ann)
+  with_site(permit_json, (ann, site) => {
     plan = submit(ann, site, [running("saw", "11:00", "13:00")])
     expect ann.post("{site}/groups", two_machines).json_at("groups") == `[["cutting","lights"]]`
     expect ann.post("{plan}/booking", "").status() == 200
@@ -193,8 +174,7 @@ test "groups of machines fit in what the booked plans leave" with scenarios {
 }
 
 test "an old session needs the password to delete the account" with scenarios {
-  with_server(() => {
-    ann = sign_up("ann")
+  with_ann(ann => {
     wait(day)
     expect ann.delete("/me").status() == 403
     expect ann.call("DELETE", "/me", `{"password":"ann password"}`).status() == 204
@@ -277,9 +257,9 @@ test "nobody else can tell that Ann has a site, with a booked plan" with scenari
     changed =
       sign_up("bo").post("/password", "password=bo+password&new_password=bo+password", :form)
     (ann, bo) = (sign_up("ann"), as_user("bo").with_login(changed))
-    site = bo.post("/sites", site_json("Tower", small_permit)).text_at("id")
+    site = add_site(bo, "Tower", small_permit)
     work = [running("saw", "09:00", "10:00")]
-    plan = submit(bo, "/sites/{site}", work)
+    plan = submit(bo, site, work)
     expect bo.put(plan, plan_json(work)).status() == 200
     expect bo.get("{plan}/timeline?neighbor=saw&from=2027-03-01T09:00").status() == 200
     move = `{"changes": [{"activity": "saw", "start": "2027-03-01T09:00"}]}`
@@ -287,10 +267,9 @@ test "nobody else can tell that Ann has a site, with a booked plan" with scenari
     search = `{"from": "2027-03-01T09:00", "to": "2027-03-01T09:00"}`
     expect bo.post("{plan}/starts", search).status() == 200
     expect bo.post("{plan}/move", `{"start": "2027-03-01T09:00"}`).status() == 200
-    expect bo.put("/sites/{site}", site_json("Tower", small_permit)).status() == 200
+    expect bo.put(site, site_json("Tower", small_permit)).status() == 200
     booking = worlds.secretly(owner: ann, outsiders: [bo, anonymous()], () => {
-      pier = ann.post("/sites", site_json("Pier", small_permit)).text_at("id")
-      ann.post("{submit(ann, "/sites/{pier}", work)}/booking", "")
+      try_booking(ann, add_site(ann, "Pier", small_permit), work)
     })
 
     expect booking.text_at("status") == "booked"

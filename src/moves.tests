@@ -3,7 +3,9 @@ import tasks
 import server/scenarios { Reply, TestClient, kill, start }
 import ./plan { Activity }
 import ./samples { dated_json, saw }
-import ./scenes { book, hire, move_to, plan_json, sign_up, site_json, submit, with_dated_site }
+import ./scenes {
+  book, hire, move_to, plan_json, sign_up, site_json, submit, try_booking, with_site,
+}
 
 with scenarios
 
@@ -23,7 +25,7 @@ fn has_work(reply: Reply, work: List<Activity>) -> Bool {
 }
 
 test "a draft moves as a whole, and stays a draft" {
-  with_dated_site((ann, site) => {
+  with_site(dated_json, (ann, site) => {
     plan = submit(ann, site, [a(), b()], "Slab")
     reply = move_to(ann, plan, "2027-03-02T08:00")
     expect reply.status() == 200 and reply.body == ann.get(plan).body
@@ -35,7 +37,7 @@ test "a draft moves as a whole, and stays a draft" {
 }
 
 test "the named activities move, and the others stay put and keep their place in the list" {
-  with_dated_site((ann, site) => {
+  with_site(dated_json, (ann, site) => {
     plan = submit(ann, site, [a(), b()])
     reply = move_to(ann, plan, "2027-03-01T07:00", ["B"])
     expect has_work(reply, [a(), saw("B", "07:00", "08:00")])
@@ -48,7 +50,7 @@ test "the named activities move, and the others stay put and keep their place in
 }
 
 test "a draft may be moved into the past, and to where it fails" {
-  with_dated_site((ann, site) => {
+  with_site(dated_json, (ann, site) => {
     plan = submit(ann, site, [a()])
     expect summary(move_to(ann, plan, "1970-01-01T00:00"))
       == "draft from 1970-01-01T00:00 to 1970-01-01T02:00"
@@ -62,7 +64,7 @@ test "a move can't spread a plan over more than 31 days, or end it beyond the ye
     ([], "9999-12-31T18:00", "9999-12-31T17:59"),
   )
 
-  with_dated_site((ann, site) => {
+  with_site(dated_json, (ann, site) => {
     plan = submit(ann, site, [a(), b()])
     before = ann.get(plan).body
     refused = move_to(ann, plan, too_late, names)
@@ -73,7 +75,7 @@ test "a move can't spread a plan over more than 31 days, or end it beyond the ye
 }
 
 test "only its author or the officer moves a plan, which keeps its author" {
-  with_dated_site((ann, site) => {
+  with_site(dated_json, (ann, site) => {
     (fai, gus) = (hire(ann, site, "fai"), hire(ann, site, "gus"))
     plan = submit(fai, site, [a()])
     expect move_to(gus, plan, "2027-03-01T13:00").status() == 403
@@ -88,7 +90,7 @@ test "only its author or the officer moves a plan, which keeps its author" {
 }
 
 test "a move needs a start, and different names from the plan" {
-  with_dated_site((ann, site) => {
+  with_site(dated_json, (ann, site) => {
     plan = submit(ann, site, [a()])
     for (body, field) in [
       (`{}`, "start"),
@@ -110,7 +112,7 @@ fn failing_level(client: TestClient, plan: Str) -> Text {
 }
 
 test "a booking goes with its plan, and frees the times that it left" {
-  with_dated_site((ann, site) => {
+  with_site(dated_json, (ann, site) => {
     (first, second) = (book(ann, site, [a()]), submit(ann, site, [a()]))
     expect failing_level(ann, second) == "75.05"
     reply = move_to(ann, first, "2027-03-01T13:00")
@@ -130,7 +132,7 @@ test "a booking goes with its plan, and frees the times that it left" {
 }
 
 test "a booking doesn't clash with its own old times, and may be moved to where it is" {
-  with_dated_site((ann, site) => {
+  with_site(dated_json, (ann, site) => {
     plan = book(ann, site, [a()])
     reply = move_to(ann, plan, "2027-03-01T11:00")
     expect summary(reply) == "booked from 11:00 to 13:00"
@@ -147,7 +149,7 @@ fn quiet_monday() -> Text {
 }
 
 test "a plan that needs a recheck is booked again at a start that a search found" {
-  with_dated_site((ann, site) => {
+  with_site(dated_json, (ann, site) => {
     plan = book(ann, site, [a()])
     expect ann.put(site, quiet_monday()).status() == 200
     expect ann.get(plan).text_at("status") == "needs_recheck"
@@ -167,7 +169,7 @@ fn expect_over_limit(client: TestClient, plan: Str, time: Str, names: [Text] = [
 }
 
 test "a booking isn't moved to where it would fail, and keeps its old times" {
-  with_dated_site((ann, site) => {
+  with_site(dated_json, (ann, site) => {
     plan = book(ann, site, [a(), b()])
     _ = book(ann, site, [saw("C", "09T10:00", "09T12:00")])
     expect_over_limit(ann, plan, "2027-03-01T13:01")         // B would end after 19:00.
@@ -177,12 +179,12 @@ test "a booking isn't moved to where it would fail, and keeps its old times" {
     expect move_to(ann, plan, "9999-12-31T18:00").status() == 400
 
     expect summary(ann.get(plan)) == "booked from 10:00 to 16:00"
-    expect ann.post("{submit(ann, site, [b()])}/booking", "").status() == 409
+    expect try_booking(ann, site, [b()]).status() == 409
   })
 }
 
 test "a plan that needs a recheck moves only if all of it then passes" {
-  with_dated_site((ann, site) => {
+  with_site(dated_json, (ann, site) => {
     (plan, other) =
       (book(ann, site, [a(), b()]), book(ann, site, [saw("C", "02T07:00", "02T08:00")]))
     expect ann.put(site, quiet_monday()).status() == 200
@@ -199,7 +201,7 @@ test "a plan that needs a recheck moves only if all of it then passes" {
 }
 
 test "a repeat under the same idempotency key gets the first reply, and moves nothing" {
-  with_dated_site((ann, site) => {
+  with_site(dated_json, (ann, site) => {
     plan = book(ann, site, [a(), b()])
     keyed = ann.with_header("idempotency-key", "k")
     first = move_to(keyed, plan, "2027-03-01T17:00", ["B"])
@@ -213,7 +215,7 @@ test "a repeat under the same idempotency key gets the first reply, and moves no
 }
 
 test "a move that was refused is judged again when it's repeated under the same key" {
-  with_dated_site((ann, site) => {
+  with_site(dated_json, (ann, site) => {
     (first, second) = (book(ann, site, [a()]), book(ann, site, [saw("A", "14:00", "16:00")]))
     keyed = ann.with_header("idempotency-key", "k")
     refused = move_to(keyed, second, "2027-03-01T10:00")
@@ -226,7 +228,7 @@ test "a move that was refused is judged again when it's repeated under the same 
 }
 
 test "when moves and a booking race for the same time, one of them gets it" {
-  with_dated_site((ann, site) => {
+  with_site(dated_json, (ann, site) => {
     plans = [book(ann, site, [a()]), book(ann, site, [b()])]
     draft = submit(ann, site, [saw("C", "07:00", "08:00")])
     statuses = simulate(only: [], () => tasks.map_index(3, i => {
@@ -244,7 +246,7 @@ test "when moves and a booking race for the same time, one of them gets it" {
 }
 
 test "two moves of one plan's different activities at once both take effect" {
-  with_dated_site((ann, site) => {
+  with_site(dated_json, (ann, site) => {
     plan = book(ann, site, [a(), b()])
     wanted = [("2027-03-01T07:00", "A"), ("2027-03-01T17:00", "B")]
     statuses = simulate(only: [], () => tasks.map_index(2, i => {
@@ -269,7 +271,7 @@ fn race(client: TestClient, plan: Str, time: Str, other: fn() -> Reply) -> Text 
 
 test "a move that races with a booking, a canceling or a new permit comes before it or after it" {
   rival = each("booking", "canceling", "permit")
-  with_dated_site((ann, site) => {
+  with_site(dated_json, (ann, site) => {
     plan = if rival == "booking" { submit(ann, site, [a()]) } else { book(ann, site, [a()]) }
     match rival {
       "booking" => expect race(
@@ -291,7 +293,7 @@ test "a move that races with a booking, a canceling or a new permit comes before
 }
 
 test "whatever fails, a plan is booked at its old times or its new ones, and an answer is kept" {
-  with_dated_site((ann, site) => {
+  with_site(dated_json, (ann, site) => {
     plan = book(ann, site, [a()])
     reply = simulate(() => move_to(ann, plan, "2027-03-01T13:00"))
     shown = summary(ann.get(plan))

@@ -1,11 +1,11 @@
 import server/scenarios
-import ./samples { saw }
-import ./scenes { submit, with_dated_site }
+import ./samples { dated_json, saw }
+import ./scenes { submit, with_site }
 
 with scenarios
 
 test "plans are listed newest first, a page at a time, without their activities" {
-  with_dated_site((ann, site) => {
+  with_site(dated_json, (ann, site) => {
     for name in ["First", "Second", "Third"] {
       _ = submit(ann, site, [saw("A", "10:00", "12:00")], name)
     }

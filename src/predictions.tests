@@ -1,11 +1,11 @@
 import server/scenarios
-import ./samples { running }
-import ./scenes { submit, with_dated_site }
+import ./samples { dated_json, running }
+import ./scenes { submit, with_site }
 
 with scenarios
 
 test "a trial with nothing left on has no levels, and a plan that passes needs no fixes" {
-  with_dated_site((ann, site) => {
+  with_site(dated_json, (ann, site) => {
     plan = submit(ann, site, [running("saw", "10:00", "12:00")])
     silent = ann.post("{plan}/trial", `{"changes": [{"activity": "saw", "count": 0}]}`)
     expect silent.json_at("passes") == "true"

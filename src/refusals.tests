@@ -1,21 +1,17 @@
 // Refusals, which have to tell people what to do.
 import json
 import random
-import server/scenarios
 import server/scenarios { Reply, TestClient }
-import ./main
 import ./names { Name }
 import ./permit { Machine, Machines, Permit }
 import ./plan { Activity }
 import ./samples { permit_json, running, sample_permit, saw }
-import ./scenes { add_site, book, hire, move_to, plan_json, sign_up, site_json, submit }
+import ./scenes { book, hire, move_to, plan_json, sign_up, site_json, submit, with_site }
 
 with scenarios
 
 test "a foreman is told who may change another's plan, and who may change the site" {
-  scenarios.run(main.main, () => {
-    ann = sign_up("ann")
-    site = add_site(ann)
+  with_site(permit_json, (ann, site) => {
     (bob, gus) = (hire(ann, site, "bob"), hire(ann, site, "gus"))
     work = [running("saw", "09:00", "10:00")]
     plan = book(bob, site, work)
@@ -38,9 +34,7 @@ test "a foreman is told who may change another's plan, and who may change the si
 }
 
 test "an officer is told which machine is in use, and by which plan" {
-  scenarios.run(main.main, () => {
-    ann = sign_up("ann")
-    site = add_site(ann)
+  with_site(permit_json, (ann, site) => {
     plan = submit(hire(ann, site, "bob"), site, [running("saw", "09:00", "10:00")])
     id = ann.get(plan).text_at("id")
     reply = ann.put(site, site_json("Pier", permit_json.replace("saw", "drill")))
@@ -62,9 +56,8 @@ test "a refusal names just the people who could have done it" {
   )
 
   role = each("author", "officer")
-  scenarios.run(main.main, () => {
-    (ann, _) = (sign_up("ann"), sign_up("hon"))
-    site = add_site(ann)
+  with_site(permit_json, (ann, site) => {
+    _ = sign_up("hon")
     (bob, gus) = (hire(ann, site, "bob"), hire(ann, site, "gus"))
     plan = submit(bob, site, [running("saw", "09:00", "10:00")])
     path = target.replace("SITE", site).replace("PLAN", plan)
@@ -81,9 +74,7 @@ test "whatever machines are called, the one that's named is left out, and the pl
   var rng = random.new(seed)
   odd: List<Name> = [name, `8" \ saw`, "\{plan}", "\{machine}", "new\nline", "鋸".repeat(80)]
   machines = Set.of(odd).keys().map(it => Machine { name: it, kind: "saw", sound_power_db: 90 })
-  scenarios.run(main.main, () => {
-    ann = sign_up("ann")
-    site = add_site(ann)
+  with_site(permit_json, (ann, site) => {
     expect put_machines(ann, site, machines).status() == 200
     var uses = List<(Text, Text)>()
     for _ in 0..3 {

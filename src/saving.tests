@@ -1,8 +1,8 @@
 // Saving permits that have slips, and ones that only look as if they do.
 import json
-import server/scenarios { Reply, TestClient }
-import ./samples { running }
-import ./scenes { hire, sign_up, site_json, submit, with_dated_site }
+import server/scenarios { TestClient }
+import ./samples { dated_json, running }
+import ./scenes { hire, sign_up, site_json, submit, try_booking, with_site }
 
 with scenarios
 
@@ -55,12 +55,8 @@ fn expect_saved(ann: TestClient, site: Str, body: Str) {
   expect ann.put(site, body).status() == 200
 }
 
-fn book_saw(ann: TestClient, site: Str, start: Str, end: Str) -> Reply {
-  ann.post("{submit(ann, site, [running("saw", start, end)])}/booking", "")
-}
-
 test "a lone limit has to be from 00:00" {
-  with_dated_site((ann, site) => {
+  with_site(dated_json, (ann, site) => {
     mondays = flat([on_days(["mon"], just(80, from: "09:00"))])
     expect_refused(ann, site, site_with([mondays]), "permit.neighbors[0].calendar[0].limits")
     by_day = flat([], just(75, from: "07:00"))
@@ -69,13 +65,13 @@ test "a lone limit has to be from 00:00" {
 
     both = `[{"from": "09:00", "limit_db": 80}, {"from": "19:00", "limit_db": 60}]`
     expect_saved(ann, site, site_with([flat([on_days(["mon"], both)])]))
-    refused = book_saw(ann, site, "02:00", "03:00")
+    refused = try_booking(ann, site, [running("saw", "02:00", "03:00")])
     expect refused.status() == 409 and refused.text_at("error") == "over_limit"
   })
 }
 
 test "the lone limit that's blamed may be any neighbor's, in any entry" {
-  with_dated_site((ann, site) => {
+  with_site(dated_json, (ann, site) => {
     late = just(80, from: each("00:01", "23:59"))
     ordinary = [flat([]), flat([], late, "School")]
     expect_refused(ann, site, site_with(ordinary), "permit.neighbors[1].limits")
@@ -86,21 +82,21 @@ test "the lone limit that's blamed may be any neighbor's, in any entry" {
 }
 
 test "an exam that's hidden by Mondays is refused, unless it has another date" {
-  with_dated_site((ann, site) => {
+  with_site(dated_json, (ann, site) => {
     (mondays, exam) = (on_days(["mon"], just(75)), in_march(1, 1))
     expect_refused(ann, site, site_with([flat([mondays, exam])]), "permit.neighbors[0].calendar[1]")
 
     expect_saved(ann, site, site_with([flat([exam, mondays])]))
-    expect book_saw(ann, site, "10:00", "11:00").status() == 409
+    expect try_booking(ann, site, [running("saw", "10:00", "11:00")]).status() == 409
 
     expect_saved(ann, site, site_with([flat([mondays, in_march(1, 2)])]))
-    expect book_saw(ann, site, "10:00", "11:00").status() == 200
-    expect book_saw(ann, site, "02T10:00", "02T11:00").status() == 409
+    expect try_booking(ann, site, [running("saw", "10:00", "11:00")]).status() == 200
+    expect try_booking(ann, site, [running("saw", "02T10:00", "02T11:00")]).status() == 409
   })
 }
 
 test "an entry that could apply on no date is refused" {
-  with_dated_site((ann, site) => {
+  with_site(dated_json, (ann, site) => {
     week = on_days(["mon", "tue", "wed", "thu", "fri", "sat", "sun"])
     calendars: List<List<Text>> = [
       [on_days(["sat", "sun"]), on_days(["sun"])],
@@ -120,7 +116,7 @@ test "an entry that could apply on no date is refused" {
 }
 
 test "an entry that could apply on one date is saved, whichever dates are holidays" {
-  with_dated_site((ann, site) => {
+  with_site(dated_json, (ann, site) => {
     calendars: List<List<Text>> = [
       [in_march(1, 3), in_march(5, 5), in_march(2, 5)],
       [on_days(["sun"]), on_days(["holiday"])],
@@ -137,7 +133,7 @@ test "an entry that could apply on one date is saved, whichever dates are holida
 }
 
 test "the first entry that could never apply is the one that's blamed" {
-  with_dated_site((ann, site) => {
+  with_site(dated_json, (ann, site) => {
     calendar = [in_march(1, 9), in_march(2, 2), on_days(["sun"]), in_march(3, 3)]
     neighbors = [flat([in_march(2, 2)]), flat(calendar, name: "B"), flat(calendar, name: "C")]
     expect_refused(ann, site, site_with(neighbors), "permit.neighbors[1].calendar[1]")
@@ -145,7 +141,7 @@ test "the first entry that could never apply is the one that's blamed" {
 }
 
 test "holidays are refused unless some neighbor's entry lists them" {
-  with_dated_site((ann, site) => {
+  with_site(dated_json, (ann, site) => {
     holidays: List<Text> = ["2027-03-01"]
     expect_refused(ann, site, site_with([flat([on_days(["sun"])])], holidays), "permit.holidays")
     expect_refused(ann, site, site_with([flat([in_march(1, 1)])], holidays), "permit.holidays")
@@ -155,13 +151,13 @@ test "holidays are refused unless some neighbor's entry lists them" {
     permits: List<List<Text>> = [[resting], [resting, school], [school, resting]]
     for neighbors in permits {
       expect_saved(ann, site, site_with(neighbors, holidays))
-      expect book_saw(ann, site, "10:00", "11:00").status() == 409
+      expect try_booking(ann, site, [running("saw", "10:00", "11:00")]).status() == 409
     }
   })
 }
 
 test "a lone limit is blamed first, then an entry, then holidays, and then a machine in use" {
-  with_dated_site((ann, site) => {
+  with_site(dated_json, (ann, site) => {
     _ = submit(ann, site, [running("saw", "10:00", "12:00")])
     mondays = on_days(["mon"], just(75))
     twice = [mondays, mondays.replace(`"name": "mon"`, `"name": "again"`)]
@@ -185,7 +181,7 @@ test "a lone limit is blamed first, then an entry, then holidays, and then a mac
 }
 
 test "someone who may not replace a permit is told that, whatever slips theirs has" {
-  with_dated_site((ann, site) => {
+  with_site(dated_json, (ann, site) => {
     body = site_with([flat([], just(75, from: "07:00"))])
     expect hire(ann, site, "fai").put(site, body).status() == 403
     expect sign_up("bo").put(site, body).status() == 404

@@ -3,7 +3,7 @@ import json
 import server/scenarios { Reply, TestClient, anonymous, as_user }
 import ./main
 import ./plan { Activity, Plan }
-import ./samples { dated_json, permit_json }
+import ./samples { permit_json }
 
 pub fn sign_up(name: Str) -> TestClient {
   as_user(name).with_login(anonymous().post("/join", "name={name}&password={name}+password", :form))
@@ -14,21 +14,29 @@ pub fn log_in(name: Str) -> TestClient {
     .with_login(anonymous().post("/login", "name={name}&password={name}+password", :form))
 }
 
+// Posts any name and password to /join or /login.
+pub fn send_login(path: Str, name: Str, password: Str = "a long password") -> Reply {
+  anonymous().post(path, json.object().put("name", name).put("password", password).finish())
+}
+
 pub fn site_json(name: Str, permit: Str = permit_json) -> Text {
   "\{\"name\": {json.quote(name)}, \"permit\": {permit}}"
 }
 
 // Returns the new site's path.
-pub fn add_site(officer: TestClient, name: Str = "Pier") -> Text {
-  "/sites/{officer.post("/sites", site_json(name)).text_at("id")}"
+pub fn add_site(officer: TestClient, name: Str = "Pier", permit: Str = permit_json) -> Text {
+  "/sites/{officer.post("/sites", site_json(name, permit)).text_at("id")}"
 }
 
-// Runs a scene that's given the officer and the path of a site whose limits go by the date.
-pub fn with_dated_site(scene: fn(TestClient, Str)) {
-  scenarios.run(main.main, () => {
-    ann = sign_up("ann")
-    scene(ann, "/sites/{ann.post("/sites", site_json("Pier", dated_json)).text_at("id")}")
-  })
+// Runs a scene on a new server.
+pub fn with_server(scene: fn()) { scenarios.run(main.main, scene) }
+
+// The same, once Ann has signed up.
+pub fn with_ann(scene: fn(TestClient)) { with_server(() => scene(sign_up("ann"))) }
+
+// The same, once she's the officer of a site with this permit. The scene is also given its path.
+pub fn with_site(permit: Str, scene: fn(TestClient, Str)) {
+  with_ann(ann => scene(ann, add_site(ann, permit: permit)))
 }
 
 pub fn hire(officer: TestClient, site: Str, name: Str) -> TestClient {
@@ -51,6 +59,11 @@ pub fn book(foreman: TestClient, site: Str, activities: [Activity]) -> Text {
   plan = submit(foreman, site, activities)
   expect foreman.post("{plan}/booking", "").status() == 200
   plan
+}
+
+// Submits a plan and tries to book it.
+pub fn try_booking(foreman: TestClient, site: Str, activities: [Activity]) -> Reply {
+  foreman.post("{submit(foreman, site, activities)}/booking", "")
 }
 
 // With no `names`, it moves the whole plan.

@@ -1,13 +1,12 @@
 // A breaker behind small screens and long hoardings, as the server's routes report it.
 import json
-import server/scenarios { TestClient }
+import server/scenarios
 import ./clock { TimeOfDay }
 import ./formulas { Barrier, Formulas, Logarithmic, PathDifference }
 import ./geometry { Coordinate, Point, Spot, Wall }
-import ./main
 import ./permit { Limit, Machine, Neighbor, Permit }
 import ./samples { running }
-import ./scenes { sign_up, site_json, submit }
+import ./scenes { submit, with_site }
 
 with scenarios
 
@@ -34,17 +33,9 @@ fn flat_behind(barriers: [Barrier]) -> Permit {
   }
 }
 
-// Runs a scene that's given the officer, the site's path, and that of a plan to run the breaker.
-fn with_plan(permit: Permit, scene: fn(TestClient, Str, Str)) {
-  scenarios.run(main.main, () => {
-    ann = sign_up("ann")
-    site = "/sites/{ann.post("/sites", site_json("Pier", json.encode(permit))).text_at("id")}"
-    scene(ann, site, submit(ann, site, [running("breaker", "09:00", "10:00")]))
-  })
-}
-
 fn expect_heard(permit: Permit, loudest_db: Str, is_booked: Bool, screened_by: Str?) {
-  with_plan(permit, (ann, _, plan) => {
+  with_site(json.encode(permit), (ann, site) => {
+    plan = submit(ann, site, [running("breaker", "09:00", "10:00")])
     report = ann.get("{plan}/assessment")
     expect report.json_at("neighbors.0.loudest_db") == loudest_db
     expect report.json_at("passes") == "{is_booked}"
@@ -109,7 +100,8 @@ test "trials, fixes and groups count the sound around a screen" {
   var permit = flat_behind([screen])
   permit.machines.push(Machine { name: "muffled", kind: "breaker", sound_power_db: 116.5 })
   permit.machines.push(Machine { name: "crusher", kind: "breaker", sound_power_db: 116 })
-  with_plan(permit, (ann, site, plan) => {
+  with_site(json.encode(permit), (ann, site) => {
+    plan = submit(ann, site, [running("breaker", "09:00", "10:00")])
     muffled = `{"changes": [{"activity": "breaker", "machine": "muffled"}]}`
     expect ann.post("{plan}/trial", muffled).json_at("neighbors.0.loudest_db") == "70.27"
     expect ann.get("{plan}/fixes").json_at("combined.changes")

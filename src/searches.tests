@@ -1,8 +1,8 @@
 // Searches for starts, as the server's route answers them.
 import server/scenarios { Reply, TestClient }
-import ./samples { dated_json, march, saw }
-import ./scenes { book, hire, sign_up, site_json, submit, with_dated_site }
 import ./clock
+import ./samples { dated_json, march, saw }
+import ./scenes { book, hire, sign_up, site_json, submit, with_site }
 
 with scenarios
 
@@ -26,7 +26,7 @@ fn summary(reply: Reply) -> Text {
 const only_b: Str = `, "activities": ["B"]`
 
 test "starts avoid other plans' bookings, and the later of two is the nearest" {
-  with_dated_site((ann, site) => {
+  with_site(dated_json, (ann, site) => {
     booked = book(ann, site, [saw("A", "09:00", "13:00")])
     plan = submit(ann, site, [saw("A", "10:00", "12:00")])
     expect summary(on_monday(ann, plan)) == "07:00 to 07:00, 13:00 to 17:00; 13:00"
@@ -36,7 +36,7 @@ test "starts avoid other plans' bookings, and the later of two is the nearest" {
 }
 
 test "starts follow the bookings and the limits of other days" {
-  with_dated_site((ann, site) => {
+  with_site(dated_json, (ann, site) => {
     _ = book(ann, site, [saw("A", "13T14:00", "13T15:00")])
     plan = submit(ann, site, [saw("A", "10:00", "12:00")])
     expect summary(ask(ann, plan, "03-13T12:00", "03-15T08:00"))
@@ -50,7 +50,7 @@ test "starts follow the bookings and the limits of other days" {
 }
 
 test "the named activities move together, and the others stay put" {
-  with_dated_site((ann, site) => {
+  with_site(dated_json, (ann, site) => {
     clashing = submit(ann, site, [saw("A", "10:00", "12:00"), saw("B", "11:00", "12:00")])
     expect summary(on_monday(ann, clashing, only_b)) == "07:00 to 09:00, 12:00 to 18:00; 12:00"
     expect on_monday(ann, clashing).body == `{"windows":[]}`
@@ -63,7 +63,7 @@ test "the named activities move together, and the others stay put" {
 }
 
 test "no start stretches a plan beyond 31 days" {
-  with_dated_site((ann, site) => {
+  with_site(dated_json, (ann, site) => {
     plan = submit(ann, site, [saw("A", "10:00", "12:00"), saw("B", "11:00", "12:00")])
     expect summary(ask(ann, plan, "04-01T00:00", "04-01T23:59", only_b))
       == "04-01T07:00 to 04-01T09:00; 04-01T07:00"
@@ -73,7 +73,7 @@ test "no start stretches a plan beyond 31 days" {
 }
 
 test "the work that stays put meets its own bookings, even those that need a recheck" {
-  with_dated_site((ann, site) => {
+  with_site(dated_json, (ann, site) => {
     other = book(ann, site, [saw("A", "11:59", "13:00")])
     expect ann.put(site, site_json("Pier", dated_json.replace("55", "54"))).status() == 200
     plan = submit(ann, site, [saw("A", "10:00", "12:00"), saw("B", "15:00", "16:00")])
@@ -84,7 +84,7 @@ test "the work that stays put meets its own bookings, even those that need a rec
 }
 
 test "a plan can be booked at each end of a window, and not a minute outside it" {
-  with_dated_site((ann, site) => {
+  with_site(dated_json, (ann, site) => {
     _ = book(ann, site, [saw("A", "13T14:00", "13T15:00")])
     work = saw("A", "10:00", "12:00")
     reply = ask(ann, submit(ann, site, [work]), "03-13T00:00", "03-14T23:59")
@@ -107,7 +107,7 @@ test "a plan can be booked at each end of a window, and not a minute outside it"
 }
 
 test "a search is for the site's people, up to 14 days and the plan's own activities" {
-  with_dated_site((ann, site) => {
+  with_site(dated_json, (ann, site) => {
     plan = submit(ann, site, [saw("A", "10:00", "12:00")])
     expect on_monday(hire(ann, site, "fai"), plan).status() == 200
     expect on_monday(sign_up("bo"), plan).status() == 404

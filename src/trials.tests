@@ -1,8 +1,8 @@
 import json
-import server/scenarios { TestClient, Reply }
-import ./samples { march, running, saw }
-import ./scenes { book, submit, with_dated_site }
+import server/scenarios { Reply, TestClient }
 import ./clock
+import ./samples { dated_json, saw }
+import ./scenes { book, submit, with_site }
 
 with scenarios
 
@@ -15,7 +15,7 @@ fn move(activity: Str, start: Str) -> Change {
 }
 
 test "a trial moves an activity, and saves nothing" {
-  with_dated_site((ann, site) => {
+  with_site(dated_json, (ann, site) => {
     booked = book(ann, site, [saw("A", "09:00", "13:00")])
     plan = submit(ann, site, [saw("A", "10:00", "12:00")])
     after =
@@ -33,7 +33,7 @@ test "a trial moves an activity, and saves nothing" {
 }
 
 test "a moved activity meets the bookings and the limits of its new time" {
-  with_dated_site((ann, site) => {
+  with_site(dated_json, (ann, site) => {
     _ = book(ann, site, [saw("A", "13T14:00", "13T15:00")])
     plan = submit(ann, site, [saw("A", "10:00", "12:00")])
     clash = try_changes(ann, plan, [move("A", "2027-03-13T13:00")])
@@ -52,7 +52,7 @@ test "a moved activity meets the bookings and the limits of its new time" {
 }
 
 test "the activities that are left on have to stay within 31 days" {
-  with_dated_site((ann, site) => {
+  with_site(dated_json, (ann, site) => {
     plan = submit(ann, site, [saw("A", "10:00", "12:00"), saw("B", "11:00", "12:00")])
     expect try_changes(ann, plan, [move("B", "2027-04-01T09:00")]).json_at("passes") == "true"
 
@@ -80,7 +80,7 @@ test "the activities that are left on have to stay within 31 days" {
 }
 
 test "an activity that's left on has to end in the year 9999" {
-  with_dated_site((ann, site) => {
+  with_site(dated_json, (ann, site) => {
     plan = submit(ann, site, [saw("A", "10:00", "12:00")])
     last = try_changes(ann, plan, [move("A", "9999-12-31T21:59")])
     expect last.text_at("neighbors.0.failures.0.end") == "9999-12-31T23:59"
@@ -93,7 +93,7 @@ test "an activity that's left on has to end in the year 9999" {
 }
 
 test "a change has to change something" {
-  with_dated_site((ann, site) => {
+  with_site(dated_json, (ann, site) => {
     plan = submit(ann, site, [saw("A", "10:00", "12:00")])
     for (rest, field) in [
       ("", "changes[0]"),
