@@ -206,3 +206,21 @@ test "whatever fails, a password and its tokens end together, and do once that's
     if reply.end is :status(200) { expect is_changed }
   })
 }
+
+test "an email address isn't a name, since no officer could take it on" {
+  with_server(() => {
+    expect send_login("/join", "chan@example.com").status() == 400
+    expect anonymous()
+        .post("/login", "name=chan@example.com&password=a+long+password", :form)
+        .status()
+      == 401
+  })
+}
+
+test "an old session needs the password to delete the account" {
+  with_ann(ann => {
+    wait(day)
+    expect ann.delete("/me").status() == 403
+    expect ann.call("DELETE", "/me", `{"password":"ann password"}`).status() == 204
+  })
+}

@@ -1,184 +1,12 @@
-// These tests run the real server on a simulated network, disk and clock.
+// Tests of all the routes together. Each route's own tests are beside its file.
 import server/access_test { Customer }
 import server/request_search
-import server/scenarios { anonymous, as_user, day, kill, start, wait }
+import server/scenarios { anonymous, as_user }
 import server/two_worlds
 import ./plan { Activity }
-import ./samples { permit_json, running }
+import ./samples { permit_json, running, two_machines }
 import ./scenes {
-  add_site, hire, log_in, plan_json, send_login, sign_up, site_json, submit, try_booking, with_ann,
-  with_server, with_site,
-}
-
-test "a site is made once for each idempotency key, even across a crash" with scenarios {
-  with_ann(ann => {
-    keyed = ann.with_header("idempotency-key", "k")
-    site = add_site(keyed)
-    kill()
-    start([])
-    expect add_site(keyed) == site
-    expect ann.get("/sites").int_at("sites.size") == 1
-  })
-}
-
-test "an officer stores, changes and deletes a permit" with scenarios {
-  with_site(permit_json, (ann, site) => {
-    expect ann.get(site).text_at("permit.neighbors.0.limits.1.from") == "19:00"
-
-    expect ann.put(site, site_json("Pier", permit_json.replace("19:00", "18:30"))).status() == 200
-    refused = ann.put(site, site_json("Pier", permit_json.replace("19:00", "25:00")))
-    expect refused.status() == 400
-    expect refused.text_at("field") == "permit.neighbors[0].limits[1].from"
-    expect ann.get(site).text_at("permit.neighbors.0.limits.1.from") == "18:30"
-
-    expect ann.delete(site).status() == 204
-    expect ann.get(site).status() == 404
-  })
-}
-
-test "a foreman reads the permit until dismissed, and can't change it" with scenarios {
-  with_site(permit_json, (ann, site) => {
-    (fai, gus) = (hire(ann, site, "fai"), hire(ann, site, "gus"))
-    expect fai.get("/sites").text_at("sites.0.role") == "foreman"
-    expect fai.get(site).status() == 200
-    expect fai.put(site, site_json("Mine")).status() == 403
-    expect fai.delete(site).status() == 403
-    expect fai.delete("{site}/foremen/gus").status() == 403
-
-    expect ann.delete("{site}/foremen/fai").status() == 204
-    expect fai.get(site).status() == 404
-    expect ann.get("{site}/foremen").text_at("foremen.0") == "gus"
-    expect gus.delete("{site}/foremen/gus").status() == 204
-    expect ann.get("{site}/foremen").int_at("foremen.size") == 0
-  })
-}
-
-test "an email address isn't a name, since no officer could take it on" with scenarios {
-  with_server(() => {
-    expect send_login("/join", "chan@example.com").status() == 400
-    expect anonymous()
-        .post("/login", "name=chan@example.com&password=a+long+password", :form)
-        .status()
-      == 401
-  })
-}
-
-test "whoever can sign up can be taken on and dismissed, by the name that they gave"
-    with scenarios {
-  set_time_limit(120s)
-  with_site(permit_json, (ann, site) => {
-    marks = List.filled_by(95, at => "{Char(u8(32 + at))}").filter(mark => not mark[0].is_letter())
-    names = marks.flat_map(mark => ["{mark}fai", "f{mark}ai", "fai{mark}"])
-    joined = (names + ["陳大文", "..", "%2F", "fai@pier.hk"]).filter(
-      name => send_login("/join", name).status() == 200
-    )
-    expect joined.has("陳大文") and joined.has("f ai")
-    for name in joined {
-      foreman = "{site}/foremen/{name.percent_encode()}"
-      expect (name, ann.put(foreman, "").status()) == (name, 204)
-      expect ann.get("{site}/foremen").text_at("foremen.0") == name
-      expect ann.delete(foreman).status() == 204
-    }
-  })
-}
-
-test "a foreman stores plans, and can change only their own" with scenarios {
-  with_site(permit_json, (ann, site) => {
-    (fai, gus) = (hire(ann, site, "fai"), hire(ann, site, "gus"))
-    plan = submit(fai, site, [running("saw", "09:00", "12:00")])
-    longer = plan_json([running("saw", "09:00", "02T12:00")])
-    expect gus.put(plan, longer).status() == 403 and gus.delete(plan).status() == 403
-    expect ann.put(plan, longer).text_at("author") == "fai"
-    expect gus.get("{site}/plans").text_at("plans.0.end") == "2027-03-02T12:00"
-    expect gus.get(plan).text_at("activities.0.machine") == "saw"
-
-    without_saw = site_json("Pier", permit_json.replace("saw", "drill"))
-    expect ann.put(site, without_saw).text_at("error") == "machine_in_use"
-    expect fai.delete(plan).status() == 204
-    expect ann.put(site, without_saw).status() == 200
-  })
-}
-
-test "a plan that can't be assessed is refused" with scenarios {
-  with_site(permit_json, (ann, site) => {
-    good = plan_json([running("saw", "09:00", "12:00"), running("crusher", "13:00", "14:00")])
-    for (from, to, field) in [
-      ("saw", "drill", "activities[0].machine"),
-      ("T12:00", "T09:00", "activities[0]"),
-      ("crusher", "saw", "activities"),
-      ("03-01T14:00", "04-01T09:01", "activities"),
-    ] {
-      reply = ann.post("{site}/plans", good.replace(from, to))
-      expect reply.status() == 400 and reply.text_at("field") == field
-    }
-
-    expect ann.post("{site}/plans", good.replace("03-01T14:00", "04-01T09:00")).status() == 201
-  })
-}
-
-test "a plan is assessed by the permit as it is now" with scenarios {
-  with_site(permit_json, (ann, site) => {
-    plan = submit(ann, site, [running("saw", "18:00", "20:00")])
-    report = ann.get("{plan}/assessment")
-    expect report.json_at("passes") == "false"
-    expect report.text_at("neighbors.0.failures.0.start") == "2027-03-01T19:00"
-    expect report.json_at("neighbors.0.failures.0.margin_db") == "-8.00"
-    expect ann.get("{plan}/timeline?neighbor=Flats").int_at("periods.size") == 2
-    expect ann.get("{plan}/timeline?neighbor=Zoo").status() == 400
-
-    expect ann.put(site, site_json("Pier", permit_json.replace("19:00", "20:00"))).status() == 200
-    expect ann.get("{plan}/assessment").json_at("passes") == "true"
-  })
-}
-
-test "a trial tests changes without saving them" with scenarios {
-  with_site(permit_json, (ann, site) => {
-    plan = submit(ann, site, [running("breaker", "09:00", "10:00")])
-    quieter = `{"changes": [{"activity": "breaker", "machine": "crusher"}]}`
-    expect ann.post("{plan}/trial", quieter).json_at("neighbors.0.loudest_db") == "60.00"
-    off = `{"changes": [{"activity": "breaker", "count": 0}]}`
-    expect ann.post("{plan}/trial", off).json_at("passes") == "true"
-    expect ann.get("{plan}/assessment").json_at("passes") == "false"
-
-    expect ann.post("{plan}/trial", quieter.replace("crusher", "x")).text_at("field")
-      == "changes[0].machine"
-    expect ann.post("{plan}/trial", off.replace("breaker", "x")).text_at("field")
-      == "changes[0].activity"
-  })
-}
-
-test "a fix that's offered passes as a trial" with scenarios {
-  with_site(permit_json, (ann, site) => {
-    plan = submit(ann, site, [running("breaker", "09:00", "10:00")])
-    changes = ann.get("{plan}/fixes").json_at("combined.changes")
-    expect changes == `[{"activity":"breaker","machine":"muffled breaker"}]`
-    expect ann.post("{plan}/trial", "\{\"changes\": {changes}}").json_at("passes") == "true"
-  })
-}
-
-const two_machines: Str = `{"start": "2027-03-01T09:00", "end": "2027-03-01T12:00", "machines": [`
-  + `{"name": "cutting", "machine": "saw", "at": {"x": 0, "y": 0, "z": 1}},`
-  + `{"name": "lights", "machine": "generator", "at": {"x": 0, "y": 0, "z": 1}}]}`
-
-test "groups of machines fit in what the booked plans leave" with scenarios {
-  with_site(permit_json, (ann, site) => {
-    plan = submit(ann, site, [running("saw", "11:00", "13:00")])
-    expect ann.post("{site}/groups", two_machines).json_at("groups") == `[["cutting","lights"]]`
-    expect ann.post("{plan}/booking", "").status() == 200
-    expect ann.post("{site}/groups", two_machines).json_at("groups") == `[["lights"]]`
-
-    expect ann.post("{site}/groups", two_machines.replace("saw", "x")).text_at("field")
-      == "machines[0].machine"
-    expect ann.post("{site}/groups", two_machines.replace("12:00", "09:00")).status() == 400
-  })
-}
-
-test "an old session needs the password to delete the account" with scenarios {
-  with_ann(ann => {
-    wait(day)
-    expect ann.delete("/me").status() == 403
-    expect ann.call("DELETE", "/me", `{"password":"ann password"}`).status() == 204
-  })
+  add_site, hire, log_in, plan_json, sign_up, site_json, submit, try_booking, with_server,
 }
 
 // The tests below find each route by themselves, and copy the requests that this sends.

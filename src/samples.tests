@@ -101,3 +101,9 @@ pub fn sample_job(own: [Activity], booked: [Activity] = []) -> Job {
   permit = sample_permit()
   Job { own: runs_of(permit, "own", own), booked: runs_of(permit, "other", booked), permit }
 }
+
+// A request for groups on the sample site.
+pub const two_machines: Str =
+  `{"start": "2027-03-01T09:00", "end": "2027-03-01T12:00", "machines": [`
+    + `{"name": "cutting", "machine": "saw", "at": {"x": 0, "y": 0, "z": 1}},`
+    + `{"name": "lights", "machine": "generator", "at": {"x": 0, "y": 0, "z": 1}}]}`

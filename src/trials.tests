@@ -1,7 +1,7 @@
 import json
 import server/scenarios { Reply, TestClient }
 import ./clock
-import ./samples { dated_json, saw }
+import ./samples { dated_json, permit_json, running, saw }
 import ./scenes { book, submit, with_site }
 
 with scenarios
@@ -102,5 +102,21 @@ test "a change has to change something" {
       reply = ann.post("{plan}/trial", `{"changes": [{"activity": "A"` + rest + "}]}")
       expect reply.status() == 400 and reply.text_at("field") == field
     }
+  })
+}
+
+test "a trial tests changes without saving them" {
+  with_site(permit_json, (ann, site) => {
+    plan = submit(ann, site, [running("breaker", "09:00", "10:00")])
+    quieter = `{"changes": [{"activity": "breaker", "machine": "crusher"}]}`
+    expect ann.post("{plan}/trial", quieter).json_at("neighbors.0.loudest_db") == "60.00"
+    off = `{"changes": [{"activity": "breaker", "count": 0}]}`
+    expect ann.post("{plan}/trial", off).json_at("passes") == "true"
+    expect ann.get("{plan}/assessment").json_at("passes") == "false"
+
+    expect ann.post("{plan}/trial", quieter.replace("crusher", "x")).text_at("field")
+      == "changes[0].machine"
+    expect ann.post("{plan}/trial", off.replace("breaker", "x")).text_at("field")
+      == "changes[0].activity"
   })
 }
