@@ -7,7 +7,7 @@ import server/verbs { Verbs }
 import ./access { Viewer }
 import ./clock { Minute, SiteTime }
 import ./jobs
-import ./move_terms { earliest_start, is_a_plan_after, is_moved, moved_noise }
+import ./move_terms { earliest_start, is_a_plan_after, is_moved }
 import ./names { Name }
 import ./plan { NamesToMove, Plan }
 import ./requests

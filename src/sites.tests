@@ -1,6 +1,6 @@
 import json
 import random
-import server/scenarios { TestClient, kill, start }
+import server/scenarios { Reply, TestClient, kill, start }
 import ./names { Name }
 import ./permit { Machine, Machines, Permit }
 import ./plan { Activity }

@@ -2,12 +2,11 @@
 import ./access { Viewer }
 import ./calendar { Schedule }
 import ./clock { Minute, Span, last_minute }
-import ./forecast { Job, Run, noise_of }
+import ./forecast { Job, Run }
 import ./jobs
 import ./move_terms { earliest_start, is_a_plan_after, moved_noise, passes_after, suits }
 import ./names { Name }
-import ./noise
-import ./permit { Neighbor, Permit }
+import ./permit { Neighbor }
 import ./plan { NamesToMove }
 import ./sliding
 import ./sound

@@ -2,7 +2,7 @@
 """Opens data that earlier releases wrote. In the first, sound only went over a barrier.
 
 first_release/ is that build's data folder, so no later build can make it again. Ann has the four
-sites below. Each has the flat and the breaker of src/screens.tests, a plan "Booked", and a plan
+sites below. Each has the flat and the breaker of src/formulas.tests, a plan "Booked", and a plan
 "Draft" for the next day.
 
     Screen     path_difference, and a screen 1.2 m wide
@@ -14,7 +14,7 @@ second_release/ is the same data, after the last build without calendars had boo
 again and saved each site.
 
 third_release/ is from the last build that saved a permit with slips. Ann's one site, Slips, has the
-flat and the saw of src/dates.tests, and a plan "Booked" for 10:00 on Monday 1 March 2027. Its only
+flat and the saw of `dated_json`, and a plan "Booked" for 10:00 on Monday 1 March 2027. Its only
 ordinary limit is from 07:00, its entry for Mondays hides an exam on that date, and no entry lists
 its holiday.
 """
