@@ -5,42 +5,18 @@ The plan under test shares its 31 days with all the rest of the site's quota. Fi
 are in the way of every line, and slow/all_screened.sh puts all 100 there. It also checks that the
 data outlasts a kill, and that a booking holds up no other site.
 """
-import json
 import os
-import subprocess
 import time
-import urllib.error
 import urllib.parse
-import urllib.request
 from concurrent.futures import ThreadPoolExecutor
 from datetime import datetime, timedelta
 
+from server import Server
+
 MINUTES = 31 * 1440
 IN_THE_WAY = int(os.environ.get("IN_THE_WAY", 5))
-token = ""
-
-
-def start():
-    server = subprocess.Popen([os.environ["PROGRAM"]], stdout=subprocess.PIPE)
-    assert server.stdout.readline(), "the server didn't start"
-    return server
-
-
-def call(method, path, body=None, expect=200, indent=None):
-    headers = {"content-type": "application/json"}
-    if token:
-        headers["authorization"] = "Bearer " + token
-    data = None if body is None else json.dumps(body, indent=indent).encode()
-    began = time.monotonic()
-    try:
-        reply = urllib.request.urlopen(urllib.request.Request(os.environ["URL"] + path, data, headers, method=method))
-    except urllib.error.HTTPError as refusal:
-        reply = refusal
-    text, seconds = reply.read(), time.monotonic() - began
-    if seconds > 0.2:
-        print(f"{seconds:.1f} s, {len(text)} bytes: {method} {path.split('/')[-1][:10]}", flush=True)
-    assert reply.status == expect, (method, path, reply.status, text[:300])
-    return json.loads(text) if text else None
+server = Server()
+call = server.call
 
 
 def seconds_for(*request):
@@ -99,9 +75,8 @@ def plan(row, machine, count):
     ]}
 
 
-server = start()
-try:
-    token = call("POST", "/join", {"name": "ann", "password": "a long password"})["token"]
+with server:
+    server.sign_in("/join", "ann", "a long password")
 
     # Booking is quick under a small permit, and those plans still count under the large one.
     path = "/sites/" + call("POST", "/sites", site(1, 0, 149), 201)["id"]
@@ -121,9 +96,7 @@ try:
     assert name("m", 0) in message and loud.split("/")[-1] in message
     assert call("DELETE", "/me", expect=409)["error"] == "has_sites"
 
-    server.kill()
-    server.wait()
-    server = start()
+    server.restart()
 
     assert call("GET", path)["permit"] == site(100, 100, 35)["permit"]
     report = call("GET", loud + "/assessment")
@@ -169,7 +142,5 @@ try:
 
     call("DELETE", path, expect=204)
 
-    server.terminate()
-    assert server.wait(10) == 0, "the server didn't stop cleanly"
-finally:
-    server.kill()
+    server.process.terminate()
+    assert server.process.wait(10) == 0, "the server didn't stop cleanly"
