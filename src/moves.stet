@@ -162,7 +162,6 @@ pub proof fn moves_agree_with_searches(
     prove planned.own.map(run => run.activity.name) == planned.work().map(it => it.name)
     if moved_row(state, viewer, id, wanted) returns moved {
       move_terms.moved_work_is_as_loud(planned, moved.work(), named, delay)
-      prove is_a_plan_after(planned.work(), named, delay)
       prove jobs.work_passes(state, viewer.site_id(), id, moved.work())
         == starts.fits_once_moved(state, viewer.site_id(), id, planned, named, delay)
     }
