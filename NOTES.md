@@ -15,8 +15,8 @@
 9. A move changes only the times of the activities that it moves, all by the same amount, and
    touches no other plan.
 10. A move that's refused leaves the plan and its booking exactly as they were.
-11. A permit is saved only if each of its calendar entries could apply on some date from 1970 on, and
-    each lone limit is from 00:00.
+11. A permit is saved only if each of its calendar entries could apply on some date from 1970 on,
+    and each lone limit is from 00:00.
 12. Deleting an account never deletes a site or a plan.
 13. Once a password is changed, neither the old one nor an earlier token lets anyone in.
 
@@ -29,7 +29,6 @@
 - A machine that would be heard below −50 dB counts as −50 dB.
 - A line that only touches a barrier's end or top, or runs along it, isn't screened. So overlap two
   barriers where they meet at a corner.
-- A period ends when a machine starts or stops, or the neighbor's limit or calendar entry changes.
 
 ### Permits
 - A holiday changes nothing for a neighbor unless an entry of its calendar lists `holiday`.

@@ -1,37 +1,95 @@
 # Construction Noise Budget
 
-An HTTP service that predicts the noise of a building site's planned work at its neighbors. A
-compliance officer stores the site's permit, and foremen submit plans. The service says which
-periods fail and why, finds substitutes and switch-offs that would pass, lists the machines that
-may run together, finds the times at which work may start, and books a plan, or moves its booking,
-only if it fits beside those already booked.
+This HTTP service predicts how loud a building site's planned work will be at the apartments and
+schools around it, and checks that against the site's noise permit. It says when the work would be
+too loud and why, finds quieter machines or other times that would do, and keeps track of the work
+that's already agreed, so that several foremen can't together go over a limit.
 
-## Running it
+## How it works
+A site's compliance **officer** stores its **permit**: the neighbors and their limits by time of
+day, the barriers, each machine's loudness, and the formulas for distance and screening. The officer
+also takes on **foremen**. Together they're the site's people, and nobody else can see the site.
+
+Any of them may save a **plan**, which is a list of **activities**. Each says which machine will
+run, where and when. A plan **passes** if every neighbor is within its limit in every minute in
+which the plan runs a machine. Its **assessment** gives that verdict, and lists the **periods** that
+fail. A period ends when a machine starts or stops, or the neighbor's limit or calendar entry
+changes.
+
+A new plan is a **draft**, which has no effect on other plans. **Booking** it reserves its share of
+the noise, and only works if it passes. From then on, its noise is counted whenever another plan is
+judged. When the permit changes, each booked plan **needs a recheck** until it's booked again.
+
+## Try it
+Build the server and start it. It listens on 127.0.0.1:8080, and keeps its data in data/.
 
     stet build
-    tmp/main        # listens on 127.0.0.1:8080, and keeps its data in data/
+    tmp/main
 
-HOST, PORT and DATA change those, and HOSTS lists the names that it answers to.
+**It's meant for a firm's own network,** since anyone who can reach it may sign up. Read
+[Running it for real](#running-it-for-real) before you let others use it.
 
-**It's meant for a firm's own network.** Anyone who can reach it may sign up, and one account can
-store about 450 MB of sites and plans, which are held in memory as well as on disk. Up to 100,000
-replies to writes that have an `idempotency-key` may be kept for a day on top of that, each of up to
-1 MiB. So a hostile account could fill the server.
+The example's permit is in [demo/site.json](demo/site.json). It has two floors of an apartment
+block, a school, a hoarding and six machines. In outline:
 
-This session uses the files in [demo/](demo), and needs curl and Python:
+```text
+{"name": "Kai Tak, lot 4", "permit": {
+  "neighbors": [{"name": "Primary school", "at": {"x": 0, "y": 120, "z": 8}, "limits": [
+    {"from": "08:00", "limit_db": 70}, {"from": "16:00", "limit_db": 85}], …}, …],
+  "barriers": [{"name": "East hoarding", "loss_db": 10, "wall": {"from": …, "to": …, "top": 5}}],
+  "machines": [{"name": "Breaker", "kind": "breaker", "sound_power_db": 117}, …],
+  "formulas": {"distance": …, "screening": …, "facade_db": 3}, …}}
+```
+
+Its plan, in [demo/plan.json](demo/plan.json), runs a generator, an excavator and a breaker on a
+Monday. An activity may also have a `count`, for several of the same machine.
+
+```text
+{"name": "Monday's groundworks", "activities": [
+  …,
+  {"name": "Break slab", "machine": "Breaker", "at": {"x": 0, "y": 0, "z": 0.5},
+    "start": "2027-03-01T10:00", "end": "2027-03-01T12:00"}]}
+```
+
+In another terminal, run this from the project's folder. It signs up, stores the permit and the
+plan, and asks for the assessment. It needs curl and Python.
 
 ```sh
 field() { python3 -c "import json, sys; print(json.load(sys.stdin)['$1'])"; }
 token=$(curl -s 127.0.0.1:8080/join --json '{"name": "ann", "password": "a long password"}' | field token)
-api() { path=$1; shift; curl -s -w '\n' -H "Authorization: Bearer $token" "127.0.0.1:8080$path" "$@"; }
+api() { route=$1; shift; curl -s -w '\n' -H "Authorization: Bearer $token" "127.0.0.1:8080$route" "$@"; }
 
 site=/sites/$(api /sites --json @demo/site.json | field id)
 plan=$site/plans/$(api $site/plans --json @demo/plan.json | field id)
-api $plan/assessment        # fails at the school from 10:00 to 12:00, mostly from the breaker
-api $plan/fixes             # the muffled breaker would do
+api $plan/assessment
+```
+
+The plan is 1.93 dB too loud at the school from 10:00 to 12:00, mostly because of the breaker:
+
+```text
+{"passes": false, "neighbors": [
+  …,
+  {"name": "Primary school", "passes": false, "loudest_db": 71.93, "margin_db": -1.93,
+    "failing_minutes": 120, "failing_periods": 1, "failures": [
+      {"start": "2027-03-01T10:00", "end": "2027-03-01T12:00",
+        "level_db": 71.93, "limit_db": 70.00, "margin_db": -1.93, "contributors": [
+          {"plan": …, "activity": "Break slab", "machine": "Breaker", "level_db": 70.40,
+            "share_percent": 70.3}, …]}]}]}
+```
+
+Now find out what would pass, and book that:
+
+```sh
+api $plan/fixes   # The muffled breaker would do.
+
+# Try it without saving it.
 api $plan/trial --json '{"changes": [{"activity": "Break slab", "machine": "Muffled breaker"}]}'
+
+# Ask when the loud breaker could run instead, and which machines may run together.
 api $plan/starts --json '{"from": "2027-03-05T00:00", "to": "2027-03-06T23:59", "activities": ["Break slab"]}'
 api $site/groups --json @demo/groups.json
+
+# Save the plan with the muffled breaker, and book it.
 sed 's/"Breaker"/"Muffled breaker"/' demo/plan.json | api $plan -X PUT --json @-
 api $plan/booking -X POST   # "status":"booked"
 
@@ -40,22 +98,13 @@ start=$(api $plan/starts --json '{"from": "2027-03-02T00:00", "to": "2027-03-02T
 api $plan/move --json "{\"start\": \"$start\"}"   # "status":"booked", from 07:00 on 2 March
 ```
 
-It opens data from earlier releases. A permit of theirs that has [a slip](#slips-in-a-permit) is
-judged as before, and its bookings keep their status. The first release ignored the ways around
-barriers. On a site with `path_difference` and a barrier, that release's bookings show
-`needs_recheck` until they're booked again. To go back to an earlier release, restore a backup from
-before the upgrade. The first two can't read a calendar, and the first may misread later bookings
-even if it starts.
-
 ## Routes
 `POST /join` and `POST /login` take a `name` and a `password`, and return a bearer `token`, which
 the routes below need. There's also `POST /logout` and `GET /healthz`. **A forgotten password can't
 be reset,** and an officer who can't log in can't change their sites.
 
-An error has `error`, `message` and, if one input is at fault, `field`. A write to a site that's
-retried within a day with the same `idempotency-key` isn't done twice. It usually gets the first
-reply. But it gets 409 `already_done` if that reply was over 1 MiB, as a large permit's is, if memory
-was short, or if the caller has since left or been dismissed from any site.
+An error has `error`, `message` and, if one input is at fault, `field`. In the table, `…` stands for
+`/sites/:site`.
 
 | Route | Who | What it does |
 |-|-|-|
@@ -79,6 +128,16 @@ was short, or if the caller has since left or been dismissed from any site.
 | `POST …/groups` | its people | The `groups` of these `machines` that may run together from `start` to `end`, with no room for another. It stops at 1,000 groups or after a long search, and then `is_complete` is false |
 
 Assessments, trials, starts, fixes and groups all count the site's booked plans too.
+
+### Retries
+A write to a site that's retried within a day with the same `idempotency-key` isn't done twice. If
+it was refused the first time, it's tried afresh. Otherwise it usually gets the first reply, even if
+that's out of date. So a booking's retry says `booked` though the booking has been canceled since,
+and the plan stays a draft. There are two exceptions:
+- A booking's retry gets 404 if the plan has been deleted, or the caller is no longer one of the
+  site's people. A move's retry still gets its first reply after the plan is deleted.
+- A retry gets 409 `already_done` if the first reply was over 1 MiB, as a large permit's is, if
+  memory was short, or if the caller has since left or been dismissed from any site.
 
 ## The permit and the formulas
 Positions are in meters and levels in dB(A), both with up to two decimal places. `z` is a height,
@@ -106,13 +165,6 @@ behind a joint may come out too high. **Enter a straight hoarding as one barrier
 
 `fixed` ignores a barrier's width, and gives a post the same `loss_db` as a hoarding. So the officer
 answers for that figure.
-
-A permit has up to 100 neighbors, 100 barriers, 500 machines and 400 holidays, a calendar up to 50
-entries, and a plan up to 500 activities within 31 days. A site holds 2,000 plans with 20,000
-activities between them, and 100 foremen. An officer has up to 20 sites. With all those activities
-in one month, an assessment takes about 2 s, or 15 to 20 s if every barrier is in every line of
-sight. Booking a plan or moving its booking takes as long, fixes twice as long, and a search for
-starts about 3 s longer.
 
 ## Limits by date
 A permit may list `holidays`, such as `["2027-03-26", "2027-03-29"]`, and a neighbor may have a
@@ -152,7 +204,7 @@ A search moves the named `activities` together, or the whole plan if there's no 
 their lengths and the gaps between them, and the others stay put. A start is when the earliest of
 them would begin. Every minute from `from` to `to` is tried, and `to` may be 0 to 14 days after
 `from`. It works if the whole plan would then pass beside the site's other bookings, and still be
-within 31 days. Nothing is saved. The session above asks when the breaker may start on Friday or
+within 31 days. Nothing is saved. The example above asks when the breaker may start on Friday or
 Saturday, and gets:
 
 ```json
@@ -178,84 +230,78 @@ times, and the old ones are free for others. Otherwise the move gets 409 `over_l
 would spread the plan over more than 31 days, or end it beyond the year 9999, gets 400 with `field`
 `start`. A refused move leaves the plan and its booking as they were.
 
-## What's proved, and what isn't
-The numbers are those of the rules in NOTES.md.
+## Running it for real
+The variables HOST, PORT and DATA say where the server listens and keeps its data, and HOSTS lists
+the names that it answers to.
 
-1. **The verdict.** A stored plan passes exactly when, in every minute that it runs a machine, every
-   neighbor is within that date's limit, by its calendar and the permit's holidays. Each activity of
-   the plan and of the site's other bookings counts once, with its `count` and the loudness that the
-   permit gives its machine. A trial is judged in the same way, with just the changes that it names,
-   and with the bookings at its new times.
-2. **Barriers.** A barrier takes nothing off unless the line from machine to neighbor goes through
-   it, between its ends and below its top. Of those in the way, the best is credited, and never with
-   more than its `loss_db`.
-3. **Levels.** A period's `level_db`, `limit_db` and `calendar` are those of each of its minutes, and
-   `loudest_db` is that of the noisiest minute in which the plan works. Adding an activity or
-   raising a count, in the plan or in booked work, lowers neither `level_db` nor `loudest_db`. Each
-   failure that's listed is over its limit, and a neighbor that fails has at least one.
-4. **Bookings.** After any sequence of requests, moves included, the plans whose status is `booked`
-   are within the permit when they all run together. That says nothing of plans that need a recheck.
-   For someone who may book it, a plan is booked exactly when it passes, and other saves never wait
-   while it's judged. A site from the first release keeps its permit, and its bookings stay `booked`
-   just if it has `fixed` screening or no barrier.
-5. **Offers.** Each of the `alternatives` makes the plan pass, and no fix moves work. Each of the
-   `groups` would pass as a plan, even if the search gave up.
-6. **Access.** Only a site's officer and foremen can open its permit, or its plans' names and
-   activities. That check refuses anyone else in the same way whether or not the site exists. Only
-   the officer changes a site or its foremen, though a foreman may leave. Only a plan's author or the
-   officer changes it. A plan can't be changed and keep its booking, except by a move.
-7. **The ways past a barrier.** This rule is only tested, as described below.
-8. **Starts.** A start is offered exactly when it's from `from` to `to`, and the plan, moved there,
-   would be within 31 days, end by the year 9999 and pass as in 1. The windows are in order, no two
-   could be joined, and `nearest` is as described above.
-9. **Moves.** A move changes just the times of the activities that it moves, all by the amount that
-   puts the earliest at `start`, and it changes no other plan. The plan keeps its name, its author
-   and its activities' order. A draft stays a draft, and a plan with a booking ends up `booked`.
-10. **Refused moves.** A refused move changes nothing. For someone who may move it, a draft moves
-    exactly when it has the named activities, and would still be within 31 days and end by the
-    year 9999. A booking also has to pass as in 1. So a booking can be moved to just the starts that
-    a search of those times offers, as long as the site hasn't changed since the search.
-11. **Slips.** No request creates or changes a site and leaves its permit with one of the three
-    slips. The check for them refuses no other permit.
-12. **Deleted accounts.** The clean-up after a deleted account leaves every site and plan as it was.
-    The step of `DELETE /me` that removes the account goes through only if it's no site's officer.
-13. **Passwords.** This rule is only tested, as described below.
+A permit has up to 100 neighbors, 100 barriers, 500 machines and 400 holidays, a calendar up to 50
+entries, and a plan up to 500 activities within 31 days. A site holds 2,000 plans with 20,000
+activities between them, and 100 foremen. An officer has up to 20 sites. With all those activities
+in one month, an assessment takes about 2 s, or 15 to 20 s if every barrier is in every line of
+sight. Booking a plan or moving its booking takes as long, fixes twice as long, and a search for
+starts about 3 s longer. If its site changes while a booking or a move is being judged, it's judged
+again, and it gets 503 if that goes on for two minutes.
 
-Where the proofs stop:
-- They start from the losses that the formulas work out and from the table of each level's energy,
-  and they end at the value that a route turns into JSON.
-- They start from an empty store, and trust it to give back what was saved. Plans aren't judged
-  again when data is loaded.
-- They don't say that a request finishes. A booking or a move that would pass gets 503 after two
-  minutes, if other changes to its site keep making it start again.
+One account can store about 450 MB of sites and plans, which are held in memory as well as on disk.
+Up to 100,000 replies to writes that have an `idempotency-key` may be kept for a day on top of that,
+each of up to 1 MiB. Anyone may sign up, so **a hostile account could fill the server.**
 
-Checked as it runs: on every call, that the `combined` fix passes, and on every save, the limits on
-foremen and sites. Rule 6's limits on who changes what, and on changing a plan that keeps its
-booking, are checked on every save as well as proved.
+### Upgrading
+The server opens data from earlier releases. A permit of theirs that has
+[a slip](#slips-in-a-permit) is judged as before, and its bookings keep their status. The first
+release ignored the ways around barriers. So on a site with `path_difference` and a barrier, that
+release's bookings show `needs_recheck` until they're booked again.
 
-Only tested:
-- The formulas' arithmetic, the detour past a barrier and the table of energies. Reports are
-  compared with a plain model in every minute, to within their rounding and a millionth of a
-  decibel, on drawn permits with every formula, and with any heights, barriers, limits and calendars.
-- Rule 7. On drawn barriers from 2 cm to tens of meters wide, the detour is compared with a search
-  along each edge, and the credit with ways through open places all around the barrier.
-- The rest of a report: its contributors and their levels, where periods are cut, the counts of
-  failing minutes and periods, a neighbor's `margin_db`, and a timeline's pages.
-- That no alternative or group is missed, that each group is full, `too_loud` and `is_complete`, and
-  that the combined fix has no needless change. These are compared with trying every choice on
-  small drawn sites, where searches for groups are also stopped early.
-- Rule 13, across a restart, under faults, and beside a login or another change at the same time.
-  Ending the old password and the tokens is the server library's work.
-- Which trials and searches get 400, which error a refused move gets, which slip is blamed, and what
-  a refusal's message says.
-- That a `PUT` of a plan that has a booking is refused. The proofs would also let it replace the plan
-  and cancel the booking.
-- Reading times, dates and JSON, that each route passes on what it was asked and sends what was worked
-  out, and that it lets the site's people do what they may.
-- That a plan is judged again, and not refused, if its site changes while it's being booked or moved.
-- That no reply tells an outsider of a site, a plan or a booking. Rule 6's proof doesn't cover
-  reading a plan's author, `start`, `end` or whether it has a booking, or the list of foremen.
-- That earlier releases' data opens. The first release's bookings stay `booked` only if their barriers
-  still take off as much, and the rest need a recheck only once. Later releases' keep their
-  status, even under a permit that has slips.
-- That a machine in use stays in the permit, and that a booking or a move outlasts a crash.
+To go back to an earlier release, restore a backup from before the upgrade. The first two can't read
+a calendar, and the first may misread later bookings even if it starts.
+
+## What's proved, and what's only tested
+What's proved holds for every input, and `stet prove` checks it. What's only tested has been tried
+on chosen and random inputs, by `stet test --scripts`.
+
+These are proved:
+- **Verdicts.** A plan or a trial passes exactly when every neighbor is within that date's limit in
+  every minute that it runs a machine, with the site's other bookings each counted once.
+- **Levels.** A period's level, limit and calendar entry are those of each of its minutes, and
+  `loudest_db` is the level of the plan's noisiest minute. Adding a machine lowers neither level.
+  Each listed failure is over its limit, and a neighbor that fails has at least one.
+- **Barriers.** A barrier counts only if the line from machine to neighbor goes through it. The best
+  one is credited, and never with more than its `loss_db`.
+- **Bookings.** After any requests, the plans shown as `booked` are within the permit when they all
+  run together. That says nothing of plans that need a recheck. A plan is booked exactly when it
+  passes, if the caller may book it, and other saves never wait while it's judged.
+- **Fixes and groups.** Each of the `alternatives` makes the plan pass, no fix moves work, and each
+  of the `groups` would pass as a plan.
+- **Starts.** Within its times, a search offers exactly the starts at which the moved plan would be
+  valid and pass. Its windows are in order and can't be joined, and `nearest` is the closest start.
+- **Moves.** Until the site changes, a booking can be moved to just those starts, and a draft to any
+  valid one. A move shifts only its own activities, all by the same amount, and touches no other
+  plan. A refused move changes nothing.
+- **Access.** Only a site's people can open its permit, or its plans' names and activities, and
+  others are refused alike whether or not it exists. Only the officer changes a site or its foremen,
+  though a foreman may leave. Only a plan's author or the officer changes it, and only a move can
+  change it and keep its booking.
+- **Slips.** No request saves a permit with a slip, and the check for them refuses no other permit.
+- **Deleted accounts.** `DELETE /me` doesn't remove an officer's account, and the clean-up after a
+  deleted account leaves every site and plan as it was.
+
+The proofs start from the losses that the formulas give and from a table of each level's energy, and
+end at the value that a route turns into JSON. They assume a store that starts empty and gives back
+what was saved, since plans aren't judged again when data is loaded. They don't say that a request
+finishes. That the `combined` fix passes is checked on every call, and the limits on foremen and
+sites on every save.
+
+These are only tested:
+- The formulas' arithmetic, the table of energies, and that a barrier takes off no more than the
+  shortest way over or around it allows. They're compared with a slow, plain model.
+- The rest of a report: contributors, where periods are cut, counts, a neighbor's margin and pages.
+- That no alternative or group is missed, that each group is full, that `too_loud` and `is_complete`
+  are right, and that the combined fix has no needless change.
+- That changing a password ends the old one and its tokens, which is the server library's work.
+- That no reply tells an outsider of a site. The proof doesn't cover a plan's author, times or
+  booking, or the list of foremen.
+- Reading requests and sending replies, which error a refusal gets, and that the site's people can
+  do what they may. That includes retries, which trials and searches get 400, and refusing to
+  replace a booked plan or to drop a machine that's in use.
+- That a plan is judged again if its site changes meanwhile, that a booking or a move outlasts a
+  crash, and that earlier releases' data opens as described above.
